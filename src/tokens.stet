@@ -101,4 +101,4 @@ pub fn parse_number(word: Str) -> Number? {
   }
 }
 
-fn parse_whole(digits: Str) -> Whole? { Whole.of(try digits.parse_digits(10)) }
+pub fn parse_whole(digits: Str) -> Whole? { Whole.of(try digits.parse_digits(10)) }
