@@ -1,0 +1,164 @@
+// Parses one cell into what it says, without deciding anything that it leaves open.
+
+import ./clock { Weekday, half_day, minutes_per_day }
+import ./lengths { Minutes, read_length }
+import ./tokens { Tokens, Unreadable, parse_number }
+
+pub type Cell = blank | off | same_as(Weekday) | ditto | shift(Shift)
+
+pub data Shift {
+  spans: List<Span>,
+  kind: ShiftKind,
+  // What a "less …" can mean. Without one, this is just 0.
+  deductions: List<Minutes>,
+} where spans.size > 0
+
+pub type ShiftKind = unstated | days | nights
+
+pub data Span { from: TypedTime, to: TypedTime }
+
+pub type MinuteOfDay = Int where 0 <= it < minutes_per_day
+
+pub data TypedTime {
+  // If the time isn't marked, this is its morning meaning.
+  minute: MinuteOfDay,
+  // Whether it says which half of the day it's in, by am, pm or the 24-hour clock.
+  is_marked: Bool,
+  // How many days after the cell's own it's said to be, as in "Tue 6am".
+  day: Int? = none,
+}
+
+// Parses the cell for `today`.
+pub fn parse_cell(typed: [u8], today: Weekday) -> Cell fails Unreadable {
+  var tokens = Tokens(typed)
+  cell = read_cell(edit tokens, today)
+  tokens.finish()
+  cell
+}
+
+fn read_cell(edit tokens: Tokens, today: Weekday) -> Cell fails Unreadable {
+  if tokens.is_done() { return :blank }
+  if tokens.accept(["off", "rest", "-"]) { return :off }
+  if tokens.accept(["ditto", "\""]) { return :ditto }
+
+  says_same = tokens.accept(["same"])
+  if tokens.accept(["as"]) {
+    if tokens.accept(["above", "yesterday"]) { return :ditto }
+    return :same_as(tokens.next_as(parse_weekday) else fail tokens.unreadable())
+  }
+
+  if says_same { :ditto } else { :shift(read_shift(edit tokens, today)) }
+}
+
+const separators: [Str; 6] = [",", ";", "&", "+", "/", "and"]
+
+// The intervals have to come before the break. In "9-5 less 30 lunch 12-1", the "12-1" isn't work.
+fn read_shift(edit tokens: Tokens, today: Weekday) -> Shift fails Unreadable {
+  var kind = read_kind(edit tokens, :unstated)
+  var spans: List<Span> = [read_span(edit tokens, today)]
+  loop {
+    _ = tokens.accept(separators)
+    if not (tokens.peek() is some(word) and can_begin_time(word)) { break }
+    spans.push(read_span(edit tokens, today))
+  }
+
+  kind = read_kind(edit tokens, kind)
+  var deductions: List<Minutes> = [0]
+  if tokens.accept(["less", "minus"]) {
+    deductions = read_length(edit tokens, :break_length)
+    _ = tokens.accept(["break", "lunch", "dinner", "tea", "meal"])
+    _ = tokens.accept([","])
+  }
+
+  Shift { spans, kind: read_kind(edit tokens, kind), deductions }
+}
+
+// Reads "days" or "nights", unless the cell has already said which.
+fn read_kind(edit tokens: Tokens, known: ShiftKind) -> ShiftKind {
+  if known != :unstated { return known }
+  kind = tokens.next_as(parse_kind) else return :unstated
+  _ = tokens.accept(["shift"])
+  _ = tokens.accept([","])
+  kind
+}
+
+table parse_kind(word: Str) -> ShiftKind? {
+  "day" or "days"                    => :days
+  "night" or "nights" or "overnight" => :nights
+  else                               => none
+}
+
+fn read_span(edit tokens: Tokens, today: Weekday) -> Span fails Unreadable {
+  from = read_time(edit tokens, today)
+  if not tokens.accept(["-", "to", "till", "til", "until"]) { fail tokens.unreadable() }
+  Span { from, to: read_time(edit tokens, today) }
+}
+
+fn can_begin_time(word: Str) -> Bool {
+  parse_digits(word) is not none
+    or parse_named_time(word) is not none
+    or parse_weekday(word) is not none
+}
+
+fn read_time(edit tokens: Tokens, today: Weekday) -> TypedTime fails Unreadable {
+  day = tokens.next_as(parse_weekday).map(named => Int(today.days_until(named)))
+  if tokens.next_as(parse_named_time) is some(minute) {
+    return TypedTime { minute, is_marked: true, day }
+  }
+
+  digits = tokens.next_as(parse_digits) else fail tokens.unreadable()
+  if tokens.next_as(word => marked_minute(digits, word)) is some(minute) {
+    return TypedTime { minute, is_marked: true, day }
+  }
+
+  // 24:00 is the end of its day, and not the beginning.
+  if digits.hour == 24 {
+    return TypedTime { minute: 0, is_marked: true, day: (day else 0) + 1 }
+  }
+
+  is_marked = digits.has_leading_zero or digits.hour > 12
+  minute = digits.hour * 60 + digits.minute
+  TypedTime { minute: if is_marked { minute } else { minute % half_day }, is_marked, day }
+}
+
+data Digits { hour: Size, minute: Size, has_leading_zero: Bool } where hour <= 24 and minute < 60
+
+// Reads "9", "930", "0930", "9:30" or "9.30". It leaves "9.5", which could be 9:30 or 9:50.
+fn parse_digits(word: Str) -> Digits? {
+  (hour, minute): (Int, Int) = match try parse_number(word) {
+    :bare(n) if word.size <= 2 => (n, 0)
+    :bare(n) if word.size <= 4 => (n / 100, n % 100)
+    :colon(h, m) | :hundredths(h, m) if not word.starts_with(".") => (h, m)
+    else => return none
+  }
+
+  if minute >= 60 or hour * 60 + minute > minutes_per_day { return none }
+  Digits { hour, minute, has_leading_zero: word.starts_with("0") }
+}
+
+// Returns none unless `mark` is a mark that can follow these digits.
+fn marked_minute(digits: Digits, mark: Str) -> MinuteOfDay? {
+  in_morning = digits.hour % 12 * 60 + digits.minute
+  match mark {
+    "am" | "a" if digits.hour <= 12 => in_morning
+    "pm" | "p" if 1 <= digits.hour <= 23 => in_morning + half_day
+    else => if digits.hour == 12 and digits.minute == 0 { parse_named_time(mark) } else { none }
+  }
+}
+
+table parse_named_time(word: Str) -> MinuteOfDay? {
+  "midnight"         => 0
+  "noon" or "midday" => half_day
+  else               => none
+}
+
+table parse_weekday(word: Str) -> Weekday? {
+  "mon" or "monday"                        => :monday
+  "tue" or "tues" or "tuesday"             => :tuesday
+  "wed" or "weds" or "wednesday"           => :wednesday
+  "thu" or "thur" or "thurs" or "thursday" => :thursday
+  "fri" or "friday"                        => :friday
+  "sat" or "saturday"                      => :saturday
+  "sun" or "sunday"                        => :sunday
+  else                                     => none
+}

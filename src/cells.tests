@@ -1,0 +1,66 @@
+// Shows a time that isn't marked with a ?, and a named day with a +.
+fn time_text(time: TypedTime) -> Text {
+  mark = if time.is_marked { "" } else { "?" }
+  day = time.day.map(days => "+{days}") else ""
+  "{time.minute / 60}:{(time.minute % 60).zero_pad(2)}{mark}{day}"
+}
+
+fn parsed(typed: Str) -> Text {
+  cell = parse_cell(typed, :monday) catch e { return "unreadable at {e.near else "the end"}" }
+  :shift(shift) = cell else return "{cell}"
+  spans = shift.spans.map(span => "{time_text(span.from)}-{time_text(span.to)}").join(" ")
+  kind = if shift.kind == :unstated { "" } else { " {shift.kind.name}" }
+  less = if shift.deductions == [0] { "" } else { " less {shift.deductions}" }
+  "{spans}{kind}{less}"
+}
+
+test parsed {
+  "9-1, 2-530"                    => "9:00?-1:00? 2:00?-5:30?"
+  "10-6 nights less 30"           => "10:00?-6:00? nights less [30, 1800]"
+  "9 to 12.30 & 1:15 till 5 9-10" => "9:00?-0:30? 1:15?-5:00? 9:00?-10:00?"
+  "Day shift 7-3, minus 1h lunch" => "7:00?-3:00? days less [60]"
+  "10-6 less 45m, nights"         => "10:00?-6:00? nights less [45]"
+  "9a-5 P.M."                     => "9:00-17:00"
+  "12am-12pm"                     => "0:00-12:00"
+  "12 noon-midnight"              => "12:00-0:00"
+  "0900-1730"                     => "9:00-17:30"
+  "1000-1130"                     => "10:00?-11:30?"
+  "0-09:00pm"                     => "0:00-21:00"
+  "16:00-24:00"                   => "16:00-0:00+1"
+  "Mon 10pm-Tue 6"                => "22:00+0-6:00?+1"
+}
+
+test "cells that have no times" {
+  expect parse_cell(" \t", :friday) == :blank
+  expect parse_cell(each("OFF", "rest", "-"), :friday) == :off
+  expect parse_cell(each("same as Mon", "as monday"), :friday) == :same_as(:monday)
+  expect parse_cell(each("ditto", "\"", "same", "same as above"), :friday) == :ditto
+}
+
+test "what isn't understood is refused, and never skipped" {
+  for (typed, near) in [
+    ("sick", "sick"),
+    ("9", "the end"),
+    ("9-5, 6", "the end"),
+    ("9-5 30", "30"),
+    ("9-5 1/2", "/"),
+    ("9.5-5", "9.5"),
+    (".30-5", ".30"),
+    ("9-575", "575"),
+    ("9-2401", "2401"),
+    ("9-13am", "am"),
+    ("9-3 noon", "the end"),
+    ("9-5 lunch 12-1", "lunch"),
+    ("9-5 less lunch", "lunch"),
+    ("9-5 less 12-1", "-"),
+    ("9-5 less 30 lunch 12-1", "12"),
+    ("9-5 less 30 less 15", "less"),
+    ("days 9-5 nights", "nights"),
+    ("nights", "the end"),
+    ("off 9-5", "9"),
+    ("same as Mon less 30", "less"),
+    ("same as last week", "last"),
+  ] {
+    expect parsed(typed) == "unreadable at {near}"
+  }
+}
