@@ -1,0 +1,68 @@
+// Judges one day's reading by the shift limits and that day's stated total.
+
+import ./cells { Shift }
+import ./lengths { Minutes }
+import ./readings { Reading }
+
+// A range of minutes, which includes both ends.
+pub data Bounds { least: Minutes, most: Minutes } where least <= most
+
+fn Bounds.allows(self, minutes: Int) -> Bool { @least <= minutes <= @most }
+
+// What a shift can look like at this workplace, in minutes. Starts count from the midnight that
+// begins the cell's day.
+pub data Limits {
+  // When a shift may start if its cell has no am, pm, 24-hour time, "days" or "nights".
+  unmarked_start: Bounds,
+  // When a shift may start if its cell says "days".
+  day_start: Bounds,
+  // When a shift may start if its cell says "nights". From 1440 on, that's the next morning.
+  night_start: Bounds,
+  // From a shift's first start to its last end, breaks included.
+  longest_span: Minutes,
+  // The time worked in one shift.
+  worked: Bounds,
+  // The length of a "less …", other than 0.
+  deducted: Bounds,
+  // From the end of one day's shift to the start of a later day's.
+  shortest_rest: Minutes,
+}
+
+// What became of a reading. If it breaks several rules, this is the first of them.
+pub type Verdict =
+  | possible
+  | start_outside_limits
+  | span_too_long
+  | break_outside_limits
+  | worked_outside_limits
+  | day_total_differs
+
+// Returns the starts that a cell's words allow, or none if the marks on its times are to decide.
+pub fn start_bounds(shift: Shift, limits: Limits) -> Bounds? {
+  match shift.kind {
+    :days => limits.day_start
+    :nights => limits.night_start
+    :unstated => {
+      has_mark = shift.spans.any(span => span.from.is_marked or span.to.is_marked)
+      if has_mark { none } else { limits.unmarked_start }
+    }
+  }
+}
+
+// `totals` is what the day's stated total can mean, and is empty if there isn't one. The limits are
+// for shifts, so a day off only has to agree with its total.
+pub fn judge(reading: Reading, starts: Bounds?, totals: [Minutes], limits: Limits) -> Verdict {
+  if not reading.intervals.is_empty() {
+    start = reading.intervals[0].start
+    end = reading.intervals[reading.intervals.size - 1].end
+    if starts is some(bounds) and not bounds.allows(start) { return :start_outside_limits }
+    if end - start > limits.longest_span { return :span_too_long }
+    if reading.deducted > 0 and not limits.deducted.allows(reading.deducted) {
+      return :break_outside_limits
+    }
+
+    if not limits.worked.allows(reading.worked) { return :worked_outside_limits }
+  }
+
+  if totals.is_empty() or totals.has(reading.worked) { :possible } else { :day_total_differs }
+}
