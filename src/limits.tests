@@ -1,6 +1,6 @@
 import ./cells { parse_cell }
 import ./readings { day_off, plausible_readings }
-import ./workplaces { office }
+import ./samples { office }
 
 fn verdicts(typed: Str, totals: [Minutes] = []) -> List<Verdict> {
   :shift(shift) = parse_cell(typed, :monday) else panic("not a shift")

@@ -1,0 +1,27 @@
+// Limits and sheets that several files of tests use.
+
+import ./clock { Weekday }
+import ./limits { Bounds, Limits }
+import ./sheets { Entry, Sheet }
+
+// A cell with no marks is a shift that starts from 6am up to 6pm.
+pub const office = Limits {
+  unmarked_start: Bounds { least: 6 * 60, most: 18 * 60 - 1 },
+  day_start: Bounds { least: 4 * 60, most: 16 * 60 - 1 },
+  night_start: Bounds { least: 16 * 60, most: 28 * 60 - 1 },
+  longest_span: 14 * 60,
+  worked: Bounds { least: 60, most: 13 * 60 },
+  deducted: Bounds { least: 5, most: 2 * 60 },
+  shortest_rest: 8 * 60,
+}
+
+// Each line is a cell, with its total after an = if it has one. The rest of the week is blank.
+pub fn sheet_of(lines: [Str], total: Str = "", first_day: Weekday = :monday) -> Sheet {
+  var entries = [Entry { cell: [] }; 7]
+  for day, line in lines {
+    (cell, day_total) = line.cut('=')
+    entries[day] = Entry { cell: cell.bytes, total: (day_total else "").bytes }
+  }
+
+  Sheet { first_day, entries, total: total.bytes }
+}
