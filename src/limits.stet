@@ -36,6 +36,8 @@ pub type Verdict =
   | break_outside_limits
   | worked_outside_limits
   | day_total_differs
+  // The week can be read, but not with this reading of this day.
+  | clashes_with_week
 
 // Returns the starts that a cell's words allow, or none if the marks on its times are to decide.
 pub fn start_bounds(shift: Shift, limits: Limits) -> Bounds? {

@@ -15,6 +15,19 @@ pub const office = Limits {
   shortest_rest: 8 * 60,
 }
 
+const any_minutes = Bounds { least: 0, most: 72 * 60 }
+
+// These rule out nothing but shifts that overlap.
+pub const anything = Limits {
+  unmarked_start: any_minutes,
+  day_start: any_minutes,
+  night_start: any_minutes,
+  longest_span: 24 * 60,
+  worked: any_minutes,
+  deducted: any_minutes,
+  shortest_rest: 0,
+}
+
 // Each line is a cell, with its total after an = if it has one. The rest of the week is blank.
 pub fn sheet_of(lines: [Str], total: Str = "", first_day: Weekday = :monday) -> Sheet {
   var entries = [Entry { cell: [] }; 7]
