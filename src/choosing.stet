@@ -11,7 +11,7 @@ pub data Candidate { reading: Reading, verdict: Verdict }
 pub data Choice { candidates: List<Candidate>, chosen: Reading? }
 
 // Why the week as a whole has no reading.
-pub type Obstacle = unreadable_total | stuck(DayIndex) | total_differs(List<Int>)
+pub type Obstacle = unreadable_total | stuck(DayIndex) | total_differs(List<Size>)
 
 pub data Decision { days: List<Choice>, obstacle: Obstacle? } where days.size == 7
 

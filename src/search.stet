@@ -31,12 +31,12 @@ pub type Outcome =
   // None of this day's choices can follow the days before it.
   | stuck(DayIndex)
   // The days fit together, but only to make these other totals.
-  | total_differs(List<Int>)
+  | total_differs(List<Size>)
 
 data Progress {
   // When the next shift may start, from the beginning of the week.
   free_from: Int,
-  worked: Int,
+  worked: Size,
   // The choice of each day that another day repeats. The others stay `no_work`.
   repeated: [Outline; 7],
 }

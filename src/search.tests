@@ -109,7 +109,8 @@ test "the search agrees with trying every combination" (seed: u32) {
         expect possible[day] == Set.of(solutions.map(week => week[day]))
       }
     }
-    :total_differs(others) => expect solutions.is_empty() and Set.of(others) == Set.of(sums)
+    :total_differs(others) =>
+      expect solutions.is_empty() and Set.of(others.map(other => Int(other))) == Set.of(sums)
     :stuck(day) => {
       expect all_weeks(puzzle.slots[..day]).any(week => fits_together(puzzle, week))
       expect not all_weeks(puzzle.slots[..day + 1]).any(week => fits_together(puzzle, week))

@@ -1,0 +1,141 @@
+// Works out what to ask about a week that isn't settled.
+
+import ./choosing { Choice, Decision, Obstacle }
+import ./clock { DayIndex, Weekday }
+import ./lengths { length_text }
+import ./sheets { Sheet, Stated, StatedWeek }
+import ./tokens { Unreadable }
+
+pub type Topic =
+  | unreadable_cell
+  | unreadable_total
+  // A "same as" or a ditto doesn't point to an earlier cell that's filled in.
+  | bad_reference
+  // The times don't fit in 24 hours, or the break leaves no work.
+  | impossible_times
+  | outside_limits
+  | day_total_differs
+  // A shift can't follow the days before it.
+  | clashing_days
+  | week_total_differs
+  | several_readings
+
+// `day` is none for a question about the week's total.
+pub data Question { day: Weekday?, topic: Topic, text: Text }
+
+pub fn questions_for(sheet: Sheet, stated: StatedWeek, decision: Decision) -> List<Question> {
+  var questions = List<Question>()
+  for day in 0..7 {
+    weekday = sheet.first_day.plus(day)
+    if cell_question(sheet, day, stated.days[day], decision) is some((topic, text)) {
+      questions.push(Question { day: weekday, topic, text })
+    }
+
+    if stated.days[day].total.fault is some(fault) {
+      questions.push(total_question(weekday, sheet.entries[day].total, fault))
+    }
+  }
+
+  if stated.total.fault is some(fault) { questions.push(total_question(none, sheet.total, fault)) }
+  if decision.obstacle is some(obstacle)
+      and week_question(sheet, obstacle, decision) is some(question) {
+    questions.push(question)
+  }
+
+  questions
+}
+
+fn count_left(choice: Choice) -> Int { choice.candidates.count(each => each.verdict == :possible) }
+
+fn cell_question(
+  sheet: Sheet,
+  day: DayIndex,
+  stated: Stated,
+  decision: Decision,
+) -> (Topic, Text)? {
+  cell = quoted(sheet.entries[day].cell)
+  match stated.cell_fault {
+    some(:unreadable(fault)) => {
+      return (:unreadable_cell, "{cell} {unreadable_text(fault)}. What were the hours?")
+    }
+    some(:bad_reference) => {
+      return (
+        :bad_reference,
+        "{cell} doesn't point to an earlier day that's filled in. What were the hours?",
+      )
+    }
+    none => {}
+  }
+
+  choice = decision.days[day]
+  left = count_left(choice)
+  if left == 1 { return none }
+
+  // The answer about the day that's repeated will do for this one too.
+  if stated.same_as is some(source) and count_left(decision.days[source]) == left { return none }
+
+  if left > 1 {
+    return (:several_readings, "{cell} can be read in {left} ways. Which is right?")
+  }
+
+  if choice.candidates.is_empty() {
+    return (
+      :impossible_times,
+      "{cell} doesn't fit in 24 hours, or its break leaves no work. What were the hours?",
+    )
+  }
+
+  within_limits = choice.candidates.filter(each => each.verdict == :day_total_differs)
+  if within_limits.is_empty() {
+    return (:outside_limits, "{cell} has no reading within the shift limits. What were the hours?")
+  }
+
+  lengths = alternatives(within_limits.map(each => each.reading.worked))
+  total = quoted(sheet.entries[day].total)
+  (:day_total_differs, "{cell} comes to {lengths}, but its total says {total}. Which is right?")
+}
+
+fn total_question(day: Weekday?, typed: [u8], fault: Unreadable) -> Question {
+  text = "The total {quoted(typed)} {unreadable_text(fault)}. What should it be?"
+  Question { day, topic: :unreadable_total, text }
+}
+
+// Returns none if the obstacle is one day's own, and so has been asked about.
+fn week_question(sheet: Sheet, obstacle: Obstacle, decision: Decision) -> Question? {
+  match obstacle {
+    :unreadable_total => none
+    :stuck(day) => {
+      if count_left(decision.days[day]) == 0 { return none }
+      cell = quoted(sheet.entries[day].cell)
+      text = "{cell} starts too soon after an earlier shift, or can't match the day that it repeats. What were the hours?"
+      Question { day: sheet.first_day.plus(day), topic: :clashing_days, text }
+    }
+    :total_differs(others) => {
+      text = "The days come to {alternatives(others)}, but the total says {quoted(sheet.total)}. Which is right?"
+      Question { day: none, topic: :week_total_differs, text }
+    }
+  }
+}
+
+fn unreadable_text(fault: Unreadable) -> Text {
+  word = fault.near else return "stops short"
+  "can't be read at {quoted(word)}"
+}
+
+fn alternatives(lengths: [Size]) -> Text {
+  var distinct = lengths.sorted()
+  distinct.dedup()
+  distinct.map(minutes => length_text(minutes)).join(" or ")
+}
+
+// Shows typed text on one line, so that a cell can't pass for other lines of a timesheet.
+pub fn quoted(typed: [u8]) -> Text {
+  var text = "\""
+  for char in typed.trim().utf8_lossy().chars {
+    text.push_char(
+      if char.is_space() { ' ' } else if char.is_unsafe_to_print() { '\u{fffd}' } else { char }
+    )
+  }
+
+  text + "\""
+}

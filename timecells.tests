@@ -1,0 +1,87 @@
+import ./src/samples { anything, office, sheet_of }
+
+fn asked(lines: [Str], total: Str = "") -> List<Text> {
+  read_week(sheet_of(lines, total), office).questions.map(question => {
+    "{question.day?.short else "Week"} {question.topic.name}: {question.text}"
+  })
+}
+
+test "the spec's examples make a settled week" {
+  sheet = sheet_of(["9-1, 2-530 = 7.5", "same as Mon", "10-6 nights less 30"], "22:30")
+  week = read_week(sheet, office)
+  expect week.questions.is_empty() and week.worked == 1350
+
+  monday = week.days[0].chosen else panic("Monday isn't chosen")
+  expect monday.intervals == [Interval { start: 540, end: 780 }, Interval { start: 840, end: 1050 }]
+  expect monday.breaks == [Interval { start: 780, end: 840 }]
+  expect week.days[0].candidates.size == 8
+  expect week.days[1].chosen == monday
+  expect week.days[2].chosen == Reading {
+    intervals: [Interval { start: 1320, end: 1800 }],
+    breaks: [],
+    deducted: 30,
+    worked: 450,
+  }
+}
+
+test "a blank week is settled, with no hours" {
+  expect read_week(sheet_of([]), anything).worked == 0
+}
+
+test "each of a day's problems has its own question" {
+  for (line, question) in [
+    ("sick", `unreadable_cell: "sick" can't be read at "sick". What were the hours?`),
+    ("9-", `unreadable_cell: "9-" stops short. What were the hours?`),
+    ("9-5 = 8ish", `unreadable_total: The total "8ish" can't be read at "ish". What should it be?`),
+    (
+      "as Fri",
+      `bad_reference: "as Fri" doesn't point to an earlier day that's filled in. What were the hours?`,
+    ),
+    (
+      "9am-5pm less 9h",
+      `impossible_times: "9am-5pm less 9h" doesn't fit in 24 hours, or its break leaves no work. What were the hours?`,
+    ),
+    (
+      "6am-11pm",
+      `outside_limits: "6am-11pm" has no reading within the shift limits. What were the hours?`,
+    ),
+    (
+      "7-8 = 12",
+      `day_total_differs: "7-8" comes to 1h or 13h, but its total says "12". Which is right?`,
+    ),
+    ("= 8", `day_total_differs: "" comes to 0m, but its total says "8". Which is right?`),
+    ("7-8", `several_readings: "7-8" can be read in 2 ways. Which is right?`),
+  ] {
+    expect asked([line]) == ["Mon {question}"]
+    expect read_week(sheet_of([line]), office).worked is none
+  }
+}
+
+test "so has each of a week's" {
+  expect asked(["9-5"], "forty")
+    == [`Week unreadable_total: The total "forty" can't be read at "forty". What should it be?`]
+  expect asked(["9-5", "9-5"], "16.5")
+    == [`Week week_total_differs: The days come to 16h, but the total says "16.5". Which is right?`]
+  expect asked(["10-6 nights", "9-5"]) == [
+    `Tue clashing_days: "9-5" starts too soon after an earlier shift, or can't match the day that it repeats. What were the hours?`,
+  ]
+}
+
+fn topics(lines: [Str]) -> List<(Weekday?, Topic)> {
+  read_week(sheet_of(lines), office).questions.map(question => (question.day, question.topic))
+}
+
+test "all the problems are asked about at once" {
+  expect topics(["sick", "7-8", "9-5 = 7"]) == [
+    (:monday, :unreadable_cell),
+    (:tuesday, :several_readings),
+    (:wednesday, :day_total_differs),
+  ]
+}
+
+test "a repeated day is asked about only for a problem of its own" {
+  expect topics(["7-8", "ditto"]) == [(:monday, :several_readings)]
+  expect topics(["sick", "ditto", "ditto"]) == [(:monday, :unreadable_cell)]
+  expect topics(["9-5", "ditto = 7"]) == [(:tuesday, :day_total_differs)]
+  expect topics(["7-8 = 1", "ditto = 13"]) == [(:tuesday, :clashing_days)]
+}
