@@ -1,4 +1,6 @@
-import ./src/samples { anything, office, sheet_of }
+import ./clock { Interval }
+import ./questions { Topic }
+import ./samples { anything, office, sheet_of }
 
 fn asked(lines: [Str], total: Str = "") -> List<Text> {
   read_week(sheet_of(lines, total), office).questions.map(question => {

@@ -1,0 +1,93 @@
+import ./samples { anything, office, sheet_of }
+import ./weeks { read_week }
+
+fn written(lines: [Str], total: Str = "") -> Text {
+  sheet = sheet_of(lines, total)
+  write_timesheet(sheet, read_week(sheet, office))
+}
+
+test "a settled week shows each day beside what was typed" {
+  lines = [
+    "9-1, 2-530 = 7.5",
+    "same as Mon",
+    "10-6 nights less 30",
+    "off",
+    "12-8 nights",
+    "",
+    "noon-1205 1-5",
+  ]
+  expect written(lines, "34:35") == """
+    READY FOR APPROVAL
+
+    Mon     7h30m  9:00am to 1:00pm, 2:00pm to 5:30pm
+                   typed "9-1, 2-530", total "7.5"
+    Tue     7h30m  9:00am to 1:00pm, 2:00pm to 5:30pm
+                   typed "same as Mon"
+    Wed     7h30m  10:00pm to Thu 6:00am less 30m
+                   typed "10-6 nights less 30"
+    Thu        0m  off
+                   typed "off"
+    Fri        8h  Sat 12:00am to Sat 8:00am
+                   typed "12-8 nights"
+    Sat        0m  off
+    Sun     4h05m  12:00pm to 12:05pm, 1:00pm to 5:00pm
+                   typed "noon-1205 1-5"
+
+    Week   34h35m  typed total "34:35"
+
+    """
+}
+
+test "an unsettled week shows what each day could be, or why it can't" {
+  expect written(["7-8", "9am-5 = 7", "sick"]) == """
+    NOT READY FOR APPROVAL
+
+    Mon         ?  typed "7-8"
+                   could be 7:00am to 8:00am (1h)
+                   could be 7:00am to 8:00pm (13h)
+    Tue         ?  typed "9am-5", total "7"
+                   not 9:00am to 5:00pm (8h): the day's total differs
+                   not 9:00am to Wed 5:00am (20h): too long from start to end
+    Wed         ?  typed "sick"
+    Thu         ?  blank
+                   on hold: off (0m)
+    Fri         ?  blank
+                   on hold: off (0m)
+    Sat         ?  blank
+                   on hold: off (0m)
+    Sun         ?  blank
+                   on hold: off (0m)
+
+    Week        ?
+
+    Questions
+    Mon   "7-8" can be read in 2 ways. Which is right?
+    Tue   "9am-5" comes to 8h, but its total says "7". Which is right?
+    Wed   "sick" can't be read at "sick". What were the hours?
+
+    """
+}
+
+test "a cell can't add lines or terminal codes to the timesheet" {
+  text = written(["x\nWeek  80h\r\u{1b}[2J\u{202e}\u{2028}"])
+  expect text.lines().size == written(["x"]).lines().size
+  expect text.chars.all(char => char == '\n' or not char.is_unsafe_to_print())
+}
+
+type Hour = Int where 1 <= it <= 12
+type Minute = Int where 0 <= it < 60
+type Spans = List<(Hour, Minute, Hour)> where 1 <= it.size <= 3
+
+test "an explicit cell has the reading that it was written from, and no other" (
+  spans: Spans,
+  less: Minute,
+  today: Weekday,
+) {
+  times = spans.map(((from, minute, to)) => "{from}:{minute.zero_pad(2)}-{to}").join(", ")
+  typed = "{times} nights less {less}"
+  for candidate in read_week(sheet_of([typed], first_day: today), anything).days[0].candidates {
+    cell = explicit_cell(candidate.reading, today)
+    again = read_week(sheet_of([cell], first_day: today), anything).days[0]
+    expect again.candidates.size == 1 and again.chosen == candidate.reading
+  }
+}
