@@ -1,0 +1,28 @@
+#!/bin/sh
+# Builds the library for C, and runs the caller and its tests. It runs in the package's folder.
+set -e
+
+stet build --lib c timecells.stet -o dist/c
+
+build() {
+  cc -O2 -Wall -Wextra -Werror -iquote dist/c "hosts/c/$1.c" dist/c/timecells_rt.c \
+    dist/c/libtimecells.a -pthread -o "dist/$1"
+}
+
+# Runs the caller on standard input, and fails unless it exits with the given status.
+run_payroll() {
+  status=0
+  dist/payroll > dist/printed.txt 2>&1 || status=$?
+  [ "$status" = "$1" ] || { echo "payroll exited with $status, not $1"; exit 1; }
+}
+
+build payroll
+
+run_payroll 0 < hosts/c/settled.txt
+diff hosts/c/settled.expected dist/printed.txt
+
+run_payroll 1 < hosts/c/unsettled.txt
+diff hosts/c/unsettled.expected dist/printed.txt
+
+printf 'Mon: 9-5\nMon: 9-6\n' | run_payroll 2
+grep -q 'line 2 needs its own label' dist/printed.txt
