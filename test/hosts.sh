@@ -16,6 +16,9 @@ run_payroll() {
   [ "$status" = "$1" ] || { echo "payroll exited with $status, not $1"; exit 1; }
 }
 
+build api_test
+dist/api_test
+
 build payroll
 
 run_payroll 0 < hosts/c/settled.txt

@@ -1,0 +1,130 @@
+// Tests what only the built library shows: its structs as C sees them, and the largest inputs.
+#include <stdio.h>
+#include <stdlib.h>
+#include <string.h>
+#include "timecells.h"
+
+#define EXPECT(condition) \
+  do { \
+    if (!(condition)) { \
+      printf("api_test.c:%d: FAILED: %s\n", __LINE__, #condition); \
+      exit(1); \
+    } \
+  } while (0)
+
+enum { HOUR = 60, DAY = 24 * HOUR };
+
+// These rule out nothing but shifts that overlap, and so leave the most to search.
+static const timecells_Limits anything = {
+  .unmarked_start = {0, 3 * DAY},
+  .day_start = {0, 3 * DAY},
+  .night_start = {0, 3 * DAY},
+  .longest_span = DAY,
+  .worked = {0, DAY},
+  .deducted = {0, DAY},
+  .shortest_rest = 0,
+};
+
+static timecells_Bytes bytes(const char *text) {
+  return (timecells_Bytes){(const uint8_t *)text, strlen(text)};
+}
+
+static timecells_Sheet sheet_with(const char *first_cell) {
+  timecells_Sheet sheet = {.first_day = timecells_Weekday_sunday};
+  sheet.entries.data[0].cell = bytes(first_cell);
+  return sheet;
+}
+
+static void test_a_question_is_answered_with_an_explicit_cell(void) {
+  timecells_Sheet sheet = sheet_with("10-2, 230-6");
+  sheet.total = bytes("7.5");
+  timecells_Week week = timecells_read_week(&sheet, &anything);
+  EXPECT(!week.worked.is_some && !week.days.data[0].chosen.is_some && week.questions.size == 1);
+  EXPECT(week.questions.data[0].topic == timecells_Topic_several_readings);
+  EXPECT(week.questions.data[0].day.value == timecells_Weekday_sunday);
+
+  const timecells_Candidate *night = &week.days.data[0].candidates.data[4];
+  EXPECT(night->verdict == timecells_Verdict_possible);
+  timecells_Text answer = timecells_explicit_cell(&night->reading, week.days.data[0].weekday);
+  timecells_drop_Week(&week);
+
+  sheet.entries.data[0].cell = (timecells_Bytes){(const uint8_t *)answer.data, answer.size};
+  week = timecells_read_week(&sheet, &anything);
+  timecells_drop_Text(&answer);
+  EXPECT(week.worked.is_some && week.worked.value == 450 && week.questions.size == 0);
+
+  const timecells_Reading *reading = &week.days.data[0].chosen.value;
+  EXPECT(reading->intervals.size == 2 && reading->intervals.data[0].start == 22 * HOUR);
+  EXPECT(reading->breaks.size == 1 && reading->breaks.data[0].start == 26 * HOUR);
+  timecells_drop_Week(&week);
+}
+
+static void expect_one_question(const char *cell, timecells_Topic topic) {
+  timecells_Sheet sheet = sheet_with(cell);
+  timecells_Week week = timecells_read_week(&sheet, &anything);
+  EXPECT(week.questions.size == 1 && week.questions.data[0].topic == topic);
+  timecells_Text timesheet = timecells_write_timesheet(&sheet, &week);
+  timecells_drop_Text(&timesheet);
+  timecells_drop_Week(&week);
+}
+
+static void test_bad_limits_stop_the_call(void) {
+  timecells_Sheet sheet = sheet_with("9-5");
+  timecells_Limits backwards = anything;
+  backwards.worked = (timecells_Bounds){.least = 2, .most = 1};
+  timecells_Heap heap = {0};
+  EXPECT(timecells_TRY(&heap, timecells_read_week(&sheet, &backwards)) != timecells_RETURNED);
+  timecells_free_heap(&heap);
+}
+
+static void test_a_megabyte_cell(void) {
+  enum { SIZE = 1 << 20 };
+  static char cell[SIZE + 1];
+  for (int at = 0; at < SIZE; at += 4) memcpy(cell + at, "1-2,", 4);
+  expect_one_question(cell, timecells_Topic_impossible_times);
+}
+
+// 720 intervals of a minute give the most readings that a cell can have, since any of its times can
+// still jump by 12 hours.
+static void test_the_most_readings(void) {
+  static char cell[720 * 16];
+  int size = 0;
+  for (int minute = 0; minute < 720; minute++) {
+    size += sprintf(cell + size, "%d:%02d-%d:%02d ", minute / 60 + 1, minute % 60,
+                    (minute + 1) / 60 % 12 + 1, (minute + 1) % 60);
+  }
+  strcpy(cell + size, "nights less 1");
+
+  timecells_Sheet sheet = sheet_with(cell);
+  timecells_Week week = timecells_read_week(&sheet, &anything);
+  EXPECT(week.days.data[0].candidates.size == 3 * 1440 * 2 && week.questions.size == 1);
+  timecells_drop_Week(&week);
+}
+
+// Each day has 18 outlines or more, which is over 600 million combinations.
+static void test_the_widest_search(void) {
+  const char *cells[7] = {
+    "1-2 3-4 nights less 101",  "1-2 3-5 nights less 102", "1-2 3-6 nights less 1.30",
+    "1-2 3-7 nights less 2",    "1-2 3-8 nights less 3",   "1-2 3-9 nights less 4",
+    "1-2 3-10 nights less 5",
+  };
+  const char *repeats[3] = {"same as Sun", "same as Mon", "same as Tue"};
+  for (int repeated = 0; repeated <= 3; repeated++) {
+    timecells_Sheet sheet = sheet_with("");
+    for (int day = 0; day < 7; day++) {
+      sheet.entries.data[day].cell = bytes(6 - day < repeated ? repeats[6 - day] : cells[day]);
+    }
+    timecells_Week week = timecells_read_week(&sheet, &anything);
+    EXPECT(week.questions.size == (size_t)(7 - repeated));
+    timecells_drop_Week(&week);
+  }
+}
+
+int main(void) {
+  test_a_question_is_answered_with_an_explicit_cell();
+  expect_one_question("9\x96" "5", timecells_Topic_unreadable_cell);  // A dash in Windows-1252.
+  test_bad_limits_stop_the_call();
+  test_a_megabyte_cell();
+  test_the_most_readings();
+  test_the_widest_search();
+}
