@@ -4,6 +4,8 @@
 // need to know of the earlier ones is a small Progress, and many combinations share one. So the
 // search goes forward through the week collecting those, and then back to see which lead to an end.
 
+part proofs/search
+
 import ./clock { DayIndex, Time, minutes_per_day }
 import ./lengths { Minutes }
 
@@ -23,7 +25,33 @@ pub data Puzzle {
   shortest_rest: Minutes,
   // What the week's stated total can mean. It's empty if there isn't one.
   totals: List<Minutes>,
-} where slots.size == 7
+}
+  where slots.size == 7,
+    every day, slot in slots {
+      if slot.same_as is some(source) { source < day }
+    }
+
+// Whether these choices for the week's first days can stand together.
+pub spec fn fits(puzzle: Puzzle, week: [Outline]) -> Bool {
+  week.size <= 7 and every day in 0..week.size {
+    puzzle.slots[day].choices.has(week[day])
+      and (if puzzle.slots[day].same_as is some(source) { week[source] == week[day] })
+      and every earlier in 0..day { has_rested(puzzle, week[earlier], day - earlier, week[day]) }
+  }
+}
+
+pub spec fn has_rested(puzzle: Puzzle, first: Outline, days_between: Int, second: Outline) -> Bool {
+  first.worked == 0
+    or second.worked == 0
+    or days_between * 1440 + second.start - first.end >= puzzle.shortest_rest
+}
+
+pub spec fn is_solution(puzzle: Puzzle, week: [Outline]) -> Bool {
+  week.size == 7
+    and fits(puzzle, week)
+    and (puzzle.totals.is_empty()
+      or any total in puzzle.totals { total == week.sum(outline => outline.worked) })
+}
 
 pub type Outcome =
   // For each day, the choices that are part of some solution.
@@ -44,9 +72,26 @@ data Progress {
 const beginning = Progress { free_from: 0, worked: 0, repeated: [no_work; 7] }
 
 pub fn solve(puzzle: Puzzle) -> Outcome {
+  claim if result is :solved(_) {
+    any week: List<Outline> { is_solution(puzzle, week) }
+  }
+
+  // No solution is overlooked.
+  claim if result is :solved(possible) { possible.size == 7 }
+  claim every week: List<Outline> {
+    if is_solution(puzzle, week) {
+      result is :solved(possible) and every day in 0..7 { possible[day].has(week[day]) }
+    }
+  }
+
   var layers: List<Set<Progress>> = [Set.of([beginning])]
+  proof witness(puzzle, [], beginning)
   for day in 0..7 {
+    invariant layers.size == day + 1
+    invariant every done in 0..=day { is_layer(puzzle, done, layers[done]) }
+
     next = advance(puzzle, day, layers[day])
+    proof advances(puzzle, day, layers[day], next)
     if next.is_empty() { return :stuck(day) }
     layers.push(next)
   }
@@ -54,13 +99,24 @@ pub fn solve(puzzle: Puzzle) -> Outcome {
   var live = layers[7].filter(
     end => puzzle.totals.is_empty() or puzzle.totals.any(total => total == end.worked)
   )
+  prove holds_solutions(puzzle, 7, live) by { ends(puzzle, layers[7], live) }
   if live.is_empty() {
     return :total_differs(Set.of(layers[7].map(end => end.worked)).keys().sorted())
   }
 
   var possible = List.filled(7, Set<Outline>())
   for day in reverse 0..7 {
-    (live, possible[day]) = retrace(puzzle, day, layers[day], live)
+    invariant possible.size == 7
+    invariant holds_solutions(puzzle, day, live)
+    invariant every week: List<Outline> {
+      if is_solution(puzzle, week) {
+        every later in day..7 { possible[later].has(week[later]) }
+      }
+    }
+
+    (leading, used) = retrace(puzzle, day, layers[day], live)
+    proof retraces(puzzle, day, layers[day], live, leading, used)
+    (live, possible[day]) = (leading, used)
   }
 
   :solved(possible)
@@ -68,6 +124,8 @@ pub fn solve(puzzle: Puzzle) -> Outcome {
 
 // Returns all that can follow from `before` by one more day.
 fn advance(puzzle: Puzzle, day: DayIndex, before: Set<Progress>) -> Set<Progress> {
+  claim is_advance(puzzle, day, before, result)
+
   var after = Set<Progress>()
   for progress in before {
     for choice in puzzle.slots[day].choices {
@@ -85,6 +143,8 @@ fn retrace(
   before: Set<Progress>,
   live: Set<Progress>,
 ) -> (Set<Progress>, Set<Outline>) {
+  claim is_retrace(puzzle, day, before, live, result.0, result.1)
+
   var leading = Set<Progress>(), used = Set<Outline>()
   for progress in before {
     for choice in puzzle.slots[day].choices {
@@ -100,6 +160,9 @@ fn retrace(
 
 // Returns none if `choice` can't follow the days before it.
 fn step(puzzle: Puzzle, day: DayIndex, before: Progress, choice: Outline) -> Progress? {
+  claim (result is not none) == is_allowed(puzzle, day, before, choice)
+  claim if result is some(next) { next == stepped(puzzle, day, before, choice) }
+
   if puzzle.slots[day].same_as is some(source) and before.repeated[source] != choice { return none }
 
   var after = before

@@ -1,0 +1,220 @@
+// Why the search overlooks no solution, and doesn't make one up.
+
+part of search
+
+spec fn is_allowed(puzzle: Puzzle, day: DayIndex, before: Progress, choice: Outline) -> Bool {
+  (if puzzle.slots[day].same_as is some(source) { before.repeated[source] == choice })
+    and (choice.worked == 0 or before.free_from <= day * 1440 + choice.start)
+}
+
+spec fn is_repeated(puzzle: Puzzle, day: Int) -> Bool {
+  any slot in puzzle.slots { slot.same_as is some(source) and source == day }
+}
+
+spec fn stepped(puzzle: Puzzle, day: DayIndex, before: Progress, choice: Outline) -> Progress {
+  var after = before
+  if choice.worked > 0 {
+    after.free_from = day * 1440 + choice.end + puzzle.shortest_rest
+
+    // A spec needs a value for every Progress. No real one comes near this bound.
+    after.worked = min(before.worked + choice.worked, 1 << 56)
+  }
+
+  if is_repeated(puzzle, day) { after.repeated[day] = choice }
+  after
+}
+
+// Where the first `days` choices of `week` lead.
+spec fn progress_of(puzzle: Puzzle, week: [Outline], days: Int) -> Progress {
+  if not (0 < days <= min(week.size, 7)) { return beginning }
+  stepped(puzzle, days - 1, progress_of(puzzle, week, days - 1), week[days - 1])
+}
+
+// A Progress has all that the rules ask about the days behind it.
+spec fn describes(puzzle: Puzzle, progress: Progress, week: [Outline]) -> Bool {
+  week.size <= 7
+    and progress.worked == week.sum(outline => outline.worked)
+    and progress.worked <= week.size * 6_000_000
+    and (every day in 0..week.size {
+      (if is_repeated(puzzle, day) { progress.repeated[day] == week[day] })
+        and (if week[day].worked > 0 { free_after(puzzle, week, day) <= progress.free_from })
+    })
+    and (progress.free_from == 0 or any day in 0..week.size {
+      week[day].worked > 0 and free_after(puzzle, week, day) == progress.free_from
+    })
+}
+
+spec fn free_after(puzzle: Puzzle, week: [Outline], day: Int) -> Int {
+  require 0 <= day < week.size
+
+  day * 1440 + week[day].end + puzzle.shortest_rest
+}
+
+proof fn one_more_day(puzzle: Puzzle, week: [Outline], before: Progress, choice: Outline) {
+  require week.size < 7, fits(puzzle, week), describes(puzzle, before, week)
+  require puzzle.slots[week.size].choices.has(choice)
+  claim fits(puzzle, week + [choice]) == is_allowed(puzzle, week.size, before, choice)
+  claim if is_allowed(puzzle, week.size, before, choice) {
+    describes(puzzle, stepped(puzzle, week.size, before, choice), week + [choice])
+  }
+}
+
+proof fn follows(puzzle: Puzzle, week: [Outline], days: Int) {
+  require fits(puzzle, week), 0 <= days <= week.size
+  claim describes(puzzle, progress_of(puzzle, week, days), week[..days])
+  claim if days < week.size {
+    is_allowed(puzzle, days, progress_of(puzzle, week, days), week[days])
+  }
+
+  decreases days
+
+  if days > 0 {
+    follows(puzzle, week, days - 1)
+    prove fits(puzzle, week[..days - 1])
+    one_more_day(puzzle, week[..days - 1], progress_of(puzzle, week, days - 1), week[days - 1])
+    prove week[..days - 1] + [week[days - 1]] == week[..days]
+  }
+
+  if days < week.size {
+    prove fits(puzzle, week[..days]) and fits(puzzle, week[..days + 1])
+    one_more_day(puzzle, week[..days], progress_of(puzzle, week, days), week[days])
+    prove week[..days] + [week[days]] == week[..days + 1]
+  }
+}
+
+spec fn is_advance(
+  puzzle: Puzzle,
+  day: DayIndex,
+  before: Set<Progress>,
+  after: Set<Progress>,
+) -> Bool {
+  (every progress in before {
+    every choice in puzzle.slots[day].choices {
+      if is_allowed(puzzle, day, progress, choice) {
+        after.has(stepped(puzzle, day, progress, choice))
+      }
+    }
+  })
+    and every next in after {
+      any progress in before {
+        any choice in puzzle.slots[day].choices {
+          is_allowed(puzzle, day, progress, choice)
+            and next == stepped(puzzle, day, progress, choice)
+        }
+      }
+    }
+}
+
+spec fn is_retrace(
+  puzzle: Puzzle,
+  day: DayIndex,
+  before: Set<Progress>,
+  live: Set<Progress>,
+  leading: Set<Progress>,
+  used: Set<Outline>,
+) -> Bool {
+  every progress in before {
+    every choice in puzzle.slots[day].choices {
+      if is_allowed(puzzle, day, progress, choice)
+          and live.has(stepped(puzzle, day, progress, choice)) {
+        leading.has(progress) and used.has(choice)
+      }
+    }
+  }
+}
+
+// Whether `set` has the progress that each solution has made after `days` days.
+spec fn holds_solutions(puzzle: Puzzle, days: Int, set: Set<Progress>) -> Bool {
+  every week: List<Outline> {
+    if is_solution(puzzle, week) { set.has(progress_of(puzzle, week, days)) }
+  }
+}
+
+spec fn is_reachable(puzzle: Puzzle, days: Int, progress: Progress) -> Bool {
+  any week: List<Outline> {
+    week.size == days and fits(puzzle, week) and describes(puzzle, progress, week)
+  }
+}
+
+spec fn is_layer(puzzle: Puzzle, days: Int, layer: Set<Progress>) -> Bool {
+  holds_solutions(puzzle, days, layer)
+    and every progress in layer { is_reachable(puzzle, days, progress) }
+}
+
+proof fn witness(puzzle: Puzzle, week: List<Outline>, progress: Progress) {
+  require fits(puzzle, week), describes(puzzle, progress, week)
+  claim is_reachable(puzzle, week.size, progress)
+}
+
+proof fn reaches(puzzle: Puzzle, day: DayIndex, before: Progress, choice: Outline) {
+  require is_reachable(puzzle, day, before), puzzle.slots[day].choices.has(choice)
+  require is_allowed(puzzle, day, before, choice)
+  claim is_reachable(puzzle, day + 1, stepped(puzzle, day, before, choice))
+
+  prove every week: List<Outline> {
+    if week.size == day and fits(puzzle, week) and describes(puzzle, before, week) {
+      is_reachable(puzzle, day + 1, stepped(puzzle, day, before, choice))
+    }
+  } by {
+    one_more_day(puzzle, week, before, choice)
+    witness(puzzle, week + [choice], stepped(puzzle, day, before, choice))
+  }
+}
+
+proof fn advances(puzzle: Puzzle, day: DayIndex, before: Set<Progress>, after: Set<Progress>) {
+  require is_layer(puzzle, day, before), is_advance(puzzle, day, before, after)
+  claim is_layer(puzzle, day + 1, after)
+
+  prove every week: List<Outline> {
+    if is_solution(puzzle, week) { after.has(progress_of(puzzle, week, day + 1)) }
+  } by {
+    follows(puzzle, week, day)
+  }
+
+  prove every progress in before {
+    every choice in puzzle.slots[day].choices {
+      if is_allowed(puzzle, day, progress, choice) {
+        is_reachable(puzzle, day + 1, stepped(puzzle, day, progress, choice))
+      }
+    }
+  } by {
+    reaches(puzzle, day, progress, choice)
+  }
+}
+
+proof fn ends(puzzle: Puzzle, last: Set<Progress>, live: Set<Progress>) {
+  require holds_solutions(puzzle, 7, last)
+  require every end in last {
+    if puzzle.totals.is_empty() or (any total in puzzle.totals { total == end.worked }) {
+      live.has(end)
+    }
+  }
+
+  claim holds_solutions(puzzle, 7, live)
+
+  prove every week: List<Outline> {
+    if is_solution(puzzle, week) { live.has(progress_of(puzzle, week, 7)) }
+  } by {
+    follows(puzzle, week, 7)
+    prove week[..7] == week
+  }
+}
+
+proof fn retraces(
+  puzzle: Puzzle,
+  day: DayIndex,
+  before: Set<Progress>,
+  live: Set<Progress>,
+  leading: Set<Progress>,
+  used: Set<Outline>,
+) {
+  require holds_solutions(puzzle, day, before), holds_solutions(puzzle, day + 1, live)
+  require is_retrace(puzzle, day, before, live, leading, used)
+  claim every week: List<Outline> {
+    if is_solution(puzzle, week) {
+      leading.has(progress_of(puzzle, week, day)) and used.has(week[day])
+    }
+  } by {
+    follows(puzzle, week, day)
+  }
+}
