@@ -1,5 +1,7 @@
 // Lists each thing that a cell's times can mean, before any limit or total is applied.
 
+part proofs/readings
+
 import ./cells { Shift, Span, TypedTime }
 import ./clock { Interval, Time, half_day, minutes_per_day }
 import ./lengths { Minutes }
@@ -16,6 +18,33 @@ pub data Reading {
   // The minutes in the intervals, less `deducted`.
   worked: Minutes,
 }
+  where every i in 1..intervals.size { intervals[i - 1].end <= intervals[i].start },
+    worked + deducted == intervals.sum(interval => interval.end - interval.start),
+    intervals.is_empty() == (worked == 0)
+
+// Whether `time` is what was typed, with only a missing am, pm or day filled in.
+pub spec fn agrees(typed: TypedTime, time: Int) -> Bool {
+  time % 720 == typed.minute % 720
+    and (if typed.is_marked { time % 1440 == typed.minute })
+    and (if typed.day is some(day) { time / 1440 == day })
+}
+
+// Whether `line` has the spans' own times, in order, within 24 hours of a start before `deadline`.
+pub spec fn is_timeline(spans: [Span], deadline: Int, line: [Interval]) -> Bool {
+  line.size == spans.size and every i in 0..line.size {
+    agrees(spans[i].from, line[i].start)
+      and agrees(spans[i].to, line[i].end)
+      and (if i == 0 { line[0].start < deadline } else { line[i - 1].end <= line[i].start })
+      and line[i].end - line[0].start <= 1440
+  }
+}
+
+pub spec fn is_reading_of(shift: Shift, intervals: [Interval], deducted: Int) -> Bool {
+  can_start_next_day = shift.kind == :nights or shift.spans[0].from.day is not none
+  is_timeline(shift.spans, if can_start_next_day { 36 * 60 } else { 24 * 60 }, intervals)
+    and (any typed in shift.deductions { typed == deducted })
+    and deducted < intervals.sum(interval => interval.end - interval.start)
+}
 
 pub fn day_off() -> Reading {
   Reading { intervals: [], breaks: [], deducted: 0, worked: 0 }
@@ -24,18 +53,57 @@ pub fn day_off() -> Reading {
 // Returns every reading of a shift. Its times are taken in the order typed and within 24 hours, and
 // its break has to leave some work.
 pub fn plausible_readings(shift: Shift) -> List<Reading> {
-  var readings = List<Reading>()
-  for intervals in timelines(shift.spans, start_deadline(shift)) {
-    present = intervals.sum(interval => interval.minutes())
-    for deducted in shift.deductions {
-      if deducted >= present { continue }
-      readings.push(Reading {
-        intervals,
-        breaks: gaps(intervals),
-        deducted,
-        worked: present - deducted,
-      })
+  // **No time is changed.**
+  claim every reading in result { is_reading_of(shift, reading.intervals, reading.deducted) }
+
+  // **No reading is missed.**
+  claim every intervals: List<Interval> {
+    every deducted in shift.deductions {
+      if is_reading_of(shift, intervals, deducted) {
+        any reading in result {
+          reading.intervals == intervals and reading.deducted == deducted
+        }
+      }
     }
+  }
+
+  var readings = List<Reading>()
+  lines = timelines(shift.spans, start_deadline(shift))
+  for at, intervals in lines {
+    invariant every reading in readings {
+      is_reading_of(shift, reading.intervals, reading.deducted)
+    }
+
+    invariant every line in lines[..at] { is_listed(line, shift.deductions, readings) }
+
+    prove lines.has(intervals)
+    readings.append(with_deductions(intervals, shift.deductions))
+  }
+
+  readings
+}
+
+fn with_deductions(intervals: [Interval], deductions: [Minutes]) -> List<Reading> {
+  claim is_listed(intervals, deductions, result)
+  claim every reading in result {
+    reading.intervals == intervals and reading.worked > 0 and deductions.has(reading.deducted)
+  }
+
+  var readings = List<Reading>()
+  present = intervals.sum(interval => interval.end - interval.start)
+  for at, deducted in deductions {
+    invariant is_listed(intervals, deductions[..at], readings)
+    invariant every reading in readings {
+      reading.intervals == intervals and reading.worked > 0 and deductions.has(reading.deducted)
+    }
+
+    if deducted >= present { continue }
+    readings.push(Reading {
+      intervals,
+      breaks: gaps(intervals),
+      deducted,
+      worked: present - deducted,
+    })
   }
 
   readings
@@ -51,8 +119,20 @@ fn start_deadline(shift: Shift) -> Int {
 // Returns each way to place the spans one after another. A day has room for only one or two jumps
 // of 12 hours, so the count grows with the number of spans, and not as a power of it.
 fn timelines(spans: [Span], deadline: Int) -> List<List<Interval>> {
+  claim every line: List<Interval> { result.has(line) == is_timeline(spans, deadline, line) }
+
   var lines: List<List<Interval>> = [[]]
-  for span in spans { lines = extended(lines, placements(span), deadline) }
+  for at, span in spans {
+    invariant every line: List<Interval> {
+      lines.has(line) == is_timeline(spans[..at], deadline, line)
+    }
+
+    choices = placements(span)
+    spec shorter = lines
+    lines = extended(lines, choices, deadline)
+    proof one_more_span(spans, at, deadline, shorter, choices, lines)
+  }
+
   lines
 }
 
@@ -61,18 +141,31 @@ fn extended(
   choices: [Interval],
   deadline: Int,
 ) -> List<List<Interval>> {
+  claim is_extension(old lines, choices, deadline, result)
+
   var longer = List<List<Interval>>()
-  for line in take lines {
+  for at, line in take lines {
+    invariant is_extension((old lines)[..at], choices, deadline, longer)
+
     var fitting = choices.filter(next => can_follow(line, next, deadline))
     last = fitting.pop() else continue
-    for next in fitting { longer.push(line + [next]) }
+    spec before = longer
+    for done, next in fitting {
+      invariant longer == before + fitting[..done].map(each => line + [each])
+
+      longer.push(line + [next])
+    }
+
     longer.push(line + [last])  // Most lines go on in just one way, and this doesn't copy them.
+    proof one_more_line(old lines, at, choices, deadline, before, fitting + [last], longer)
   }
 
   longer
 }
 
 fn can_follow(line: [Interval], next: Interval, deadline: Int) -> Bool {
+  claim result == goes_after(line, next, deadline)
+
   if line.is_empty() {
     return next.start < deadline and next.minutes() <= minutes_per_day
   }
@@ -81,9 +174,23 @@ fn can_follow(line: [Interval], next: Interval, deadline: Int) -> Bool {
 }
 
 fn placements(span: Span) -> List<Interval> {
+  claim are_placements(span, result)
+
+  starts = meanings(span.from)
+  ends = meanings(span.to)
   var intervals = List<Interval>()
-  for start in meanings(span.from) {
-    for end in meanings(span.to) {
+  for at, start in starts {
+    invariant every interval: Interval {
+      intervals.has(interval) == (starts[..at].has(interval.start) and ends.has(interval.end))
+    }
+
+    for done, end in ends {
+      invariant every interval: Interval {
+        intervals.has(interval)
+          == ((starts[..at].has(interval.start) and ends.has(interval.end))
+            or (interval.start == start and ends[..done].has(interval.end)))
+      }
+
       if start < end { intervals.push(Interval { start, end }) }
     }
   }
@@ -92,6 +199,8 @@ fn placements(span: Span) -> List<Interval> {
 }
 
 fn meanings(typed: TypedTime) -> List<Time> {
+  claim every time: Time { result.has(time) == agrees(typed, time) }
+
   var times = List<Time>()
   for half in 0..6 {
     time = half * half_day + typed.minute % half_day

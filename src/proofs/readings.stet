@@ -1,0 +1,109 @@
+// Why extending lines by one span at a time finds each timeline, and nothing else.
+
+part of readings
+
+spec fn goes_after(line: [Interval], next: Interval, deadline: Int) -> Bool {
+  if line.size == 0 {
+    return next.start < deadline and next.end - next.start <= 1440
+  }
+
+  line[line.size - 1].end <= next.start and next.end - line[0].start <= 1440
+}
+
+spec fn are_placements(span: Span, choices: [Interval]) -> Bool {
+  every interval: Interval {
+    choices.has(interval) == (agrees(span.from, interval.start) and agrees(span.to, interval.end))
+  }
+}
+
+spec fn is_extension(
+  lines: [List<Interval>],
+  choices: [Interval],
+  deadline: Int,
+  longer: [List<Interval>],
+) -> Bool {
+  (every line in longer {
+    line.size > 0
+      and lines.has(line[..line.size - 1])
+      and choices.has(line[line.size - 1])
+      and goes_after(line[..line.size - 1], line[line.size - 1], deadline)
+  })
+    and every line in lines {
+      every next in choices {
+        if goes_after(line, next, deadline) { longer.has(line + [next]) }
+      }
+    }
+}
+
+proof fn last_span(spans: [Span], at: Int, deadline: Int, line: [Interval]) {
+  require 0 <= at < spans.size, line.size == at + 1
+  claim is_timeline(spans[..at + 1], deadline, line)
+    == (is_timeline(spans[..at], deadline, line[..at])
+      and agrees(spans[at].from, line[at].start)
+      and agrees(spans[at].to, line[at].end)
+      and goes_after(line[..at], line[at], deadline))
+}
+
+proof fn one_more_span(
+  spans: [Span],
+  at: Int,
+  deadline: Int,
+  lines: [List<Interval>],
+  choices: [Interval],
+  longer: [List<Interval>],
+) {
+  require 0 <= at < spans.size
+  require every line: List<Interval> { lines.has(line) == is_timeline(spans[..at], deadline, line) }
+  require are_placements(spans[at], choices), is_extension(lines, choices, deadline, longer)
+  claim every line: List<Interval> {
+    longer.has(line) == is_timeline(spans[..at + 1], deadline, line)
+  } by {
+    if line.size == at + 1 {
+      last_span(spans, at, deadline, line)
+      prove line[..at] + [line[at]] == line
+      prove lines.has(line[..at]) == is_timeline(spans[..at], deadline, line[..at])
+    } else if line.size > 0 {
+      prove not lines.has(line[..line.size - 1])
+    }
+  }
+}
+
+proof fn one_more_line(
+  lines: [List<Interval>],
+  at: Int,
+  choices: [Interval],
+  deadline: Int,
+  before: [List<Interval>],
+  fitting: [Interval],
+  longer: [List<Interval>],
+) {
+  require 0 <= at < lines.size, is_extension(lines[..at], choices, deadline, before)
+  require every next in fitting { choices.has(next) and goes_after(lines[at], next, deadline) }
+  require every next in choices {
+    if goes_after(lines[at], next, deadline) { fitting.has(next) }
+  }
+
+  require longer.size == before.size + fitting.size, longer[..before.size] == before
+  require every i, next in fitting { longer[before.size + i] == lines[at] + [next] }
+  claim is_extension(lines[..at + 1], choices, deadline, longer)
+
+  prove every i in before.size..longer.size {
+    longer[i].size > 0
+      and longer[i][..longer[i].size - 1] == lines[at]
+      and longer[i][longer[i].size - 1] == fitting[i - before.size]
+  }
+
+  prove every line in before { longer.has(line) }
+  prove every next in fitting { longer.has(lines[at] + [next]) }
+}
+
+// Whether there's a reading of these intervals for each deduction that leaves some work.
+spec fn is_listed(intervals: [Interval], deductions: [Minutes], readings: [Reading]) -> Bool {
+  every deducted in deductions {
+    if deducted < intervals.sum(interval => interval.end - interval.start) {
+      any reading in readings {
+        reading.intervals == intervals and reading.deducted == deducted
+      }
+    }
+  }
+}
