@@ -1,9 +1,11 @@
 // Narrows each day's readings by the limits and the totals, and chooses one if it's left alone.
 
+part proofs/choosing
+
 import ./clock { DayIndex }
-import ./limits { Limits, Verdict, judge }
-import ./readings { Reading }
-import ./search { Outline, Puzzle, Slot, no_work, solve }
+import ./limits { Bounds, Limits, Verdict, judge, obeys }
+import ./readings { Reading, day_off }
+import ./search { Outline, Puzzle, Slot, has_rested, is_solution, no_work, solve }
 import ./sheets { Stated, StatedWeek }
 
 pub data Candidate { reading: Reading, verdict: Verdict }
@@ -15,7 +17,58 @@ pub type Obstacle = unreadable_total | stuck(DayIndex) | total_differs(List<Size
 
 pub data Decision { days: List<Choice>, obstacle: Obstacle? } where days.size == 7
 
+// Whether one reading for each day satisfies all the limits and all the stated totals.
+pub spec fn satisfies(week: StatedWeek, limits: Limits, readings: [Reading]) -> Bool {
+  readings.size == 7
+    and has_readable_totals(week)
+    and (every day in 0..7 {
+      is_allowed(week.days[day], limits, readings[day])
+        and (if week.days[day].same_as is some(source) { readings[source] == readings[day] })
+        and every earlier in 0..day {
+          are_apart(readings[earlier], day - earlier, readings[day], limits.shortest_rest)
+        }
+    })
+    and (week.total.meanings.is_empty()
+      or any total in week.total.meanings { total == readings.sum(reading => reading.worked) })
+}
+
+pub spec fn has_readable_totals(week: StatedWeek) -> Bool {
+  week.total.fault is none and every day in week.days { day.total.fault is none }
+}
+
+pub spec fn is_allowed(day: Stated, limits: Limits, reading: Reading) -> Bool {
+  day.readings.has(reading) and obeys(reading, day.starts, day.total.meanings, limits)
+}
+
+pub spec fn are_apart(first: Reading, days_between: Int, second: Reading, rest: Int) -> Bool {
+  every a in first.intervals {
+    every b in second.intervals { days_between * 1440 + b.start - a.end >= rest }
+  }
+}
+
+// Whether the week can be read with `reading` on `day`, and with nothing else there.
+pub spec fn alone_satisfies(
+  week: StatedWeek,
+  limits: Limits,
+  day: DayIndex,
+  reading: Reading,
+) -> Bool {
+  (any readings: List<Reading> { satisfies(week, limits, readings) })
+    and every readings: List<Reading> {
+      if satisfies(week, limits, readings) { readings[day] == reading }
+    }
+}
+
 pub fn decide(week: StatedWeek, limits: Limits) -> Decision {
+  claim every day in 0..7 {
+    if result.days[day].chosen is some(reading) { alone_satisfies(week, limits, day, reading) }
+  }
+
+  // A week that can be read is never said to be impossible.
+  claim every readings: List<Reading> {
+    if satisfies(week, limits, readings) { result.obstacle is none }
+  }
+
   judged = week.days.map(day => judge_day(day, limits))
 
   // A total that can't be read might disagree, so it isn't the same as none.
@@ -29,17 +82,46 @@ pub fn decide(week: StatedWeek, limits: Limits) -> Decision {
     totals: week.total.meanings,
   }
 
-  match solve(puzzle) {
-    :solved(possible) => Decision {
-      days: List.filled_by(7, day => choose(judged[day], possible[day])),
-      obstacle: none,
-    }
-    :stuck(day) => undecided(judged, :stuck(day))
-    :total_differs(others) => undecided(judged, :total_differs(others))
+  prove is_puzzle_of(week, limits, puzzle)
+  prove every readings: List<Reading> {
+    if satisfies(week, limits, readings) { is_solution(puzzle, outlines_of(readings)) }
+  } by {
+    to_solution(week, limits, puzzle, readings)
   }
+
+  possible = match solve(puzzle) {
+    :solved(outlines) => outlines
+    :stuck(day) => return undecided(judged, :stuck(day))
+    :total_differs(others) => return undecided(judged, :total_differs(others))
+  }
+
+  prove every outlines: List<Outline> {
+    if is_solution(puzzle, outlines) { can_be_read(week, limits) }
+  } by {
+    from_solution(week, limits, puzzle, outlines)
+  }
+
+  days = List.filled_by(7, day => choose(judged[day], possible[day]))
+  prove every day in 0..7 {
+    if days[day].chosen is some(reading) { alone_satisfies(week, limits, day, reading) }
+  } by {
+    if days[day].chosen is some(reading) {
+      prove every readings: List<Reading> {
+        if satisfies(week, limits, readings) { readings[day] == reading }
+      } by {
+        prove is_solution(puzzle, outlines_of(readings))
+        prove possible[day].has(outlines_of(readings)[day])
+        prove judged[day].has(Candidate { reading: readings[day], verdict: :possible })
+      }
+    }
+  }
+
+  Decision { days, obstacle: none }
 }
 
 fn judge_day(day: Stated, limits: Limits) -> List<Candidate> {
+  claim is_judged(day, limits, result)
+
   day.readings.map(reading => Candidate {
     reading,
     verdict: judge(reading, day.starts, day.total.meanings, limits),
@@ -52,6 +134,17 @@ fn undecided(judged: [List<Candidate>], obstacle: Obstacle) -> Decision {
 
 // However long a cell is, its readings have only a few outlines, which keeps the search small.
 fn slot_of(candidates: [Candidate], same_as: DayIndex?) -> Slot {
+  claim result.same_as == same_as
+  claim every candidate in candidates {
+    if candidate.verdict == :possible { result.choices.has(outline_of(candidate.reading)) }
+  }
+
+  claim every choice in result.choices {
+    any candidate in candidates {
+      candidate.verdict == :possible and outline_of(candidate.reading) == choice
+    }
+  }
+
   var choices = List<Outline>()
   for candidate in candidates {
     if candidate.verdict == :possible { choices.push_unique(outline_of(candidate.reading)) }
@@ -61,6 +154,10 @@ fn slot_of(candidates: [Candidate], same_as: DayIndex?) -> Slot {
 }
 
 fn outline_of(reading: Reading) -> Outline {
+  claim never panics
+
+  proof lies_within_ends(reading)
+
   if reading.intervals.is_empty() { return no_work }
   Outline {
     start: reading.intervals[0].start,
@@ -70,6 +167,14 @@ fn outline_of(reading: Reading) -> Outline {
 }
 
 fn choose(judged: [Candidate], possible: Set<Outline>) -> Choice {
+  claim if result.chosen is some(reading) {
+    every each in judged {
+      if each.verdict == :possible and possible.has(outline_of(each.reading)) {
+        each.reading == reading
+      }
+    }
+  }
+
   candidates = judged.map(candidate => {
     clashes = candidate.verdict == :possible and not possible.has(outline_of(candidate.reading))
     if clashes { Candidate { ..candidate, verdict: :clashes_with_week } } else { candidate }

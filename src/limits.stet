@@ -51,9 +51,20 @@ pub fn start_bounds(shift: Shift, limits: Limits) -> Bounds? {
   }
 }
 
+pub spec fn obeys(reading: Reading, starts: Bounds?, totals: [Minutes], limits: Limits) -> Bool {
+  if not totals.is_empty() and not totals.has(reading.worked) { return false }
+  first = reading.intervals.first() else return true
+  (if starts is some(bounds) { bounds.least <= first.start <= bounds.most })
+    and reading.intervals[reading.intervals.size - 1].end - first.start <= limits.longest_span
+    and (reading.deducted == 0 or limits.deducted.least <= reading.deducted <= limits.deducted.most)
+    and limits.worked.least <= reading.worked <= limits.worked.most
+}
+
 // `totals` is what the day's stated total can mean, and is empty if there isn't one. The limits are
 // for shifts, so a day off only has to agree with its total.
 pub fn judge(reading: Reading, starts: Bounds?, totals: [Minutes], limits: Limits) -> Verdict {
+  claim (result == :possible) == obeys(reading, starts, totals, limits)
+
   if not reading.intervals.is_empty() {
     start = reading.intervals[0].start
     end = reading.intervals[reading.intervals.size - 1].end

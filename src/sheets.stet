@@ -28,7 +28,15 @@ pub data Stated {
 // A blank total has no meanings and no fault.
 pub data Total { meanings: List<Minutes> = [], fault: Unreadable? = none }
 
-pub data StatedWeek { days: List<Stated>, total: Total } where days.size == 7
+pub data StatedWeek { days: List<Stated>, total: Total }
+  where days.size == 7,
+    every index, day in days {
+      if day.same_as is some(source) {
+        source < index
+          and day.readings == days[source].readings
+          and day.starts == days[source].starts
+      }
+    }
 
 pub fn parse_sheet(sheet: Sheet, limits: Limits) -> StatedWeek {
   var days = List<Stated>()
