@@ -39,6 +39,12 @@ pub data StatedWeek { days: List<Stated>, total: Total }
     }
 
 pub fn parse_sheet(sheet: Sheet, limits: Limits) -> StatedWeek {
+  claim every day in 0..7 {
+    if parse_cell(sheet.entries[day].cell, sheet.first_day.plus(day)) returns :shift(shift) {
+      result.days[day].readings == plausible_readings(shift)
+    }
+  }
+
   var days = List<Stated>()
   for day in 0..7 {
     days.push(Stated {

@@ -1,10 +1,11 @@
 // Reads a whole week, from what was typed to what's returned.
 
-import ./choosing { Candidate, decide }
+import ./cells { parse_cell }
+import ./choosing { Candidate, alone_satisfies, decide }
 import ./clock { Weekday }
 import ./limits { Limits }
 import ./questions { Question, questions_for }
-import ./readings { Reading }
+import ./readings { Reading, is_reading_of }
 import ./sheets { Sheet, parse_sheet }
 
 pub data Day {
@@ -26,6 +27,38 @@ pub data Week {
 
 // Reads a week. Whatever was typed, it doesn't fail: what it can't settle comes back as questions.
 export fn read_week(sheet: Sheet, limits: Limits) -> Week {
+  // **Nobody's hours are guessed.**
+  claim every index, day in result.days {
+    if day.chosen is some(reading) {
+      alone_satisfies(parse_sheet(sheet, limits), limits, index, reading)
+    }
+  }
+
+  // **No time is changed.**
+  claim every index, day in result.days {
+    if day.chosen is some(reading)
+        and parse_cell(sheet.entries[index].cell, day.weekday) returns :shift(shift) {
+      is_reading_of(shift, reading.intervals, reading.deducted)
+    }
+  }
+
+  // **No minute is lost.**
+  claim (result.worked is not none) == result.days.all(day => day.chosen is not none)
+  claim if result.worked is some(total) {
+    total == result.days.sum(day => day.chosen?.worked else 0)
+  }
+
+  // **No minute is paid twice.**
+  claim every later in 0..7 {
+    every earlier in 0..later {
+      if result.days[earlier].chosen is some(first) and result.days[later].chosen is some(second) {
+        every a in first.intervals {
+          every b in second.intervals { earlier * 1440 + a.end <= later * 1440 + b.start }
+        }
+      }
+    }
+  }
+
   stated = parse_sheet(sheet, limits)
   decision = decide(stated, limits)
   asked = questions_for(sheet, stated, decision)
@@ -40,6 +73,9 @@ export fn read_week(sheet: Sheet, limits: Limits) -> Week {
 }
 
 fn total_worked(days: [Day]) -> Size? {
+  claim (result is not none) == days.all(day => day.chosen is not none)
+  claim if result is some(sum) { sum == days.sum(day => day.chosen?.worked else 0) }
+
   var total: Size = 0
   for day in days { total += (try day.chosen).worked }
   total
