@@ -3,6 +3,9 @@
 
 pub module
 
+// A panic would abort the payroll job.
+must not panic
+
 import ./src/choosing
 import ./src/clock
 import ./src/lengths

@@ -129,6 +129,8 @@ fn judge_day(day: Stated, limits: Limits) -> List<Candidate> {
 }
 
 fn undecided(judged: [List<Candidate>], obstacle: Obstacle) -> Decision {
+  require judged.size == 7
+
   Decision { days: judged.map(candidates => Choice { candidates, chosen: none }), obstacle }
 }
 

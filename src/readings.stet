@@ -84,12 +84,14 @@ pub fn plausible_readings(shift: Shift) -> List<Reading> {
 }
 
 fn with_deductions(intervals: [Interval], deductions: [Minutes]) -> List<Reading> {
+  proved require is_in_order(intervals)
   claim is_listed(intervals, deductions, result)
   claim every reading in result {
     reading.intervals == intervals and reading.worked > 0 and deductions.has(reading.deducted)
   }
 
   var readings = List<Reading>()
+  proof ends_after_its_minutes(intervals)
   present = intervals.sum(interval => interval.end - interval.start)
   for at, deducted in deductions {
     invariant is_listed(intervals, deductions[..at], readings)

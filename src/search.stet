@@ -124,6 +124,7 @@ pub fn solve(puzzle: Puzzle) -> Outcome {
 
 // Returns all that can follow from `before` by one more day.
 fn advance(puzzle: Puzzle, day: DayIndex, before: Set<Progress>) -> Set<Progress> {
+  proved require every progress in before { is_within_a_week(progress) }
   claim is_advance(puzzle, day, before, result)
 
   var after = Set<Progress>()
@@ -143,6 +144,7 @@ fn retrace(
   before: Set<Progress>,
   live: Set<Progress>,
 ) -> (Set<Progress>, Set<Outline>) {
+  proved require every progress in before { is_within_a_week(progress) }
   claim is_retrace(puzzle, day, before, live, result.0, result.1)
 
   var leading = Set<Progress>(), used = Set<Outline>()
@@ -160,6 +162,7 @@ fn retrace(
 
 // Returns none if `choice` can't follow the days before it.
 fn step(puzzle: Puzzle, day: DayIndex, before: Progress, choice: Outline) -> Progress? {
+  proved require is_within_a_week(before)
   claim (result is not none) == is_allowed(puzzle, day, before, choice)
   claim if result is some(next) { next == stepped(puzzle, day, before, choice) }
 

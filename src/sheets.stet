@@ -47,6 +47,15 @@ pub fn parse_sheet(sheet: Sheet, limits: Limits) -> StatedWeek {
 
   var days = List<Stated>()
   for day in 0..7 {
+    invariant days.size == day
+    invariant every index, stated in days {
+      if stated.same_as is some(source) {
+        source < index
+          and stated.readings == days[source].readings
+          and stated.starts == days[source].starts
+      }
+    }
+
     days.push(Stated {
       ..parse_day(sheet, day, days, limits),
       total: total_of(sheet.entries[day].total),

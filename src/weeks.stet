@@ -73,10 +73,16 @@ export fn read_week(sheet: Sheet, limits: Limits) -> Week {
 }
 
 fn total_worked(days: [Day]) -> Size? {
+  require days.size == 7
   claim (result is not none) == days.all(day => day.chosen is not none)
   claim if result is some(sum) { sum == days.sum(day => day.chosen?.worked else 0) }
 
   var total: Size = 0
-  for day in days { total += (try day.chosen).worked }
+  for index, day in days {
+    invariant total <= index * 6_000_000
+
+    total += (try day.chosen).worked
+  }
+
   total
 }

@@ -107,3 +107,15 @@ spec fn is_listed(intervals: [Interval], deductions: [Minutes], readings: [Readi
     }
   }
 }
+
+spec fn is_in_order(intervals: [Interval]) -> Bool {
+  every i in 1..intervals.size { intervals[i - 1].end <= intervals[i].start }
+}
+
+proof fn ends_after_its_minutes(intervals: [Interval]) {
+  require is_in_order(intervals)
+  claim intervals.sum(interval => interval.end - interval.start) <= (intervals.last()?.end else 0)
+  decreases intervals.size
+
+  if intervals.size > 0 { ends_after_its_minutes(intervals[..intervals.size - 1]) }
+}

@@ -7,6 +7,8 @@ spec fn is_allowed(puzzle: Puzzle, day: DayIndex, before: Progress, choice: Outl
     and (choice.worked == 0 or before.free_from <= day * 1440 + choice.start)
 }
 
+spec fn is_within_a_week(progress: Progress) -> Bool { progress.worked <= 7 * 6_000_000 }
+
 spec fn is_repeated(puzzle: Puzzle, day: Int) -> Bool {
   any slot in puzzle.slots { slot.same_as is some(source) and source == day }
 }
