@@ -12,6 +12,8 @@ pub data Candidate { reading: Reading, verdict: Verdict }
 
 pub data Choice { candidates: List<Candidate>, chosen: Reading? }
 
+pub fn Choice.count_left(self) -> Int { @candidates.count(each => each.verdict == :possible) }
+
 // Why the week as a whole has no reading.
 pub type Obstacle = unreadable_total | stuck(DayIndex) | total_differs(List<Size>)
 
@@ -63,6 +65,13 @@ pub fn decide(week: StatedWeek, limits: Limits) -> Decision {
   claim every day in 0..7 {
     if result.days[day].chosen is some(reading) { alone_satisfies(week, limits, day, reading) }
   }
+
+  // And a reading that's left alone is chosen.
+  claim if result.obstacle is none {
+    every day in result.days { (day.chosen is not none) == (day.count_left() == 1) }
+  }
+
+  claim if result.obstacle is some(:unreadable_total) { not has_readable_totals(week) }
 
   // A week that can be read is never said to be impossible.
   claim every readings: List<Reading> {
@@ -169,6 +178,7 @@ fn outline_of(reading: Reading) -> Outline {
 }
 
 fn choose(judged: [Candidate], possible: Set<Outline>) -> Choice {
+  claim (result.chosen is not none) == (result.count_left() == 1)
   claim if result.chosen is some(reading) {
     every each in judged {
       if each.verdict == :possible and possible.has(outline_of(each.reading)) {

@@ -1,6 +1,6 @@
 // Works out what to ask about a week that isn't settled.
 
-import ./choosing { Choice, Decision, Obstacle }
+import ./choosing { Decision, Obstacle, has_readable_totals }
 import ./clock { DayIndex, Weekday }
 import ./lengths { length_text }
 import ./sheets { Sheet, Stated, StatedWeek }
@@ -24,8 +24,20 @@ pub type Topic =
 pub data Question { day: Weekday?, topic: Topic, text: Text }
 
 pub fn questions_for(sheet: Sheet, stated: StatedWeek, decision: Decision) -> List<Question> {
+  claim if result.is_empty() {
+    has_readable_totals(stated)
+      and decision.obstacle is none | some(:unreadable_total)
+      and every day in decision.days { day.count_left() == 1 }
+  }
+
   var questions = List<Question>()
   for day in 0..7 {
+    invariant if questions.is_empty() {
+      every done in 0..day {
+        decision.days[done].count_left() == 1 and stated.days[done].total.fault is none
+      }
+    }
+
     weekday = sheet.first_day.plus(day)
     if cell_question(sheet, day, stated.days[day], decision) is some((topic, text)) {
       questions.push(Question { day: weekday, topic, text })
@@ -44,8 +56,6 @@ pub fn questions_for(sheet: Sheet, stated: StatedWeek, decision: Decision) -> Li
 
   questions
 }
-
-fn count_left(choice: Choice) -> Int { choice.candidates.count(each => each.verdict == :possible) }
 
 fn cell_question(
   sheet: Sheet,
@@ -68,11 +78,11 @@ fn cell_question(
   }
 
   choice = decision.days[day]
-  left = count_left(choice)
+  left = choice.count_left()
   if left == 1 { return none }
 
   // The answer about the day that's repeated will do for this one too.
-  if stated.same_as is some(source) and count_left(decision.days[source]) == left { return none }
+  if stated.same_as is some(source) and decision.days[source].count_left() == left { return none }
 
   if left > 1 {
     return (:several_readings, "{cell} can be read in {left} ways. Which is right?")
@@ -105,7 +115,7 @@ fn week_question(sheet: Sheet, obstacle: Obstacle, decision: Decision) -> Questi
   match obstacle {
     :unreadable_total => none
     :stuck(day) => {
-      if count_left(decision.days[day]) == 0 { return none }
+      if decision.days[day].count_left() == 0 { return none }
       cell = quoted(sheet.entries[day].cell)
       text = "{cell} starts too soon after an earlier shift, or can't match the day that it repeats. What were the hours?"
       Question { day: sheet.first_day.plus(day), topic: :clashing_days, text }

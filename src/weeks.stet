@@ -59,6 +59,9 @@ export fn read_week(sheet: Sheet, limits: Limits) -> Week {
     }
   }
 
+  // **Nothing is silently dropped.**
+  claim result.worked is not none or not result.questions.is_empty()
+
   stated = parse_sheet(sheet, limits)
   decision = decide(stated, limits)
   asked = questions_for(sheet, stated, decision)
