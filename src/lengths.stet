@@ -12,12 +12,11 @@ pub type Purpose = break_length | total
 const hour_words: [Str; 5] = ["h", "hr", "hrs", "hour", "hours"]
 const minute_words: [Str; 5] = ["m", "min", "mins", "minute", "minutes"]
 
-// Returns each thing that a stated total can mean, or nothing if it's blank.
+// Returns each thing that a stated total can mean, or nothing if it's blank or a dash.
 pub fn parse_total(typed: [u8]) -> List<Minutes> fails Unreadable {
   var tokens = Tokens(typed)
-  if tokens.is_done() { return [] }
-
-  meanings = read_length(edit tokens, :total)
+  is_unstated = tokens.is_done() or tokens.accept(["-"])
+  meanings = if is_unstated { List<Minutes>() } else { read_length(edit tokens, :total) }
   tokens.finish()
   meanings
 }

@@ -4,6 +4,7 @@ fn total(typed: Str) -> Text {
 }
 
 test total {
+  "-"              => ""
   " "              => ""
   "8"              => "8h"
   "0"              => "0m"
@@ -24,7 +25,7 @@ test total {
   "7h75"           => "unreadable at 75"
   "7.5m"           => "unreadable at m"
   "7,5"            => "unreadable at ,"
-  "-8"             => "unreadable at -"
+  "-8"             => "unreadable at 8"
   "8 ish"          => "unreadable at ish"
 }
 
