@@ -41,7 +41,7 @@ test "each of a day's problems has its own question" {
     ),
     (
       "9am-5pm less 9h",
-      `impossible_times: "9am-5pm less 9h" doesn't fit in 24 hours, or its break leaves no work. What were the hours?`,
+      `impossible_times: "9am-5pm less 9h" doesn't fit in 24 hours from a start that day, or its break leaves no work. What were the hours?`,
     ),
     (
       "6am-11pm",
@@ -79,6 +79,10 @@ test "all the problems are asked about at once" {
     (:tuesday, :several_readings),
     (:wednesday, :day_total_differs),
   ]
+}
+
+test "a shift that names some other day is asked about" {
+  expect topics([each("Sun 10pm-6am", "Tue 1pm-5pm", "Wed 9-5")]) == [(:monday, :impossible_times)]
 }
 
 test "a repeated day is asked about only for a problem of its own" {
