@@ -91,11 +91,10 @@ pub fn decide(week: StatedWeek, limits: Limits) -> Decision {
     totals: week.total.meanings,
   }
 
+  // Each week that satisfies the sheet is a solution of the puzzle.
   prove is_puzzle_of(week, limits, puzzle)
   prove every readings: List<Reading> {
     if satisfies(week, limits, readings) { is_solution(puzzle, outlines_of(readings)) }
-  } by {
-    to_solution(week, limits, puzzle, readings)
   }
 
   possible = match solve(puzzle) {
@@ -104,6 +103,7 @@ pub fn decide(week: StatedWeek, limits: Limits) -> Decision {
     :total_differs(others) => return undecided(judged, :total_differs(others))
   }
 
+  // And each solution stands for such a week.
   prove every outlines: List<Outline> {
     if is_solution(puzzle, outlines) { can_be_read(week, limits) }
   } by {
@@ -118,8 +118,6 @@ pub fn decide(week: StatedWeek, limits: Limits) -> Decision {
       prove every readings: List<Reading> {
         if satisfies(week, limits, readings) { readings[day] == reading }
       } by {
-        prove is_solution(puzzle, outlines_of(readings))
-        prove possible[day].has(outlines_of(readings)[day])
         prove judged[day].has(Candidate { reading: readings[day], verdict: :possible })
       }
     }
@@ -166,8 +164,6 @@ fn slot_of(candidates: [Candidate], same_as: DayIndex?) -> Slot {
 
 fn outline_of(reading: Reading) -> Outline {
   claim never panics
-
-  proof lies_within_ends(reading)
 
   if reading.intervals.is_empty() { return no_work }
   Outline {

@@ -70,13 +70,8 @@ pub fn plausible_readings(shift: Shift) -> List<Reading> {
   var readings = List<Reading>()
   lines = timelines(shift.spans, start_deadline(shift))
   for at, intervals in lines {
-    invariant every reading in readings {
-      is_reading_of(shift, reading.intervals, reading.deducted)
-    }
-
     invariant every line in lines[..at] { is_listed(line, shift.deductions, readings) }
 
-    prove lines.has(intervals)
     readings.append(with_deductions(intervals, shift.deductions))
   }
 
@@ -125,6 +120,7 @@ fn timelines(spans: [Span], deadline: Int) -> List<List<Interval>> {
 
   var lines: List<List<Interval>> = [[]]
   for at, span in spans {
+    // The lines are exactly the timelines of the spans so far.
     invariant every line: List<Interval> {
       lines.has(line) == is_timeline(spans[..at], deadline, line)
     }
@@ -159,7 +155,6 @@ fn extended(
     }
 
     longer.push(line + [last])  // Most lines go on in just one way, and this doesn't copy them.
-    proof one_more_line(old lines, at, choices, deadline, before, fitting + [last], longer)
   }
 
   longer
@@ -182,10 +177,6 @@ fn placements(span: Span) -> List<Interval> {
   ends = meanings(span.to)
   var intervals = List<Interval>()
   for at, start in starts {
-    invariant every interval: Interval {
-      intervals.has(interval) == (starts[..at].has(interval.start) and ends.has(interval.end))
-    }
-
     for done, end in ends {
       invariant every interval: Interval {
         intervals.has(interval)

@@ -87,7 +87,6 @@ pub fn solve(puzzle: Puzzle) -> Outcome {
   var layers: List<Set<Progress>> = [Set.of([beginning])]
   proof witness(puzzle, [], beginning)
   for day in 0..7 {
-    invariant layers.size == day + 1
     invariant every done in 0..=day { is_layer(puzzle, done, layers[done]) }
 
     next = advance(puzzle, day, layers[day])
@@ -106,7 +105,7 @@ pub fn solve(puzzle: Puzzle) -> Outcome {
 
   var possible = List.filled(7, Set<Outline>())
   for day in reverse 0..7 {
-    invariant possible.size == 7
+    // Going back never drops the progress of a solution.
     invariant holds_solutions(puzzle, day, live)
     invariant every week: List<Outline> {
       if is_solution(puzzle, week) {

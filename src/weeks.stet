@@ -81,11 +81,6 @@ fn total_worked(days: [Day]) -> Size? {
   claim if result is some(sum) { sum == days.sum(day => day.chosen?.worked else 0) }
 
   var total: Size = 0
-  for index, day in days {
-    invariant total <= index * 6_000_000
-
-    total += (try day.chosen).worked
-  }
-
+  for day in days { total += (try day.chosen).worked }
   total
 }

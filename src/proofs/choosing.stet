@@ -43,7 +43,6 @@ proof fn lies_within_ends(reading: Reading) {
       and interval.end <= reading.intervals[reading.intervals.size - 1].end
   } by {
     is_ordered(reading, 0, i)
-    is_ordered(reading, i, reading.intervals.size - 1)
   }
 }
 
@@ -60,7 +59,6 @@ proof fn rest_is_between_ends(puzzle: Puzzle, first: Reading, days: Int, second:
   claim are_apart(first, days, second, puzzle.shortest_rest)
     == has_rested(puzzle, outline_of(first), days, outline_of(second))
 
-  lies_within_ends(first)
   lies_within_ends(second)
 }
 
@@ -76,15 +74,6 @@ proof fn same_rules(puzzle: Puzzle, readings: [Reading], outlines: [Outline]) {
   } by {
     rest_is_between_ends(puzzle, readings[earlier], day - earlier, readings[day])
   }
-
-  prove every day in 0..7 { outlines[day].worked == readings[day].worked }
-}
-
-proof fn to_solution(week: StatedWeek, limits: Limits, puzzle: Puzzle, readings: [Reading]) {
-  require is_puzzle_of(week, limits, puzzle), satisfies(week, limits, readings)
-  claim is_solution(puzzle, outlines_of(readings))
-
-  same_rules(puzzle, readings, outlines_of(readings))
 }
 
 // The first reading with this outline that the shift limits allow. It leaves the day's total out,
@@ -131,10 +120,4 @@ proof fn from_solution(week: StatedWeek, limits: Limits, puzzle: Puzzle, outline
   }
 
   same_rules(puzzle, readings, outlines)
-  witness(week, limits, readings)
-}
-
-proof fn witness(week: StatedWeek, limits: Limits, readings: List<Reading>) {
-  require satisfies(week, limits, readings)
-  claim can_be_read(week, limits)
 }

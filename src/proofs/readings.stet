@@ -58,43 +58,8 @@ proof fn one_more_span(
   claim every line: List<Interval> {
     longer.has(line) == is_timeline(spans[..at + 1], deadline, line)
   } by {
-    if line.size == at + 1 {
-      last_span(spans, at, deadline, line)
-      prove line[..at] + [line[at]] == line
-      prove lines.has(line[..at]) == is_timeline(spans[..at], deadline, line[..at])
-    } else if line.size > 0 {
-      prove not lines.has(line[..line.size - 1])
-    }
+    if line.size == at + 1 { last_span(spans, at, deadline, line) }
   }
-}
-
-proof fn one_more_line(
-  lines: [List<Interval>],
-  at: Int,
-  choices: [Interval],
-  deadline: Int,
-  before: [List<Interval>],
-  fitting: [Interval],
-  longer: [List<Interval>],
-) {
-  require 0 <= at < lines.size, is_extension(lines[..at], choices, deadline, before)
-  require every next in fitting { choices.has(next) and goes_after(lines[at], next, deadline) }
-  require every next in choices {
-    if goes_after(lines[at], next, deadline) { fitting.has(next) }
-  }
-
-  require longer.size == before.size + fitting.size, longer[..before.size] == before
-  require every i, next in fitting { longer[before.size + i] == lines[at] + [next] }
-  claim is_extension(lines[..at + 1], choices, deadline, longer)
-
-  prove every i in before.size..longer.size {
-    longer[i].size > 0
-      and longer[i][..longer[i].size - 1] == lines[at]
-      and longer[i][longer[i].size - 1] == fitting[i - before.size]
-  }
-
-  prove every line in before { longer.has(line) }
-  prove every next in fitting { longer.has(lines[at] + [next]) }
 }
 
 // Whether there's a reading of these intervals for each deduction that leaves some work.

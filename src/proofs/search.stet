@@ -70,18 +70,7 @@ proof fn follows(puzzle: Puzzle, week: [Outline], days: Int) {
 
   decreases days
 
-  if days > 0 {
-    follows(puzzle, week, days - 1)
-    prove fits(puzzle, week[..days - 1])
-    one_more_day(puzzle, week[..days - 1], progress_of(puzzle, week, days - 1), week[days - 1])
-    prove week[..days - 1] + [week[days - 1]] == week[..days]
-  }
-
-  if days < week.size {
-    prove fits(puzzle, week[..days]) and fits(puzzle, week[..days + 1])
-    one_more_day(puzzle, week[..days], progress_of(puzzle, week, days), week[days])
-    prove week[..days] + [week[days]] == week[..days + 1]
-  }
+  if days > 0 { follows(puzzle, week, days - 1) }
 }
 
 spec fn is_advance(
@@ -159,7 +148,6 @@ proof fn reaches(puzzle: Puzzle, day: DayIndex, before: Progress, choice: Outlin
     }
   } by {
     one_more_day(puzzle, week, before, choice)
-    witness(puzzle, week + [choice], stepped(puzzle, day, before, choice))
   }
 }
 
@@ -198,7 +186,6 @@ proof fn ends(puzzle: Puzzle, last: Set<Progress>, live: Set<Progress>) {
     if is_solution(puzzle, week) { live.has(progress_of(puzzle, week, 7)) }
   } by {
     follows(puzzle, week, 7)
-    prove week[..7] == week
   }
 }
 
