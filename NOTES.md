@@ -22,3 +22,25 @@
    what can't be understood is asked about.
 6. **What I approve is what's paid.** The written timesheet says exactly what was chosen, in words
    that have only one reading.
+
+## Other rules that a user would notice
+- A cell is one shift. Its times are in the order typed and within 24 hours, and no interval is empty,
+  so `9-9` is 12 or 24 hours.
+- A shift starts on its cell's day, so Monday's `midnight-8` is early on Monday. If it says `nights`,
+  or names the next day, or starts at `24:00`, it may start up to noon of the next day. For `nights`,
+  the `night_start` limit decides which.
+- A time with a leading zero or an hour over 12 is on the 24-hour clock. `1030` has no mark.
+- `unmarked_start` doesn't apply to a cell that has even one marked time.
+- A length keeps all its meanings, and a total is met by any one of them. `7.30` is 7h30m or 7.3
+  hours, `less 1` is a minute or an hour, and `130` is 130 minutes, 1:30 or 130 hours. `7.5` is only
+  decimal, and a total of `8` is only hours.
+- Two decimal places stand for the one whole minute that rounds to them, so `7.33` can be 7h20m.
+  There's no other tolerance.
+- A break has to leave some work.
+- A repeat has the same hours as its source, and not just the same text. It has to point back to a
+  cell of this week that's filled in.
+- Words such as `sick` and `holiday` get a question, since they may be paid.
+- A total that can't be read holds the week up, and isn't taken as no total.
+- One day can be chosen while another still has several readings. The week's `worked` waits for all.
+- A repeated day isn't asked a question that its source is asked.
+- Typed text is shown on one line, with control characters and bad UTF-8 replaced.
