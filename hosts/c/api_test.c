@@ -99,6 +99,11 @@ static void test_the_most_readings(void) {
   timecells_Week week = timecells_read_week(&sheet, &anything);
   EXPECT(week.days.data[0].candidates.size == 3 * 1440 * 2 && week.questions.size == 1);
   timecells_drop_Week(&week);
+
+  // A caller can refuse to spend that much on one sheet.
+  timecells_Heap heap = {.limit = 16 << 20};
+  EXPECT(timecells_TRY(&heap, timecells_read_week(&sheet, &anything)) != timecells_RETURNED);
+  timecells_free_heap(&heap);
 }
 
 // Each day has 18 outlines or more, which is over 600 million combinations.
