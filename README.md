@@ -106,7 +106,7 @@ These hold for every sheet and all limits. They start from what the cells and to
   that a cell's words call for.
 - That a day is chosen whenever only one reading fits it. Made-up weeks are compared with a slow
   model that tries every combination.
-- The list of gaps in `breaks`, the reason given for ruling a reading out, which questions are asked,
-  and that a settled week has none.
+- That `candidates` passes on each of a shift's readings, the reason given for ruling one out, the
+  gaps in `breaks`, which questions are asked, and that a settled week has none.
 - The written timesheet, including that an explicit cell reads back as the same single reading.
 - The C caller.
