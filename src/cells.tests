@@ -1,3 +1,5 @@
+import ./spellings { day_name, marked_spellings, unmarked_spellings }
+
 // Shows a time that isn't marked with a ?, and a named day with a +.
 fn time_text(time: TypedTime) -> Text {
   mark = if time.is_marked { "" } else { "?" }
@@ -28,6 +30,40 @@ test parsed {
   "0-09:00pm"                     => "0:00-21:00"
   "16:00-24:00"                   => "16:00-0:00+1"
   "Mon 10pm-Tue 6"                => "22:00+0-6:00?+1"
+  "Tue 9-Tue 24:00"               => "9:00?+1-0:00+2"
+}
+
+fn span_of(typed: Str, today: Weekday = :monday) -> Span {
+  :shift(shift) = parse_cell("{typed}-{typed}", today) else panic("not a shift")
+  shift.spans[0]
+}
+
+test "every minute of the day is read as it was typed, in each of its spellings" {
+  for minute in 0..1440 {
+    unmarked = TypedTime { minute: minute % 720, is_marked: false }
+    for typed in unmarked_spellings(minute) {
+      expect span_of(typed) == Span { from: unmarked, to: unmarked }
+    }
+
+    marked = TypedTime { minute, is_marked: true }
+    for typed in marked_spellings(minute) {
+      expect span_of(typed) == Span { from: marked, to: marked }
+    }
+  }
+}
+
+test "each name of a day is that day, in a time and in a repeat" {
+  for today in 0..7 {
+    for later in 0..7 {
+      named = Weekday.all[(today + later) % 7]
+      expect span_of("{day_name(today + later)} 9", Weekday.all[today]).from.day == later
+      expect span_of("{named.name} 9", Weekday.all[today]).from.day == later
+      expect parse_cell("same as {day_name(today + later)}", Weekday.all[today]) == :same_as(named)
+    }
+  }
+
+  expect ["tues", "weds", "thur", "thurs"].filter_map(parse_weekday)
+    == [:tuesday, :wednesday, :thursday, :thursday]
 }
 
 test "cells that have no times" {

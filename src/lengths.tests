@@ -1,3 +1,5 @@
+import ./spellings { break_spellings, total_spellings }
+
 fn total(typed: Str) -> Text {
   meanings = parse_total(typed) catch e { return "unreadable at {e.near else "the end"}" }
   meanings.map(minutes => length_text(minutes)).join(" or ")
@@ -43,5 +45,21 @@ test "a written length has one meaning" (minutes: WeekMinutes) {
 test "every minute can be stated as decimal hours" {
   for minutes in 0..120 {
     expect parse_total((F64(minutes) / 60.0).to_fixed(2)).has(minutes)
+  }
+}
+
+// Every length up to 30 hours, and so all that a day's total or a break can be.
+test "a length means all that could have been typed that way, and nothing else" {
+  purpose = each(Purpose.all)
+  var meant = Map<Text, List<Int>>()
+  for minutes in 0..=1800 {
+    spellings = if purpose == :total { total_spellings(minutes) } else { break_spellings(minutes) }
+    for typed in spellings { meant.get_or_insert(typed, []).push_unique(minutes) }
+  }
+
+  for typed, expected in meant {
+    var tokens = Tokens(typed)
+    meanings = read_length(edit tokens, purpose).map(minutes => Int(minutes))
+    expect tokens.is_done() and meanings.filter(minutes => minutes <= 1800) == expected
   }
 }

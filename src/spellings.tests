@@ -1,0 +1,50 @@
+// The ways in which a person might type a time or a length, for the tests to read back. These only
+// write, and call nothing of the library's, so they don't share the parsers' mistakes.
+
+const day_names: [Str; 7] = ["Mon", "Tue", "Wed", "Thu", "Fri", "Sat", "Sun"]
+
+// `day` counts from a Monday.
+pub fn day_name(day: Int) -> Text { day_names[day % 7] }
+
+// Ways to type a time that don't say which half of the day it's in.
+pub fn unmarked_spellings(time: Int) -> List<Text> {
+  hour = (time / 60 + 11) % 12 + 1
+  minute = (time % 60).zero_pad(2)
+  var texts: List<Text> = ["{hour}{minute}", "{hour}:{minute}", "{hour}.{minute}"]
+  if time % 60 == 0 { texts.push("{hour}") }
+  texts
+}
+
+// Ways to type a time that do say.
+pub fn marked_spellings(time: Int) -> List<Text> {
+  hour = time / 60 % 24
+  minute = (time % 60).zero_pad(2)
+  marks: List<Text> = if hour < 12 { ["am", "a", " A.M."] } else { ["pm", "p", " P.M."] }
+  var texts = unmarked_spellings(time).flat_map(digits => marks.map(mark => digits + mark))
+
+  // From 1000 to 1259, the 24-hour clock looks just like a time with no mark.
+  if hour < 10 or hour > 12 {
+    texts.extend(["{hour.zero_pad(2)}{minute}", "{hour.zero_pad(2)}:{minute}"])
+  }
+
+  if time % 1440 == 0 { texts.extend(["midnight", "12 midnight"]) }
+  if time % 1440 == 720 { texts.extend(["noon", "midday", "12 noon"]) }
+  texts
+}
+
+// Ways to type a total. Many of them are also ways to type some other total.
+pub fn total_spellings(minutes: Int) -> List<Text> {
+  hours = minutes / 60
+  past = (minutes % 60).zero_pad(2)
+  decimal = F64(minutes) / 60.0
+  var texts: List<Text> = ["{hours}:{past}", "{hours}h{past}", "{minutes}m", "{hours}.{past}"]
+  texts.push(decimal.to_fixed(2))
+  if minutes % 6 == 0 { texts.push(decimal.to_fixed(1)) }
+  if minutes % 60 == 0 { texts.extend(["{hours}", "{hours} hrs"]) }
+  if hours > 0 { texts.push("{hours}{past}") }
+  if minutes >= 100 { texts.push("{minutes}") }
+  texts
+}
+
+// A break is typed as a total is, except that even a small number can be minutes.
+pub fn break_spellings(minutes: Int) -> List<Text> { total_spellings(minutes) + ["{minutes}"] }
