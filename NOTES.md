@@ -40,6 +40,7 @@
 - A repeat has the same hours as its source, and not just the same text. It has to point back to a
   cell of this week that's filled in.
 - Words such as `sick` and `holiday` get a question, since they may be paid.
+- An `and`, `&` or `+` has to be followed by another interval, so `9-5+` gets a question.
 - A total that can't be read holds the week up, and isn't taken as no total.
 - One day can be chosen while another still has several readings. The week's `worked` waits for all.
 - A repeated day isn't asked a question that its source is asked.

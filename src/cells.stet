@@ -50,15 +50,21 @@ fn read_cell(edit tokens: Tokens, today: Weekday) -> Cell fails Unreadable {
   if says_same { :ditto } else { :shift(read_shift(edit tokens, today)) }
 }
 
-const separators: [Str; 6] = [",", ";", "&", "+", "/", "and"]
+const separators: [Str; 3] = [",", ";", "/"]
+
+// These say that there was more work, so "9-5+" can't be paid as "9-5".
+const joining_words: [Str; 3] = ["&", "+", "and"]
 
 // The intervals have to come before the break. In "9-5 less 30 lunch 12-1", the "12-1" isn't work.
 fn read_shift(edit tokens: Tokens, today: Weekday) -> Shift fails Unreadable {
   var kind = read_kind(edit tokens, :unstated)
   var spans: List<Span> = [read_span(edit tokens, today)]
   loop {
-    _ = tokens.accept(separators)
-    if not (tokens.peek() is some(word) and can_begin_time(word)) { break }
+    if not tokens.accept(joining_words) {
+      _ = tokens.accept(separators)
+      if not (tokens.peek() is some(word) and can_begin_time(word)) { break }
+    }
+
     spans.push(read_span(edit tokens, today))
   }
 
