@@ -3,6 +3,9 @@
 
 import random
 import ./src/samples { office, sheet_of }
+import ./src/spellings {
+  break_spellings, day_name, marked_spellings, total_spellings, unmarked_spellings,
+}
 import ./src/timesheet { write_timesheet }
 import ./src/weeks { read_week }
 
@@ -15,96 +18,224 @@ fn Worked.minutes(self) -> Int {
   total
 }
 
-data TrueDay { worked: Worked, says_nights: Bool = false, repeats: Int? = none, total: Int? = none }
+// Some hours, and the words that were typed for them. `weekday` counts from a Monday.
+data TypedShift {
+  worked: Worked = Worked {},
+  weekday: Int,
+  times: List<Text> = [],
+  kind: Text = "",
+  less: Text = "",
+}
 
-fn random_shift(edit rng: random.Rng) -> TrueDay {
+data TrueDay { shift: TypedShift, repeats: Int? = none, total: Text = "" }
+data TrueWeek { first_day: Int, days: List<TrueDay>, total: Text, rules: Limits }
+
+fn pick<T: Copy + Owned>(edit rng: random.Rng, choices: [T]) -> T {
+  choices[rng.below(choices.size)]
+}
+
+fn with_day_name(texts: [Text], time: Int, weekday: Int) -> List<Text> {
+  texts.map(text => "{day_name(weekday + time / 1440)} {text}")
+}
+
+fn random_spelling(edit rng: random.Rng, time: Int, weekday: Int, is_careful: Bool) -> Text {
+  if is_careful and time == 1440 and rng.below(2) == 0 { return "24:00" }
+  texts = if is_careful and rng.below(2) == 0 {
+    marked_spellings(time)
+  } else {
+    unmarked_spellings(time)
+  }
+
+  pick(
+    edit rng,
+    if is_careful and rng.below(4) == 0 { with_day_name(texts, time, weekday) } else { texts },
+  )
+}
+
+// Each of these has a spelling that's also some other length's.
+const common_breaks = [1, 18, 20, 30, 60, 69, 75, 90, 100]
+
+fn random_shift(edit rng: random.Rng, weekday: Int) -> TypedShift {
   var times: List<Int> = [(10 + rng.below(44)) * 30]
   for _ in 0..1 + 2 * rng.below(2) {
     longest = if times.size == 1 and rng.below(2) == 0 { 26 } else { 4 }
     times.push(times[times.size - 1] + 30 * (1 + rng.below(longest)))
   }
 
-  TrueDay {
-    worked: Worked { times, deducted: if rng.below(3) == 0 { 20 } else { 0 } },
-    says_nights: times[0] >= 24 * 60 or (times[0] >= 16 * 60 and rng.below(2) == 0),
+  if rng.below(3) == 0 {
+    for edit time in times { time += rng.below(30) }
+  }
+
+  is_careful = rng.below(2) == 0
+  var shift = TypedShift { worked: Worked { times }, weekday }
+  for time in times {
+    shift.times.push(random_spelling(edit rng, time, weekday, is_careful))
+  }
+
+  if times[0] >= 24 * 60 and rng.below(4) == 0 {
+    shift.times[0] = pick(edit rng, with_day_name(marked_spellings(times[0]), times[0], weekday))
+  } else if times[0] >= 24 * 60 or (times[0] >= 16 * 60 and rng.below(2) == 0) {
+    shift.kind = "nights"
+  } else if times[0] < 16 * 60 and rng.below(4) == 0 {
+    shift.kind = "days"
+  }
+
+  deducted = pick(edit rng, common_breaks)
+  if rng.below(2) == 0 and deducted < shift.worked.minutes() {
+    shift.worked.deducted = deducted
+    shift.less = pick(edit rng, break_spellings(deducted))
+  }
+
+  shift
+}
+
+fn random_rules(edit rng: random.Rng) -> Limits {
+  Limits {
+    ..office,
+    unmarked_start: Bounds { least: 5 * 60, most: (17 + rng.below(7)) * 60 + 59 },
+    longest_span: pick(edit rng, [14, 15, 16, 17, 24]) * 60,
+    worked: Bounds { least: 10, most: 16 * 60 },
+    deducted: Bounds { least: pick(edit rng, [1, 1, 5]), most: 2 * 60 },
+    shortest_rest: rng.below(9) * 60,
   }
 }
 
-fn random_week(edit rng: random.Rng) -> List<TrueDay> {
+fn random_week(edit rng: random.Rng) -> TrueWeek {
+  first_day = rng.below(7)
   var days = List<TrueDay>()
   for day in 0..7 {
     source = rng.below(7)
     var next = if source < day and rng.below(2) == 0 {
-      TrueDay { ..days[source], repeats: source }
+      TrueDay { shift: days[source].shift, repeats: source }
     } else if rng.below(2) == 0 {
-      random_shift(edit rng)
+      TrueDay { shift: random_shift(edit rng, first_day + day) }
     } else {
-      TrueDay { worked: Worked {} }
+      TrueDay { shift: TypedShift { weekday: first_day + day } }
     }
 
-    next.total = if rng.below(4) == 0 { next.worked.minutes() } else { none }
+    if rng.below(4) == 0 {
+      next.total = pick(edit rng, total_spellings(next.shift.worked.minutes()))
+    }
+
     days.push(next)
   }
 
-  days
-}
-
-fn total_text(total: Int?) -> Text {
-  total.map(minutes => "{minutes / 60}:{(minutes % 60).zero_pad(2)}") else ""
-}
-
-fn typed_line(day: TrueDay) -> Text {
-  var cell = ""
-  for i, time in day.worked.times {
-    cell.add(if i == 0 { "" } else if i % 2 == 1 { "-" } else { ", " })
-    cell.add("{(time / 60 + 11) % 12 + 1}{if time % 60 == 0 { "" } else { "30" }}")
+  true_total = days.sum(day => day.shift.worked.minutes())
+  total: Text = match rng.below(6) {
+    0 | 1 => ""
+    2 => pick(edit rng, total_spellings(true_total + pick(edit rng, [1, 12, 720, 720])))
+    else => pick(edit rng, total_spellings(true_total))
   }
 
-  if day.says_nights { cell.add(" nights") }
-  if day.worked.deducted > 0 { cell.add(" less {day.worked.deducted}m") }
-  if day.worked.times.is_empty() { cell = "off" }
-  if day.repeats is some(source) { cell = "same as {Weekday.all[source].name}" }
-  "{cell} = {total_text(day.total)}"
+  TrueWeek { first_day, days, total, rules: random_rules(edit rng) }
 }
 
-// All the hours that would have been typed in this way, and that the day's own limits allow.
-fn lookalikes(day: TrueDay, rules: Limits) -> List<Worked> {
-  typed = day.worked.times
-  if typed.is_empty() { return [day.worked] }
+fn TrueWeek.lines(self) -> List<Text> {
+  List.filled_by(7, index => {
+    day = @days[index]
+    var cell = ""
+    for i, time in day.shift.times {
+      cell.add(if i == 0 { "" } else if i % 2 == 1 { "-" } else { ", " })
+      cell.add(time)
+    }
 
-  var lines: List<List<Int>> = [[]]
-  for i, time in typed {
-    lines = lines
-      .flat_map(line => List.filled_by(6, half => line + [time % 720 + half * 720]))
-      .filter(line => i == 0 or line[i] >= line[i - 1] + i % 2)
-  }
+    cell.add(" {day.shift.kind}")
+    if not day.shift.less.is_empty() { cell.add(" less {day.shift.less}") }
+    if day.shift.times.is_empty() { cell = "off" }
+    if day.repeats is some(source) {
+      is_ditto = source == index - 1 and index % 2 == 0
+      cell = if is_ditto { "ditto" } else { "same as {day_name(@first_day + source)}" }
+    }
 
-  starts = if day.says_nights { rules.night_start } else { rules.unmarked_start }
-  lines.map(times => Worked { times, deducted: day.worked.deducted }).filter(worked => {
-    starts.least <= worked.times[0] <= starts.most
-      and worked.times[typed.size - 1] - worked.times[0] <= rules.longest_span
-      and rules.worked.least <= worked.minutes() <= rules.worked.most
-      and (day.total is none or day.total == worked.minutes())
+    "{cell} = {day.total}"
   })
 }
 
-fn solutions(days: [TrueDay], total: Int?, rules: Limits) -> List<List<Worked>> {
+fn could_be_unmarked(typed: Str, time: Int, weekday: Int) -> Bool {
+  texts = unmarked_spellings(time)
+  (texts + with_day_name(texts, time, weekday)).has(typed)
+}
+
+fn could_be_typed(typed: Str, time: Int, weekday: Int) -> Bool {
+  texts = unmarked_spellings(time) + marked_spellings(time)
+  (texts + with_day_name(texts, time, weekday)).has(typed) or (typed == "24:00" and time == 1440)
+}
+
+fn could_be_total(typed: Str, minutes: Int) -> Bool {
+  typed.is_empty() or total_spellings(minutes).has(typed)
+}
+
+fn can_start_at(shift: TypedShift, start: Int, rules: Limits) -> Bool {
+  first = shift.times[0]
+  names_its_day = first == "24:00" or first.starts_with(day_name(shift.weekday + start / 1440))
+  if start >= if names_its_day or shift.kind == "nights" { 36 * 60 } else { 24 * 60 } {
+    return false
+  }
+
+  if shift.kind == "days" {
+    return rules.day_start.least <= start <= rules.day_start.most
+  }
+
+  if shift.kind == "nights" {
+    return rules.night_start.least <= start <= rules.night_start.most
+  }
+
+  for i, typed in shift.times {
+    if not could_be_unmarked(typed, shift.worked.times[i], shift.weekday) { return true }
+  }
+
+  rules.unmarked_start.least <= start <= rules.unmarked_start.most
+}
+
+// All the hours that could have been typed in this way, and that the day's own limits allow.
+fn lookalikes(day: TrueDay, rules: Limits) -> List<Worked> {
+  shift = day.shift
+  if shift.times.is_empty() { return [shift.worked] }
+
+  var lines: List<List<Int>> = [[]]
+  for i, typed in shift.times {
+    times = List
+      .filled_by(6, half => shift.worked.times[i] % 720 + half * 720)
+      .filter(time => could_be_typed(typed, time, shift.weekday))
+    lines = lines
+      .flat_map(line => times.map(time => line + [time]))
+      .filter(line => i == 0 or line[i] >= line[i - 1] + i % 2)
+  }
+
+  var breaks: List<Int> = if shift.less.is_empty() { [0] } else { [] }
+  if not shift.less.is_empty() {
+    for minutes in rules.deducted.least..=rules.deducted.most {
+      if break_spellings(minutes).has(shift.less) { breaks.push(minutes) }
+    }
+  }
+
+  lines.flat_map(times => breaks.map(deducted => Worked { times, deducted })).filter(worked => {
+    can_start_at(shift, worked.times[0], rules)
+      and worked.times[shift.times.size - 1] - worked.times[0] <= rules.longest_span
+      and rules.worked.least <= worked.minutes() <= rules.worked.most
+      and could_be_total(day.total, worked.minutes())
+  })
+}
+
+fn solutions(truth: TrueWeek) -> List<List<Worked>> {
   var found: List<List<Worked>> = [[]]
-  for index, day in days {
-    choices = lookalikes(day, rules)
+  for index, day in truth.days {
+    choices = lookalikes(day, truth.rules)
     found = found.flat_map(week => choices.map(choice => week + [choice])).filter(week => {
       if day.repeats is some(source) and week[source] != week[index] { return false }
       start = week[index].times.first() else return true
       for earlier in 0..index {
         end = week[earlier].times.last() else continue
-        if (index - earlier) * 1440 + start - end < rules.shortest_rest { return false }
+        if (index - earlier) * 1440 + start - end < truth.rules.shortest_rest { return false }
       }
 
       true
     })
   }
 
-  found.filter(week => total is none or total == week.sum(worked => worked.minutes()))
+  sums = Set.of(found.map(week => week.sum(worked => worked.minutes())))
+  agreeing = sums.filter(sum => could_be_total(truth.total, sum))
+  found.filter(week => agreeing.has(week.sum(worked => worked.minutes())))
 }
 
 fn worked_of(reading: Reading) -> Worked {
@@ -113,28 +244,13 @@ fn worked_of(reading: Reading) -> Worked {
   Worked { times, deducted: reading.deducted }
 }
 
-test "a day is chosen exactly when all the weeks that fit agree on it" (seed: u32) {
-  var rng = random.new(seed)
-  days = random_week(edit rng)
-  true_total = days.sum(day => day.worked.minutes())
-  total: Int? = match rng.below(6) {
-    0 | 1 => none
-    2 => true_total + 720
-    else => true_total
-  }
-
-  rules = Limits {
-    ..office,
-    unmarked_start: Bounds { least: 5 * 60, most: (17 + rng.below(7)) * 60 + 59 },
-    longest_span: (14 + rng.below(4)) * 60,
-    worked: Bounds { least: 10, most: 16 * 60 },
-    shortest_rest: rng.below(9) * 60,
-  }
-
-  lines = days.map(day => typed_line(day))
-  week = read_week(sheet_of(lines.map(line => line[..]), total_text(total)), rules)
-  fitting = solutions(days, total, rules)
+fn compare_with_model(truth: TrueWeek) {
+  lines = truth.lines()
+  sheet = sheet_of(lines.map(line => line[..]), truth.total, Weekday.all[truth.first_day])
+  week = read_week(sheet, truth.rules)
+  fitting = solutions(truth)
   for index, day in week.days {
+    expect day.weekday.short == day_name(truth.first_day + index)
     meanings = Set.of(fitting.map(each => each[index]))
     if day.chosen is some(reading) {
       expect meanings.keys() == [worked_of(reading)]
@@ -152,6 +268,19 @@ test "a day is chosen exactly when all the weeks that fit agree on it" (seed: u3
   expect week.questions.is_empty() == (fitting.size == 1)
   expect week.worked.map(minutes => Int(minutes))
     == if fitting.size == 1 { fitting[0].sum(worked => worked.minutes()) } else { none }
+}
+
+test "a day is chosen exactly when all the weeks that fit agree on it" (seed: u32) {
+  var rng = random.new(seed)
+  for _ in 0..5 { compare_with_model(random_week(edit rng)) }
+}
+
+// A generator that made only impossible weeks would leave the test above with nothing to compare.
+test "the made-up weeks are often settled, often open, and often impossible" {
+  var rng = random.new(1)
+  var counts = [0; 3]
+  for _ in 0..200 { counts[min(solutions(random_week(edit rng)).size, 2)] += 1 }
+  expect counts.all(count => count >= 30)
 }
 
 const odd_lines: [Str; 16] = [

@@ -30,6 +30,15 @@ test "a week's total settles the days only if it can be shared out in one way" {
   expect chosen(["7-8", "6-7", "9-5"], "22") == "? ? 9-17"
 }
 
+test "a length with two meanings settles a day only if just one of them fits" {
+  // The break is 18 or 30 minutes, which leaves 7h30m or 7h18m, and "7.30" can be either.
+  expect chosen(["9am-4:48pm less 0.30 = 7.30"]) == "?"
+  expect chosen(["9am-4:48pm less 0.30"], "7.30") == "?"
+  expect chosen(["9am-4:48pm less 0.30 = 7.30"], each("7:30", "7.3")) == "9-16.8"
+  expect chosen(["9am-5pm less 100"]) == "?"
+  expect chosen(["9am-5pm less 100"], each("7", "620", "6.33")) == "9-17"
+}
+
 test "a total on a repeated day settles its source" {
   expect chosen(["7-8", "ditto", "ditto = 13"]) == "7-20 7-20 7-20"
 }
