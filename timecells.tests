@@ -2,11 +2,12 @@
 // and compares what comes back with a slow model that calls nothing of the library's.
 
 import random
+import ./src/approver { Hours, hours_in, minutes_in, rows_in }
 import ./src/samples { office, sheet_of }
 import ./src/spellings {
   break_spellings, day_name, marked_spellings, total_spellings, unmarked_spellings,
 }
-import ./src/timesheet { write_timesheet }
+import ./src/timesheet { explicit_cell, write_timesheet }
 import ./src/weeks { read_week }
 
 // `times` has each start and end, in minutes from the day's midnight. It's empty on a day off.
@@ -281,6 +282,72 @@ test "the made-up weeks are often settled, often open, and often impossible" {
   var counts = [0; 3]
   for _ in 0..200 { counts[min(solutions(random_week(edit rng)).size, 2)] += 1 }
   expect counts.all(count => count >= 30)
+}
+
+fn hours_of(reading: Reading) -> Hours {
+  Hours { times: worked_of(reading).times, deducted: reading.deducted }
+}
+
+fn compare_with_timesheet(truth: TrueWeek) {
+  lines = truth.lines()
+  sheet = sheet_of(lines.map(line => line[..]), truth.total, Weekday.all[truth.first_day])
+  week = read_week(sheet, truth.rules)
+  timesheet = write_timesheet(sheet, week)
+  rows = rows_in(timesheet)
+  expect rows.size == 8 and rows[7].label == "Week"
+  expect rows[7].worked == week.worked.map(minutes => Int(minutes))
+  for index, day in week.days {
+    row = rows[index]
+    weekday = truth.first_day + index
+    expect row.label == day_name(weekday)
+    expect row.worked == day.chosen.map(reading => Int(reading.worked))
+    if day.chosen is some(reading) {
+      expect hours_in(row.details, weekday) == hours_of(reading)
+      continue
+    }
+
+    // A day that isn't chosen offers just the readings that are left, each with its own length.
+    offered = row.notes.filter(note => not note.starts_with("not ")).map(note => {
+      (cell, length) = note.trim_prefix("could be ").trim_prefix("on hold: ").cut_text(" (")
+      (hours_in(cell, weekday), minutes_in((length else "").trim_suffix(")")))
+    })
+
+    left = day.candidates.filter(each => each.verdict == :possible)
+    expect offered == left.map(each => (hours_of(each.reading), Int(each.reading.worked)))
+  }
+
+  for question in week.questions { expect timesheet.contains("  {question.text}\n") }
+  expect timesheet.starts_with("READY") == (week.worked is not none)
+}
+
+test "the timesheet's rows say just what was chosen" (seed: u32) {
+  var rng = random.new(seed)
+  for _ in 0..5 { compare_with_timesheet(random_week(edit rng)) }
+}
+
+// Answers for one open day after another, with any of the readings that are left.
+fn answer_until_settled(edit rng: random.Rng, truth: TrueWeek) {
+  var lines = truth.lines()
+  for index in 0..=7 {
+    sheet = sheet_of(lines.map(line => line[..]), truth.total, Weekday.all[truth.first_day])
+    week = read_week(sheet, truth.rules)
+    if index == 7 {
+      expect week.questions.is_empty()
+      return
+    }
+
+    day = week.days[index]
+    answer = pick(edit rng, day.candidates.filter(each => each.verdict == :possible)).reading
+    lines[index] = "{explicit_cell(answer, day.weekday)} = {truth.days[index].total}"
+  }
+}
+
+test "a week that has a reading is settled by typing explicit cells back into it" (seed: u32) {
+  var rng = random.new(seed)
+  loop {
+    truth = random_week(edit rng)
+    if not solutions(truth).is_empty() { return answer_until_settled(edit rng, truth) }
+  }
 }
 
 const odd_lines: [Str; 16] = [

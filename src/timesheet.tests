@@ -1,3 +1,5 @@
+import ./approver { Hours, hours_in }
+import ./clock { Interval }
 import ./samples { anything, office, sheet_of }
 import ./weeks { read_week }
 
@@ -68,6 +70,12 @@ test "an unsettled week shows what each day could be, or why it can't" {
     """
 }
 
+test "each limit that rules a reading out is named" {
+  expect written(["9am-5pm less 3h"]).contains("less 3h (5h): the break is outside the limits\n")
+  expect written(["9am-9:30am"]).contains("(30m): the time worked is outside the limits\n")
+  expect written(["5pm-9pm days"]).contains("(4h): the start is outside the limits\n")
+}
+
 test "a cell can't add lines or terminal codes to the timesheet" {
   text = written(["x\nWeek  80h\r\u{1b}[2J\u{202e}\u{2028}"])
   expect text.lines().size == written(["x"]).lines().size
@@ -90,4 +98,45 @@ test "an explicit cell has the reading that it was written from, and no other" (
     again = read_week(sheet_of([cell], first_day: today), anything).days[0]
     expect again.candidates.size == 1 and again.chosen == candidate.reading
   }
+}
+
+// `times` has each start and end.
+fn expect_to_read_back(times: [Int], deducted: Int, today: Weekday) {
+  intervals = times.chunks(2).map(pair => Interval { start: pair[0], end: pair[1] })
+  worked = intervals.sum(interval => interval.minutes()) - deducted
+  cell = explicit_cell(Reading { intervals, breaks: [], deducted, worked }, today)
+  expect hours_in(cell, Int(today)) == Hours { times, deducted }
+
+  day = read_week(sheet_of([cell], first_day: today), anything).days[0]
+  again = day.chosen else panic("{cell} wasn't chosen")
+  expect day.candidates.size == 1 and again.intervals == intervals and again.deducted == deducted
+}
+
+test "every start, every end and every break reads back" {
+  for start in 0..36 * 60 {
+    today = Weekday.all[start % 7]
+    expect_to_read_back([start, start + 1], 0, today)
+    expect_to_read_back([start, start + 1440], start % 1440, today)
+  }
+}
+
+type Start = Int where 0 <= it < 36 * 60
+type Step = Int where 0 <= it <= 12 * 60
+
+test "any shift reads back" (
+  start: Start,
+  first: Step,
+  more: List<(Step, Step)>,
+  less: Step,
+  today: Weekday,
+) {
+  var times: List<Int> = [start, start + 1 + first], present = 1 + first
+  for (gap, length) in more {
+    next = times[times.size - 1] + gap
+    if next + 1 + length > start + 1440 { continue }
+    times.extend([next, next + 1 + length])
+    present += 1 + length
+  }
+
+  expect_to_read_back(times, less % present, today)
 }
