@@ -53,6 +53,10 @@ pub spec fn is_solution(puzzle: Puzzle, week: [Outline]) -> Bool {
       or any total in puzzle.totals { total == week.sum(outline => outline.worked) })
 }
 
+pub spec fn is_in_a_solution(puzzle: Puzzle, day: DayIndex, choice: Outline) -> Bool {
+  any week: List<Outline> { is_solution(puzzle, week) and week[day] == choice }
+}
+
 pub type Outcome =
   // For each day, the choices that are part of some solution.
   | solved(List<Set<Outline>>)
@@ -84,6 +88,13 @@ pub fn solve(puzzle: Puzzle) -> Outcome {
     }
   }
 
+  // And each choice that's returned is part of one.
+  claim if result is :solved(possible) {
+    every day in 0..7 {
+      every choice in possible[day] { is_in_a_solution(puzzle, day, choice) }
+    }
+  }
+
   var layers: List<Set<Progress>> = [Set.of([beginning])]
   proof witness(puzzle, [], beginning)
   for day in 0..7 {
@@ -103,6 +114,7 @@ pub fn solve(puzzle: Puzzle) -> Outcome {
     return :total_differs(Set.of(layers[7].map(end => end.worked)).keys().sorted())
   }
 
+  proof has_finished(puzzle, live)
   var possible = List.filled(7, Set<Outline>())
   for day in reverse 0..7 {
     // Going back never drops the progress of a solution.
@@ -113,8 +125,15 @@ pub fn solve(puzzle: Puzzle) -> Outcome {
       }
     }
 
+    // And it keeps only the progress that can end in one.
+    invariant can_all_finish(puzzle, day, live)
+    invariant every later in day..7 {
+      every choice in possible[later] { is_in_a_solution(puzzle, later, choice) }
+    }
+
     (leading, used) = retrace(puzzle, day, layers[day], live)
     proof retraces(puzzle, day, layers[day], live, leading, used)
+    proof keeps_no_dead_end(puzzle, day, layers[day], live, leading, used)
     (live, possible[day]) = (leading, used)
   }
 
@@ -145,6 +164,7 @@ fn retrace(
 ) -> (Set<Progress>, Set<Outline>) {
   proved require every progress in before { is_within_a_week(progress) }
   claim is_retrace(puzzle, day, before, live, result.0, result.1)
+  claim all_lead_into(puzzle, day, before, live, result.0, result.1)
 
   var leading = Set<Progress>(), used = Set<Outline>()
   for progress in before {

@@ -1,4 +1,4 @@
-// Why the search overlooks no solution, and doesn't make one up.
+// Why the search overlooks no solution, and returns no choice that is part of none.
 
 part of search
 
@@ -205,5 +205,127 @@ proof fn retraces(
     }
   } by {
     follows(puzzle, week, day)
+  }
+}
+
+spec fn leads_into(
+  puzzle: Puzzle,
+  day: DayIndex,
+  progress: Progress,
+  choice: Outline,
+  live: Set<Progress>,
+) -> Bool {
+  puzzle.slots[day].choices.has(choice)
+    and is_allowed(puzzle, day, progress, choice)
+    and live.has(stepped(puzzle, day, progress, choice))
+}
+
+spec fn all_lead_into(
+  puzzle: Puzzle,
+  day: DayIndex,
+  before: Set<Progress>,
+  live: Set<Progress>,
+  leading: Set<Progress>,
+  used: Set<Outline>,
+) -> Bool {
+  (every progress in leading {
+    any choice in puzzle.slots[day].choices { leads_into(puzzle, day, progress, choice, live) }
+  })
+    and every choice in used {
+      any progress in before { leads_into(puzzle, day, progress, choice, live) }
+    }
+}
+
+spec fn begins_a_solution(puzzle: Puzzle, first_days: [Outline]) -> Bool {
+  first_days.size <= 7 and any week: List<Outline> {
+    is_solution(puzzle, week) and every day in 0..first_days.size { week[day] == first_days[day] }
+  }
+}
+
+// Whether the week can be finished from this progress, whichever choices led to it.
+spec fn can_finish(puzzle: Puzzle, days: Int, progress: Progress) -> Bool {
+  every week: List<Outline> {
+    if week.size == days and fits(puzzle, week) and describes(puzzle, progress, week) {
+      begins_a_solution(puzzle, week)
+    }
+  }
+}
+
+spec fn can_all_finish(puzzle: Puzzle, days: Int, live: Set<Progress>) -> Bool {
+  every progress in live { can_finish(puzzle, days, progress) }
+}
+
+proof fn has_finished(puzzle: Puzzle, live: Set<Progress>) {
+  require every end in live {
+    puzzle.totals.is_empty() or any total in puzzle.totals { total == end.worked }
+  }
+
+  claim can_all_finish(puzzle, 7, live)
+}
+
+proof fn finishes_from(
+  puzzle: Puzzle,
+  week: List<Outline>,
+  before: Progress,
+  choice: Outline,
+  live: Set<Progress>,
+) {
+  require week.size < 7, fits(puzzle, week), describes(puzzle, before, week)
+  require leads_into(puzzle, week.size, before, choice, live),
+    can_all_finish(puzzle, week.size + 1, live)
+  claim begins_a_solution(puzzle, week), is_in_a_solution(puzzle, week.size, choice)
+
+  one_more_day(puzzle, week, before, choice)
+  prove can_finish(puzzle, week.size + 1, stepped(puzzle, week.size, before, choice))
+  prove begins_a_solution(puzzle, week + [choice])
+}
+
+proof fn finishes_by(
+  puzzle: Puzzle,
+  day: DayIndex,
+  before: Progress,
+  choice: Outline,
+  live: Set<Progress>,
+) {
+  require leads_into(puzzle, day, before, choice, live), can_all_finish(puzzle, day + 1, live)
+  claim can_finish(puzzle, day, before)
+  claim if is_reachable(puzzle, day, before) { is_in_a_solution(puzzle, day, choice) }
+
+  prove every week: List<Outline> {
+    if week.size == day and fits(puzzle, week) and describes(puzzle, before, week) {
+      begins_a_solution(puzzle, week) and is_in_a_solution(puzzle, day, choice)
+    }
+  } by {
+    finishes_from(puzzle, week, before, choice, live)
+  }
+}
+
+proof fn keeps_no_dead_end(
+  puzzle: Puzzle,
+  day: DayIndex,
+  before: Set<Progress>,
+  live: Set<Progress>,
+  leading: Set<Progress>,
+  used: Set<Outline>,
+) {
+  require is_layer(puzzle, day, before), can_all_finish(puzzle, day + 1, live)
+  require all_lead_into(puzzle, day, before, live, leading, used)
+  claim can_all_finish(puzzle, day, leading)
+  claim every choice in used { is_in_a_solution(puzzle, day, choice) }
+
+  prove every progress in leading {
+    every choice in puzzle.slots[day].choices {
+      if leads_into(puzzle, day, progress, choice, live) { can_finish(puzzle, day, progress) }
+    }
+  } by {
+    finishes_by(puzzle, day, progress, choice, live)
+  }
+
+  prove every choice in used {
+    every progress in before {
+      if leads_into(puzzle, day, progress, choice, live) { is_in_a_solution(puzzle, day, choice) }
+    }
+  } by {
+    finishes_by(puzzle, day, progress, choice, live)
   }
 }
