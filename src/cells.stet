@@ -11,7 +11,7 @@ pub data Shift {
   kind: ShiftKind,
   // What a "less …" can mean. Without one, this is just 0.
   deductions: List<Minutes>,
-} where spans.size > 0
+} where spans.size > 0, every i in 0..deductions.size { not deductions[..i].has(deductions[i]) }
 
 pub type ShiftKind = unstated | days | nights
 

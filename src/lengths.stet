@@ -23,6 +23,8 @@ pub fn parse_total(typed: [u8]) -> List<Minutes> fails Unreadable {
 
 // Returns each thing that the next length can mean, shortest first.
 pub fn read_length(edit tokens: Tokens, purpose: Purpose) -> List<Minutes> fails Unreadable {
+  claim if succeeds { result.size > 0 and result.all_distinct(minutes => minutes) }
+
   if tokens.next_as(fractional_hours) is some(meanings) {
     _ = tokens.accept(hour_words)
     return meanings

@@ -46,6 +46,21 @@ pub spec fn is_reading_of(shift: Shift, intervals: [Interval], deducted: Int) ->
     and deducted < intervals.sum(interval => interval.end - interval.start)
 }
 
+pub spec fn are_distinct<T: Exact>(items: [T]) -> Bool { items.all_distinct(item => item) }
+
+pub spec fn gaps_in(intervals: [Interval]) -> List<Interval> {
+  if intervals.size < 2 { return [] }
+  earlier = gaps_in(intervals[..intervals.size - 1])
+  start = intervals[intervals.size - 2].end
+  end = intervals[intervals.size - 1].start
+  if start < end { earlier + [Interval { start, end }] } else { earlier }
+}
+
+pub spec fn is_plausible(shift: Shift, reading: Reading) -> Bool {
+  is_reading_of(shift, reading.intervals, reading.deducted)
+    and reading.breaks == gaps_in(reading.intervals)
+}
+
 pub fn day_off() -> Reading {
   Reading { intervals: [], breaks: [], deducted: 0, worked: 0 }
 }
@@ -67,10 +82,20 @@ pub fn plausible_readings(shift: Shift) -> List<Reading> {
     }
   }
 
+  // Together, and with the gaps as its breaks.
+  claim every reading: Reading { result.has(reading) == is_plausible(shift, reading) }
+
+  // None is listed twice, or it would be taken for two, and never chosen.
+  claim are_distinct(result)
+
   var readings = List<Reading>()
   lines = timelines(shift.spans, start_deadline(shift))
   for at, intervals in lines {
     invariant every line in lines[..at] { is_listed(line, shift.deductions, readings) }
+    invariant are_distinct(readings)
+    invariant every reading in readings {
+      lines[..at].has(reading.intervals) and is_plausible(shift, reading)
+    }
 
     readings.append(with_deductions(intervals, shift.deductions))
   }
@@ -85,14 +110,22 @@ fn with_deductions(intervals: [Interval], deductions: [Minutes]) -> List<Reading
     reading.intervals == intervals and reading.worked > 0 and deductions.has(reading.deducted)
   }
 
+  claim every reading in result { reading.breaks == gaps_in(intervals) }
+  claim if are_distinct(deductions) { are_distinct(result) }
+
   var readings = List<Reading>()
   proof ends_after_its_minutes(intervals)
   present = intervals.sum(interval => interval.end - interval.start)
   for at, deducted in deductions {
     invariant is_listed(intervals, deductions[..at], readings)
     invariant every reading in readings {
-      reading.intervals == intervals and reading.worked > 0 and deductions.has(reading.deducted)
+      reading.intervals == intervals
+        and reading.worked > 0
+        and deductions[..at].has(reading.deducted)
+        and reading.breaks == gaps_in(intervals)
     }
+
+    invariant if are_distinct(deductions) { are_distinct(readings) }
 
     if deducted >= present { continue }
     readings.push(Reading {
@@ -117,6 +150,7 @@ fn start_deadline(shift: Shift) -> Int {
 // of 12 hours, so the count grows with the number of spans, and not as a power of it.
 fn timelines(spans: [Span], deadline: Int) -> List<List<Interval>> {
   claim every line: List<Interval> { result.has(line) == is_timeline(spans, deadline, line) }
+  claim are_distinct(result)
 
   var lines: List<List<Interval>> = [[]]
   for at, span in spans {
@@ -124,6 +158,8 @@ fn timelines(spans: [Span], deadline: Int) -> List<List<Interval>> {
     invariant every line: List<Interval> {
       lines.has(line) == is_timeline(spans[..at], deadline, line)
     }
+
+    invariant are_distinct(lines)
 
     choices = placements(span)
     spec shorter = lines
@@ -139,13 +175,18 @@ fn extended(
   choices: [Interval],
   deadline: Int,
 ) -> List<List<Interval>> {
+  proved require are_distinct(lines), are_distinct(choices)
   claim is_extension(old lines, choices, deadline, result)
+  claim are_distinct(result)
 
   var longer = List<List<Interval>>()
   for at, line in take lines {
     invariant is_extension((old lines)[..at], choices, deadline, longer)
+    invariant are_distinct(longer)
 
     var fitting = choices.filter(next => can_follow(line, next, deadline))
+    prove are_distinct(fitting)
+    spec all_fitting = fitting
     last = fitting.pop() else continue
     spec before = longer
     for done, next in fitting {
@@ -155,6 +196,7 @@ fn extended(
     }
 
     longer.push(line + [last])  // Most lines go on in just one way, and this doesn't copy them.
+    proof stays_distinct(before, (old lines)[at], all_fitting, longer)
   }
 
   longer
@@ -172,12 +214,16 @@ fn can_follow(line: [Interval], next: Interval, deadline: Int) -> Bool {
 
 fn placements(span: Span) -> List<Interval> {
   claim are_placements(span, result)
+  claim are_distinct(result)
 
   starts = meanings(span.from)
   ends = meanings(span.to)
   var intervals = List<Interval>()
   for at, start in starts {
+    invariant are_distinct(intervals)
+
     for done, end in ends {
+      invariant are_distinct(intervals)
       invariant every interval: Interval {
         intervals.has(interval)
           == ((starts[..at].has(interval.start) and ends.has(interval.end))
@@ -193,6 +239,7 @@ fn placements(span: Span) -> List<Interval> {
 
 fn meanings(typed: TypedTime) -> List<Time> {
   claim every time: Time { result.has(time) == agrees(typed, time) }
+  claim are_distinct(result)
 
   var times = List<Time>()
   for half in 0..6 {
@@ -205,8 +252,12 @@ fn meanings(typed: TypedTime) -> List<Time> {
 }
 
 fn gaps(intervals: [Interval]) -> List<Interval> {
+  claim result == gaps_in(intervals)
+
   var breaks = List<Interval>()
   for i in 1..intervals.size {
+    invariant breaks == gaps_in(intervals[..min(i, intervals.size)])
+
     start = intervals[i - 1].end
     end = intervals[i].start
     if start < end { breaks.push(Interval { start, end }) }
