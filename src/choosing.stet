@@ -4,8 +4,8 @@ part proofs/choosing
 
 import ./clock { DayIndex }
 import ./limits { Bounds, Limits, Verdict, judge, obeys }
-import ./readings { Reading, day_off }
-import ./search { Outline, Puzzle, Slot, has_rested, is_solution, no_work, solve }
+import ./readings { Reading, are_distinct, day_off }
+import ./search { Outline, Puzzle, Slot, has_rested, is_in_a_solution, is_solution, no_work, solve }
 import ./sheets { Stated, StatedWeek }
 
 pub data Candidate { reading: Reading, verdict: Verdict }
@@ -61,12 +61,45 @@ pub spec fn alone_satisfies(
     }
 }
 
+pub spec fn lists(candidates: [Candidate], readings: [Reading]) -> Bool {
+  candidates.size == readings.size and every i, each in candidates { each.reading == readings[i] }
+}
+
+// Whether the week can be read with `reading` on `day`.
+pub spec fn can_satisfy(week: StatedWeek, limits: Limits, day: DayIndex, reading: Reading) -> Bool {
+  any readings: List<Reading> {
+    satisfies(week, limits, readings) and readings[day] == reading
+  }
+}
+
 pub fn decide(week: StatedWeek, limits: Limits) -> Decision {
   claim every day in 0..7 {
     if result.days[day].chosen is some(reading) { alone_satisfies(week, limits, day, reading) }
   }
 
-  // And a reading that's left alone is chosen.
+  // And a reading that alone satisfies them is chosen.
+  claim every day in 0..7 {
+    every reading: Reading {
+      if are_distinct(week.days[day].readings) and alone_satisfies(week, limits, day, reading) {
+        result.days[day].chosen == reading
+      }
+    }
+  }
+
+  // Each reading is passed on. If the week can be read, those that are left are its readings.
+  claim every day in 0..7 { lists(result.days[day].candidates, week.days[day].readings) }
+  claim if result.obstacle is none {
+    every day in 0..7 {
+      every each in result.days[day].candidates {
+        (each.verdict == :possible) == can_satisfy(week, limits, day, each.reading)
+      }
+    }
+  }
+
+  claim if result.obstacle is not none {
+    every day in result.days { day.chosen is none }
+  }
+
   claim if result.obstacle is none {
     every day in result.days { (day.chosen is not none) == (day.count_left() == 1) }
   }
@@ -107,7 +140,7 @@ pub fn decide(week: StatedWeek, limits: Limits) -> Decision {
   prove every outlines: List<Outline> {
     if is_solution(puzzle, outlines) { can_be_read(week, limits) }
   } by {
-    from_solution(week, limits, puzzle, outlines)
+    from_solution(week, limits, puzzle, outlines, day_off())
   }
 
   days = List.filled_by(7, day => choose(judged[day], possible[day]))
@@ -121,6 +154,30 @@ pub fn decide(week: StatedWeek, limits: Limits) -> Decision {
         prove judged[day].has(Candidate { reading: readings[day], verdict: :possible })
       }
     }
+  }
+
+  prove every day in 0..7 {
+    leaves_what_can_satisfy(week, limits, day, days[day].candidates)
+  } by {
+    leaves_the_right_ones(
+      week,
+      limits,
+      puzzle,
+      day,
+      judged[day],
+      possible[day],
+      days[day].candidates,
+    )
+  }
+
+  prove every day in 0..7 {
+    every reading: Reading {
+      if are_distinct(week.days[day].readings) and alone_satisfies(week, limits, day, reading) {
+        days[day].chosen == reading
+      }
+    }
+  } by {
+    leaves_one(week, limits, day, days[day].candidates, reading)
   }
 
   Decision { days, obstacle: none }
@@ -174,6 +231,7 @@ fn outline_of(reading: Reading) -> Outline {
 }
 
 fn choose(judged: [Candidate], possible: Set<Outline>) -> Choice {
+  claim is_narrowed(judged, possible, result.candidates)
   claim (result.chosen is not none) == (result.count_left() == 1)
   claim if result.chosen is some(reading) {
     every each in judged {

@@ -76,43 +76,65 @@ proof fn same_rules(puzzle: Puzzle, readings: [Reading], outlines: [Outline]) {
   }
 }
 
-// The first reading with this outline that the shift limits allow. It leaves the day's total out,
-// so that a day and its repeat get the same one.
-spec fn first_with(
+// A reading with this outline that the shift limits allow, which is `wanted` if that will do. It
+// leaves the day's total out, so that a day and its repeat get the same one.
+spec fn one_with(
   readings: [Reading],
   starts: Bounds?,
   limits: Limits,
   outline: Outline,
+  wanted: Reading,
 ) -> Reading? {
+  if readings.has(wanted) and outline_of(wanted) == outline and obeys(wanted, starts, [], limits) {
+    return wanted
+  }
+
   readings.first_where(
     reading => outline_of(reading) == outline and obeys(reading, starts, [], limits)
   )
 }
 
-proof fn finds_one(day: Stated, limits: Limits, slot: Slot, outline: Outline) {
+proof fn finds_one(day: Stated, limits: Limits, slot: Slot, outline: Outline, wanted: Reading) {
   require is_slot_of(day, limits, slot), slot.choices.has(outline)
-  claim first_with(day.readings, day.starts, limits, outline) is some(reading)
+  claim one_with(day.readings, day.starts, limits, outline, wanted) is some(reading)
     and is_allowed(day, limits, reading)
     and outline_of(reading) == outline
 }
 
-spec fn readings_with(week: StatedWeek, limits: Limits, outlines: [Outline]) -> List<Reading> {
+spec fn readings_with(
+  week: StatedWeek,
+  limits: Limits,
+  outlines: [Outline],
+  wanted: Reading,
+) -> List<Reading> {
   require outlines.size == 7
 
   range_list(0, 7).map(day => {
-    first_with(week.days[day].readings, week.days[day].starts, limits, outlines[day]) else day_off()
+    one_with(week.days[day].readings, week.days[day].starts, limits, outlines[day], wanted)
+      else day_off()
   })
 }
 
-proof fn from_solution(week: StatedWeek, limits: Limits, puzzle: Puzzle, outlines: [Outline]) {
+proof fn from_solution(
+  week: StatedWeek,
+  limits: Limits,
+  puzzle: Puzzle,
+  outlines: [Outline],
+  wanted: Reading,
+) {
   require is_puzzle_of(week, limits, puzzle), is_solution(puzzle, outlines)
   claim can_be_read(week, limits)
+  claim every day in 0..7 {
+    if is_allowed(week.days[day], limits, wanted) and outline_of(wanted) == outlines[day] {
+      can_satisfy(week, limits, day, wanted)
+    }
+  }
 
-  readings = readings_with(week, limits, outlines)
+  readings = readings_with(week, limits, outlines, wanted)
   prove every day in 0..7 {
     is_allowed(week.days[day], limits, readings[day]) and outline_of(readings[day]) == outlines[day]
   } by {
-    finds_one(week.days[day], limits, puzzle.slots[day], outlines[day])
+    finds_one(week.days[day], limits, puzzle.slots[day], outlines[day], wanted)
   }
 
   prove every day in 0..7 {
@@ -120,4 +142,91 @@ proof fn from_solution(week: StatedWeek, limits: Limits, puzzle: Puzzle, outline
   }
 
   same_rules(puzzle, readings, outlines)
+  prove satisfies(week, limits, readings)
+}
+
+spec fn is_narrowed(judged: [Candidate], possible: Set<Outline>, candidates: [Candidate]) -> Bool {
+  candidates.size == judged.size and every i, each in candidates {
+    each.reading == judged[i].reading
+      and (each.verdict == :possible)
+        == (judged[i].verdict == :possible and possible.has(outline_of(each.reading)))
+  }
+}
+
+spec fn leaves_what_can_satisfy(
+  week: StatedWeek,
+  limits: Limits,
+  day: DayIndex,
+  candidates: [Candidate],
+) -> Bool {
+  lists(candidates, week.days[day].readings) and every each in candidates {
+    (each.verdict == :possible) == can_satisfy(week, limits, day, each.reading)
+  }
+}
+
+proof fn extends_to_a_week(
+  week: StatedWeek,
+  limits: Limits,
+  puzzle: Puzzle,
+  day: DayIndex,
+  reading: Reading,
+) {
+  require is_puzzle_of(week, limits, puzzle), is_allowed(week.days[day], limits, reading)
+  require is_in_a_solution(puzzle, day, outline_of(reading))
+  claim can_satisfy(week, limits, day, reading)
+
+  prove every outlines: List<Outline> {
+    if is_solution(puzzle, outlines) and outlines[day] == outline_of(reading) {
+      can_satisfy(week, limits, day, reading)
+    }
+  } by {
+    from_solution(week, limits, puzzle, outlines, reading)
+  }
+}
+
+proof fn leaves_the_right_ones(
+  week: StatedWeek,
+  limits: Limits,
+  puzzle: Puzzle,
+  day: DayIndex,
+  judged: [Candidate],
+  possible: Set<Outline>,
+  candidates: [Candidate],
+) {
+  require is_puzzle_of(week, limits, puzzle), is_judged(week.days[day], limits, judged)
+  require is_narrowed(judged, possible, candidates)
+  require every outline in possible { is_in_a_solution(puzzle, day, outline) }
+  require every readings: List<Reading> {
+    if satisfies(week, limits, readings) { possible.has(outline_of(readings[day])) }
+  }
+
+  claim leaves_what_can_satisfy(week, limits, day, candidates)
+
+  prove every each in candidates {
+    if each.verdict == :possible { can_satisfy(week, limits, day, each.reading) }
+  } by {
+    extends_to_a_week(week, limits, puzzle, day, each.reading)
+  }
+}
+
+proof fn counts_one(candidates: [Candidate], at: Int) {
+  require every i, each in candidates { (each.verdict == :possible) == (i == at) }
+  claim candidates.count(each => each.verdict == :possible)
+    == if 0 <= at < candidates.size { 1 } else { 0 }
+}
+
+proof fn leaves_one(
+  week: StatedWeek,
+  limits: Limits,
+  day: DayIndex,
+  candidates: [Candidate],
+  reading: Reading,
+) {
+  require leaves_what_can_satisfy(week, limits, day, candidates)
+  require are_distinct(week.days[day].readings), alone_satisfies(week, limits, day, reading)
+  claim candidates.count(each => each.verdict == :possible) == 1
+
+  prove can_satisfy(week, limits, day, reading) and week.days[day].readings.has(reading)
+
+  if week.days[day].readings.find(reading) is some(at) { counts_one(candidates, at) }
 }
