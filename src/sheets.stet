@@ -4,8 +4,9 @@ import ./cells { parse_cell }
 import ./clock { DayIndex, Weekday }
 import ./lengths { Minutes, parse_total }
 import ./limits { Bounds, Limits, start_bounds }
-import ./readings { Reading, day_off, plausible_readings }
-import ./tokens { Tokens, Unreadable }
+import ./readings { Reading, are_distinct, day_off, is_plausible, plausible_readings }
+import ./rules { repeats, starts_for }
+import ./tokens { Unreadable }
 
 // One day's cell and stated total, as they were typed, in UTF-8. Either can be empty.
 pub data Entry { cell: [u8], total: [u8] = [] }
@@ -21,6 +22,7 @@ pub data Stated {
   readings: List<Reading> = [],
   starts: Bounds? = none,
   same_as: DayIndex? = none,
+  is_blank: Bool = false,
   cell_fault: CellFault? = none,
   total: Total = Total {},
 }
@@ -38,12 +40,44 @@ pub data StatedWeek { days: List<Stated>, total: Total }
       }
     }
 
-pub fn parse_sheet(sheet: Sheet, limits: Limits) -> StatedWeek {
-  claim every day in 0..7 {
-    if parse_cell(sheet.entries[day].cell, sheet.first_day.plus(day)) returns :shift(shift) {
-      result.days[day].readings == plausible_readings(shift)
-    }
+// Whether `week` says what the sheet does.
+pub spec fn is_parse_of(sheet: Sheet, limits: Limits, week: StatedWeek) -> Bool {
+  is_total_of(sheet.total, week.total) and every day in 0..7 {
+    is_cell_of(sheet, limits, day, week.days[day])
+      and is_total_of(sheet.entries[day].total, week.days[day].total)
+      and are_distinct(week.days[day].readings)
   }
+}
+
+pub spec fn is_total_of(typed: [u8], total: Total) -> Bool {
+  if parse_total(typed) returns meanings {
+    total.fault is none and total.meanings == meanings
+  } else {
+    total.fault is not none
+  }
+}
+
+// A repeat's readings and starts are its source's, which StatedWeek sees to.
+pub spec fn is_cell_of(sheet: Sheet, limits: Limits, day: DayIndex, stated: Stated) -> Bool {
+  (every source in 0..7 { (stated.same_as == source) == repeats(sheet, day, source) })
+    and stated.is_blank
+      == (parse_cell(sheet.entries[day].cell, sheet.first_day.plus(day)) returns :blank)
+    and (if stated.cell_fault is not none { stated.readings.is_empty() })
+    and if parse_cell(sheet.entries[day].cell, sheet.first_day.plus(day)) returns cell {
+      match cell {
+        :blank | :off => stated.readings == [day_off()]
+        :shift(shift) => stated.starts == starts_for(shift, limits) and every reading: Reading {
+          stated.readings.has(reading) == is_plausible(shift, reading)
+        }
+        :same_as(_) | :ditto => stated.same_as is not none or stated.cell_fault == :bad_reference
+      }
+    } else {
+      stated.cell_fault is some(:unreadable(_))
+    }
+}
+
+pub fn parse_sheet(sheet: Sheet, limits: Limits) -> StatedWeek {
+  claim is_parse_of(sheet, limits, result)
 
   var days = List<Stated>()
   for day in 0..7 {
@@ -56,6 +90,12 @@ pub fn parse_sheet(sheet: Sheet, limits: Limits) -> StatedWeek {
       }
     }
 
+    invariant every done in 0..day {
+      is_cell_of(sheet, limits, done, days[done])
+        and is_total_of(sheet.entries[done].total, days[done].total)
+        and are_distinct(days[done].readings)
+    }
+
     days.push(Stated {
       ..parse_day(sheet, day, days, limits),
       total: total_of(sheet.entries[day].total),
@@ -66,35 +106,41 @@ pub fn parse_sheet(sheet: Sheet, limits: Limits) -> StatedWeek {
 }
 
 fn total_of(typed: [u8]) -> Total {
+  claim is_total_of(typed, result)
+
   meanings = parse_total(typed) catch fault { return Total { fault } }
   Total { meanings }
 }
 
 fn parse_day(sheet: Sheet, day: DayIndex, earlier: [Stated], limits: Limits) -> Stated {
+  proved require earlier.size == day
+  proved require every done in 0..day { is_cell_of(sheet, limits, done, earlier[done]) }
+  claim is_cell_of(sheet, limits, day, result)
+  claim if (every stated in earlier { are_distinct(stated.readings) }) {
+    are_distinct(result.readings)
+  }
+
   cell = parse_cell(sheet.entries[day].cell, sheet.first_day.plus(day)) catch fault {
     return Stated { cell_fault: :unreadable(fault) }
   }
 
   match cell {
-    :blank | :off => Stated { readings: [day_off()] }
+    :blank => Stated { readings: [day_off()], is_blank: true }
+    :off => Stated { readings: [day_off()] }
     :shift(shift) => Stated {
       readings: plausible_readings(shift),
       starts: start_bounds(shift, limits),
     }
-    :same_as(weekday) => repeat_of(sheet.first_day.days_until(weekday), sheet, earlier)
-    :ditto => repeat_of(day - 1, sheet, earlier)
+    :same_as(weekday) => repeat_of(sheet.first_day.days_until(weekday), earlier)
+    :ditto => repeat_of(day - 1, earlier)
   }
 }
 
 // Monday's "same as Fri" may mean last week's Friday, and a ditto under a blank cell may mean the
 // last day worked. So both are asked about.
-fn repeat_of(source: Int, sheet: Sheet, earlier: [Stated]) -> Stated {
+fn repeat_of(source: Int, earlier: [Stated]) -> Stated {
   day = DayIndex.of(source) else return Stated { cell_fault: :bad_reference }
-  if day >= earlier.size or is_blank(sheet.entries[day].cell) {
-    return Stated { cell_fault: :bad_reference }
-  }
+  if day >= earlier.size or earlier[day].is_blank { return Stated { cell_fault: :bad_reference } }
 
   Stated { readings: earlier[day].readings, starts: earlier[day].starts, same_as: day }
 }
-
-fn is_blank(typed: [u8]) -> Bool { Tokens(typed).is_done() }

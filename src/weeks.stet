@@ -1,12 +1,15 @@
 // Reads a whole week, from what was typed to what's returned.
 
+part proofs/weeks
+
 import ./cells { parse_cell }
-import ./choosing { Candidate, alone_satisfies, decide }
-import ./clock { Weekday }
-import ./limits { Limits }
+import ./choosing { Candidate, alone_satisfies, can_satisfy, decide, is_allowed, satisfies }
+import ./clock { DayIndex, Weekday }
+import ./limits { Limits, obeys }
 import ./questions { Question, questions_for }
 import ./readings { Reading, is_reading_of }
-import ./sheets { Sheet, parse_sheet }
+import ./rules { alone_fits, can_fit, fits_cell, fits_sheet, meets_total }
+import ./sheets { Sheet, StatedWeek, Total, is_cell_of, is_parse_of, is_total_of, parse_sheet }
 
 pub data Day {
   weekday: Weekday,
@@ -27,10 +30,10 @@ pub data Week {
 
 // Reads a week. Whatever was typed, it doesn't fail: what it can't settle comes back as questions.
 export fn read_week(sheet: Sheet, limits: Limits) -> Week {
-  // **Nobody's hours are guessed.**
+  // **Nobody's hours are guessed,** and a reading that alone fits is always chosen.
   claim every index, day in result.days {
-    if day.chosen is some(reading) {
-      alone_satisfies(parse_sheet(sheet, limits), limits, index, reading)
+    every reading: Reading {
+      (day.chosen == reading) == alone_fits(sheet, limits, index, reading)
     }
   }
 
@@ -63,6 +66,7 @@ export fn read_week(sheet: Sheet, limits: Limits) -> Week {
   claim result.worked is not none or not result.questions.is_empty()
 
   stated = parse_sheet(sheet, limits)
+  proof same_weeks(sheet, limits, stated)
   decision = decide(stated, limits)
   asked = questions_for(sheet, stated, decision)
   days = List.filled_by(7, day => Day {

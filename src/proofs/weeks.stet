@@ -1,0 +1,91 @@
+// Why the weeks that satisfy the parsed sheet are just those that fit the typed one.
+
+part of weeks
+
+proof fn same_total(typed: [u8], total: Total, worked: Int) {
+  require is_total_of(typed, total)
+  claim meets_total(typed, worked)
+    == (total.fault is none
+      and (total.meanings.is_empty() or any each in total.meanings { each == worked }))
+}
+
+// What `satisfies` asks of one day, apart from its total and its rest.
+spec fn satisfies_cell(
+  week: StatedWeek,
+  limits: Limits,
+  day: DayIndex,
+  readings: [Reading],
+) -> Bool {
+  require readings.size == 7
+
+  week.days[day].readings.has(readings[day])
+    and obeys(readings[day], week.days[day].starts, [], limits)
+    and (if week.days[day].same_as is some(source) { readings[source] == readings[day] })
+}
+
+proof fn same_cell(
+  sheet: Sheet,
+  limits: Limits,
+  week: StatedWeek,
+  day: DayIndex,
+  readings: [Reading],
+) {
+  require readings.size == 7, is_cell_of(sheet, limits, day, week.days[day])
+  require every earlier in 0..day { satisfies_cell(week, limits, earlier, readings) }
+  claim fits_cell(sheet, limits, day, readings) == satisfies_cell(week, limits, day, readings)
+}
+
+proof fn same_cells(
+  sheet: Sheet,
+  limits: Limits,
+  week: StatedWeek,
+  days: Int,
+  readings: [Reading],
+) {
+  require readings.size == 7, 0 <= days <= 7, is_parse_of(sheet, limits, week)
+  claim (every day in 0..days { fits_cell(sheet, limits, day, readings) })
+    == every day in 0..days { satisfies_cell(week, limits, day, readings) }
+  decreases days
+
+  if days > 0 {
+    same_cells(sheet, limits, week, days - 1, readings)
+    if every day in 0..days - 1 { satisfies_cell(week, limits, day, readings) } {
+      same_cell(sheet, limits, week, days - 1, readings)
+    }
+  }
+}
+
+proof fn same_week(sheet: Sheet, limits: Limits, week: StatedWeek, readings: [Reading]) {
+  require is_parse_of(sheet, limits, week)
+  claim fits_sheet(sheet, limits, readings) == satisfies(week, limits, readings)
+
+  if readings.size == 7 {
+    same_cells(sheet, limits, week, 7, readings)
+    same_total(sheet.total, week.total, readings.sum(reading => reading.worked))
+    prove every day in 0..7 {
+      (meets_total(sheet.entries[day].total, readings[day].worked)
+          and satisfies_cell(week, limits, day, readings))
+        == (week.days[day].total.fault is none
+          and is_allowed(week.days[day], limits, readings[day])
+          and (if week.days[day].same_as is some(source) { readings[source] == readings[day] }))
+    } by {
+      same_total(sheet.entries[day].total, week.days[day].total, readings[day].worked)
+    }
+  }
+}
+
+proof fn same_weeks(sheet: Sheet, limits: Limits, week: StatedWeek) {
+  require is_parse_of(sheet, limits, week)
+  claim every day in 0..7 {
+    every reading: Reading {
+      can_fit(sheet, limits, day, reading) == can_satisfy(week, limits, day, reading)
+        and alone_fits(sheet, limits, day, reading) == alone_satisfies(week, limits, day, reading)
+    }
+  }
+
+  prove every readings: List<Reading> {
+    fits_sheet(sheet, limits, readings) == satisfies(week, limits, readings)
+  } by {
+    same_week(sheet, limits, week, readings)
+  }
+}

@@ -1,0 +1,82 @@
+// What it means for some hours to fit a sheet, for the claims of `read_week`. It starts from each
+// cell and total as it's parsed alone, and uses none of the code that puts the week together.
+
+import ./cells { Shift, parse_cell }
+import ./choosing { are_apart }
+import ./clock { DayIndex }
+import ./lengths { parse_total }
+import ./limits { Bounds, Limits, obeys }
+import ./readings { Reading, is_plausible }
+import ./sheets { Sheet }
+
+// Whether one reading for each day fits all that was typed, and all the limits.
+pub spec fn fits_sheet(sheet: Sheet, limits: Limits, readings: [Reading]) -> Bool {
+  opaque
+
+  claim if result { readings.size == 7 }
+
+  readings.size == 7
+    and (every day in 0..7 {
+      fits_cell(sheet, limits, day, readings)
+        and meets_total(sheet.entries[day].total, readings[day].worked)
+        and every earlier in 0..day {
+          are_apart(readings[earlier], day - earlier, readings[day], limits.shortest_rest)
+        }
+    })
+    and meets_total(sheet.total, readings.sum(reading => reading.worked))
+}
+
+// Whether the sheet can be read with `reading` on `day`.
+pub spec fn can_fit(sheet: Sheet, limits: Limits, day: DayIndex, reading: Reading) -> Bool {
+  any readings: List<Reading> {
+    fits_sheet(sheet, limits, readings) and readings[day] == reading
+  }
+}
+
+// Whether it can be read with `reading` on `day`, and with nothing else there.
+pub spec fn alone_fits(sheet: Sheet, limits: Limits, day: DayIndex, reading: Reading) -> Bool {
+  can_fit(sheet, limits, day, reading) and every readings: List<Reading> {
+    if fits_sheet(sheet, limits, readings) { readings[day] == reading }
+  }
+}
+
+// Nothing fits a cell that can't be read.
+pub spec fn fits_cell(sheet: Sheet, limits: Limits, day: DayIndex, readings: [Reading]) -> Bool {
+  require readings.size == 7
+
+  reading = readings[day]
+  parse_cell(sheet.entries[day].cell, sheet.first_day.plus(day)) returns cell and match cell {
+    :blank | :off => reading.intervals.is_empty() and reading.breaks.is_empty()
+    :shift(shift) =>
+      is_plausible(shift, reading) and obeys(reading, starts_for(shift, limits), [], limits)
+    :same_as(_) | :ditto => any source in 0..day {
+      repeats(sheet, day, source) and readings[source] == reading
+    }
+  }
+}
+
+// The limit on its start that a cell's words call for.
+pub spec fn starts_for(shift: Shift, limits: Limits) -> Bounds? {
+  if shift.kind == :days { return limits.day_start }
+  if shift.kind == :nights { return limits.night_start }
+  is_unmarked = every span in shift.spans { not span.from.is_marked and not span.to.is_marked }
+  if is_unmarked { limits.unmarked_start } else { none }
+}
+
+// Whether the cell on `day` points back to the one on `source`, and that one is filled in.
+pub spec fn repeats(sheet: Sheet, day: DayIndex, source: DayIndex) -> Bool {
+  source < day
+    and not (parse_cell(sheet.entries[source].cell, sheet.first_day.plus(source)) returns :blank)
+    and parse_cell(sheet.entries[day].cell, sheet.first_day.plus(day)) returns cell
+    and match cell {
+      :same_as(named) => named == sheet.first_day.plus(source)
+      :ditto => source == day - 1
+      :blank | :off | :shift(_) => false
+    }
+}
+
+// Anything meets a blank total, and nothing meets one that can't be read.
+pub spec fn meets_total(typed: [u8], worked: Int) -> Bool {
+  parse_total(typed) returns meanings
+    and (meanings.is_empty() or any meaning in meanings { meaning == worked })
+}
