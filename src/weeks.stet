@@ -7,8 +7,8 @@ import ./choosing { Candidate, alone_satisfies, can_satisfy, decide, is_allowed,
 import ./clock { DayIndex, Weekday }
 import ./limits { Limits, obeys }
 import ./questions { Question, questions_for }
-import ./readings { Reading, is_reading_of }
-import ./rules { alone_fits, can_fit, fits_cell, fits_sheet, meets_total }
+import ./readings { Reading, is_plausible, is_reading_of }
+import ./rules { alone_fits, can_fit, fits_cell, fits_sheet, meets_total, repeats }
 import ./sheets { Sheet, StatedWeek, Total, is_cell_of, is_parse_of, is_total_of, parse_sheet }
 
 pub data Day {
@@ -30,6 +30,8 @@ pub data Week {
 
 // Reads a week. Whatever was typed, it doesn't fail: what it can't settle comes back as questions.
 export fn read_week(sheet: Sheet, limits: Limits) -> Week {
+  claim every index, day in result.days { Int(day.weekday) == (Int(sheet.first_day) + index) % 7 }
+
   // **Nobody's hours are guessed,** and a reading that alone fits is always chosen.
   claim every index, day in result.days {
     every reading: Reading {
@@ -42,6 +44,47 @@ export fn read_week(sheet: Sheet, limits: Limits) -> Week {
     if day.chosen is some(reading)
         and parse_cell(sheet.entries[index].cell, day.weekday) returns :shift(shift) {
       is_reading_of(shift, reading.intervals, reading.deducted)
+    }
+  }
+
+  // A day that repeats another has that day's very hours, or waits with it.
+  claim every day in 0..7 {
+    every source in 0..day {
+      if repeats(sheet, day, source) { result.days[day].chosen == result.days[source].chosen }
+    }
+  }
+
+  // No hours are made up for a day off, or for a cell that can't be read.
+  claim every index, day in result.days {
+    if parse_cell(sheet.entries[index].cell, day.weekday) returns cell {
+      if cell is :blank | :off { (day.chosen?.worked else 0) == 0 }
+    } else {
+      day.candidates.is_empty() and result.days.all(each => each.chosen is none)
+    }
+  }
+
+  // What's paid is what each stated total says.
+  claim every index, day in result.days {
+    if day.chosen is some(reading) { meets_total(sheet.entries[index].total, reading.worked) }
+  }
+
+  claim if result.worked is some(total) { meets_total(sheet.total, total) }
+
+  // A shift's candidates are all its readings. If the week can be read, those left are those that
+  // fit.
+  claim every index, day in result.days {
+    if parse_cell(sheet.entries[index].cell, day.weekday) returns :shift(shift) {
+      every reading: Reading {
+        (any each in day.candidates { each.reading == reading }) == is_plausible(shift, reading)
+      }
+    }
+  }
+
+  claim if (any readings: List<Reading> { fits_sheet(sheet, limits, readings) }) {
+    every index, day in result.days {
+      every each in day.candidates {
+        (each.verdict == :possible) == can_fit(sheet, limits, index, each.reading)
+      }
     }
   }
 
