@@ -1,6 +1,6 @@
 // Works out what to ask about a week that isn't settled.
 
-import ./choosing { Decision, Obstacle, has_readable_totals }
+import ./choosing { Choice, Decision, Obstacle, has_readable_totals }
 import ./clock { DayIndex, Weekday }
 import ./lengths { length_text }
 import ./sheets { Sheet, Stated, StatedWeek }
@@ -23,6 +23,21 @@ pub type Topic =
 // `day` is none for a question about the week's total.
 pub data Question { day: Weekday?, topic: Topic, text: Text }
 
+pub spec fn asks(questions: [Question], day: Weekday?, topic: Topic) -> Bool {
+  any question in questions { question.day == day and question.topic == topic }
+}
+
+// Whether each fault in a day's own text is asked about, under that day.
+pub spec fn asks_about_faults(questions: [Question], weekday: Weekday, day: Stated) -> Bool {
+  (if day.cell_fault is some(:unreadable(_)) { asks(questions, weekday, :unreadable_cell) })
+    and (if day.cell_fault is some(:bad_reference) { asks(questions, weekday, :bad_reference) })
+    and (if day.total.fault is not none { asks(questions, weekday, :unreadable_total) })
+}
+
+pub spec fn is_clear(stated: Stated, choice: Choice) -> Bool {
+  stated.cell_fault is none and stated.total.fault is none and choice.count_left() == 1
+}
+
 pub fn questions_for(sheet: Sheet, stated: StatedWeek, decision: Decision) -> List<Question> {
   claim if result.is_empty() {
     has_readable_totals(stated)
@@ -30,12 +45,32 @@ pub fn questions_for(sheet: Sheet, stated: StatedWeek, decision: Decision) -> Li
       and every day in decision.days { day.count_left() == 1 }
   }
 
+  claim if decision.obstacle is none
+      and stated.total.fault is none
+      and (every day in 0..7 { is_clear(stated.days[day], decision.days[day]) }) {
+    result.is_empty()
+  }
+
+  claim every day in 0..7 {
+    asks_about_faults(result, sheet.first_day.plus(day), stated.days[day])
+  }
+
+  claim if stated.total.fault is not none { asks(result, none, :unreadable_total) }
+
   var questions = List<Question>()
   for day in 0..7 {
     invariant if questions.is_empty() {
       every done in 0..day {
         decision.days[done].count_left() == 1 and stated.days[done].total.fault is none
       }
+    }
+
+    invariant if (every done in 0..day { is_clear(stated.days[done], decision.days[done]) }) {
+      questions.is_empty()
+    }
+
+    invariant every done in 0..day {
+      asks_about_faults(questions, sheet.first_day.plus(done), stated.days[done])
     }
 
     weekday = sheet.first_day.plus(day)

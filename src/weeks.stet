@@ -5,8 +5,9 @@ part proofs/weeks
 import ./cells { parse_cell }
 import ./choosing { Candidate, alone_satisfies, can_satisfy, decide, is_allowed, satisfies }
 import ./clock { DayIndex, Weekday }
+import ./lengths { parse_total }
 import ./limits { Limits, obeys }
-import ./questions { Question, questions_for }
+import ./questions { Question, asks, questions_for }
 import ./readings { Reading, is_plausible, is_reading_of }
 import ./rules { alone_fits, can_fit, fits_cell, fits_sheet, meets_total, repeats }
 import ./sheets { Sheet, StatedWeek, Total, is_cell_of, is_parse_of, is_total_of, parse_sheet }
@@ -105,8 +106,25 @@ export fn read_week(sheet: Sheet, limits: Limits) -> Week {
     }
   }
 
-  // **Nothing is silently dropped.**
-  claim result.worked is not none or not result.questions.is_empty()
+  // **Nothing is silently dropped,** and a settled week has no question.
+  claim (result.worked is not none) == result.questions.is_empty()
+  claim every index, day in result.days {
+    if parse_cell(sheet.entries[index].cell, day.weekday) returns cell {
+      if cell is :same_as(_) | :ditto
+          and (every source in 0..index { not repeats(sheet, index, source) }) {
+        asks(result.questions, day.weekday, :bad_reference)
+      }
+    } else {
+      asks(result.questions, day.weekday, :unreadable_cell)
+    }
+  }
+
+  claim every index, day in result.days {
+    parse_total(sheet.entries[index].total) succeeds
+      or asks(result.questions, day.weekday, :unreadable_total)
+  }
+
+  claim parse_total(sheet.total) succeeds or asks(result.questions, none, :unreadable_total)
 
   stated = parse_sheet(sheet, limits)
   proof same_weeks(sheet, limits, stated)
