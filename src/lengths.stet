@@ -3,6 +3,7 @@
 // kept, and the rest of the sheet decides.
 
 import ./tokens { Tokens, TwoDigits, Unreadable, Whole, parse_number, parse_whole }
+import ./wording { length_in }
 
 pub type Minutes = Int where 0 <= it <= 6_000_000
 
@@ -76,6 +77,11 @@ fn minutes_rounding_to(hundredths: TwoDigits) -> MinutesPast? {
 
 // Writes a length so that it has only one meaning, as in "7h30m", "8h" or "45m".
 pub fn length_text(minutes: Size) -> Text {
+  claim length_in(result) == minutes
+
+  proof number_reads_back(minutes, 0)
+  proof number_reads_back(minutes / 60, 0)
+  proof number_reads_back(minutes % 60, 2)
   if minutes < 60 { return "{minutes}m" }
   if minutes % 60 == 0 { "{minutes / 60}h" } else { "{minutes / 60}h{(minutes % 60).zero_pad(2)}m" }
 }

@@ -1,25 +1,47 @@
 // Writes a week out with nothing left to guess.
 
-import ./clock { Time, Weekday, half_day, minutes_per_day }
+part proofs/timesheet
+
+import ./clock { Interval, Time, Weekday, half_day, minutes_per_day }
 import ./lengths { length_text }
 import ./limits { Verdict }
 import ./questions { quoted }
 import ./readings { Reading }
 import ./sheets { Entry, Sheet }
 import ./weeks { Day, Week }
+import ./wording {
+  length_in, minute_of_day_in, says_interval, says_intervals, says_reading, time_in,
+}
 
 // Writes a reading as a cell for `today`, such as "10:00pm to Thu 6:00am less 30m". Typed back into
 // that day's cell, it has this reading and no other.
 export fn explicit_cell(reading: Reading, today: Weekday) -> Text {
+  claim says_reading(result, today, reading)
+
   if reading.intervals.is_empty() { return "off" }
 
-  spans =
-    reading.intervals.map(each => "{time_text(each.start, today)} to {time_text(each.end, today)}")
-  less = if reading.deducted == 0 { "" } else { " less {length_text(reading.deducted)}" }
-  spans.join(", ") + less
+  texts = reading.intervals.map(each => interval_text(each, today))
+  spans = texts.join(", ")
+  proof joins_intervals(texts, today, reading.intervals)
+  if reading.deducted == 0 { return spans }
+
+  length = length_text(reading.deducted)
+  proof adds_a_break(spans, length, today, reading)
+  "{spans} less {length}"
+}
+
+fn interval_text(interval: Interval, today: Weekday) -> Text {
+  claim is_interval_text(result, today, interval)
+
+  start = time_text(interval.start, today)
+  end = time_text(interval.end, today)
+  proof joins_times(start, end, today, interval)
+  "{start} to {end}"
 }
 
 fn time_text(time: Time, today: Weekday) -> Text {
+  claim is_time_text(result, today, time)
+
   day = if time < minutes_per_day { "" } else { "{today.plus(time / minutes_per_day).short} " }
   hour = time % half_day / 60
   mark = if time % minutes_per_day < half_day { "am" } else { "pm" }
