@@ -10,13 +10,14 @@ import ./readings { Reading }
 import ./sheets { Entry, Sheet }
 import ./weeks { Day, Week }
 import ./wording {
-  length_in, minute_of_day_in, says_interval, says_intervals, says_reading, time_in,
+  has_line, length_in, row_of, row_start, says_interval, says_intervals, says_reading, time_in,
 }
 
 // Writes a reading as a cell for `today`, such as "10:00pm to Thu 6:00am less 30m". Typed back into
 // that day's cell, it has this reading and no other.
 export fn explicit_cell(reading: Reading, today: Weekday) -> Text {
   claim says_reading(result, today, reading)
+  claim has_nothing_to_trim(result)
 
   if reading.intervals.is_empty() { return "off" }
 
@@ -50,13 +51,40 @@ fn time_text(time: Time, today: Weekday) -> Text {
 
 // Writes the timesheet, in UTF-8, for a sheet and what `read_week` returned for it.
 export fn write_timesheet(sheet: Sheet, week: Week) -> Text {
+  // **What I approve is what's paid.** What the words mean is claimed by the functions that write
+  // them.
+  claim every day in week.days {
+    if day.chosen is some(reading) {
+      cell = explicit_cell(reading, day.weekday)
+      has_line(result, row_of(day.weekday.short, length_text(reading.worked), cell))
+    }
+  }
+
+  claim if week.worked is some(total) {
+    start = row_start("Week", length_text(total))
+    has_line(result, start + "\n") or has_line(result, start + "  ")
+  }
+
+  claim result.starts_with("READY FOR APPROVAL\n") == week.questions.is_empty()
+
   var text = if week.questions.is_empty() {
     "READY FOR APPROVAL\n\n"
   } else {
     "NOT READY FOR APPROVAL\n\n"
   }
 
-  for index, day in week.days { text.add(day_text(day, sheet.entries[index])) }
+  spec heading = text
+  for index, day in week.days {
+    invariant text.starts_with(heading) and text.ends_with("\n")
+    invariant every done in week.days[..index] {
+      if done.chosen is some(reading) {
+        cell = explicit_cell(reading, done.weekday)
+        has_line(text, row_of(done.weekday.short, length_text(reading.worked), cell))
+      }
+    }
+
+    text.add(day_text(day, sheet.entries[index]))
+  }
 
   text.add("\n")
   text.add(
@@ -76,6 +104,12 @@ export fn write_timesheet(sheet: Sheet, week: Week) -> Text {
 }
 
 fn day_text(day: Day, entry: Entry) -> Text {
+  claim result.ends_with("\n")
+  claim if day.chosen is some(reading) {
+    cell = explicit_cell(reading, day.weekday)
+    result.starts_with(row_of(day.weekday.short, length_text(reading.worked), cell))
+  }
+
   typed = typed_text(entry)
   if day.chosen is some(reading) {
     line = row(day.weekday.short, reading.worked, explicit_cell(reading, day.weekday))
@@ -117,6 +151,14 @@ table objection(verdict: Verdict) -> Str? {
 }
 
 fn row(label: Str, worked: Size?, details: Str) -> Text {
+  claim result.ends_with("\n")
+  claim if worked is some(minutes) {
+    (if details.is_empty() { result == row_start(label, length_text(minutes)) + "\n" })
+      and (if has_nothing_to_trim(details) {
+        result == row_of(label, length_text(minutes), details)
+      })
+  }
+
   length = worked.map(minutes => length_text(minutes)) else "?"
   "{label.pad_end(4)}  {length.pad_start(7)}  {details}".trim_end() + "\n"
 }

@@ -95,3 +95,16 @@ proof fn same_intervals(text: [u8], today: Weekday, one: [Interval], other: [Int
     same_intervals(text[..at], today, one[..one.size - 1], other[..other.size - 1])
   }
 }
+
+pub spec fn row_start(label: [u8], length: [u8]) -> [u8] {
+  label.pad_end(4, ' ') + "  " + length.pad_start(7, ' ')
+}
+
+pub spec fn row_of(label: [u8], length: [u8], details: [u8]) -> [u8] {
+  row_start(label, length) + "  " + details + "\n"
+}
+
+// Whether some line of the text, other than its first, begins with `start`.
+pub spec fn has_line(text: [u8], start: [u8]) -> Bool {
+  any at in 1..=text.size { text[at - 1] == '\n' and appears_at(text, start, at) }
+}

@@ -58,3 +58,5 @@ proof fn adds_a_break(spans: [u8], length: [u8], today: Weekday, reading: Readin
   prove text.find('l') == spans.size + 1
   prove text[..spans.size] == spans and text[spans.size + 6..] == length
 }
+
+spec fn has_nothing_to_trim(text: [u8]) -> Bool { text.size > 0 and text[text.size - 1] > ' ' }
