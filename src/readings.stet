@@ -61,6 +61,11 @@ pub spec fn is_plausible(shift: Shift, reading: Reading) -> Bool {
     and reading.breaks == gaps_in(reading.intervals)
 }
 
+pub spec fn accounts_for_each_minute(reading: Reading) -> Bool {
+  span = (reading.intervals.last()?.end else 0) - (reading.intervals.first()?.start else 0)
+  span == reading.worked + reading.deducted + reading.breaks.sum(gap => gap.end - gap.start)
+}
+
 pub fn day_off() -> Reading {
   Reading { intervals: [], breaks: [], deducted: 0, worked: 0 }
 }
@@ -84,6 +89,11 @@ pub fn plausible_readings(shift: Shift) -> List<Reading> {
 
   // Together, and with the gaps as its breaks.
   claim every reading: Reading { result.has(reading) == is_plausible(shift, reading) }
+
+  // **No minute is lost.**
+  claim every reading in result { accounts_for_each_minute(reading) } by {
+    gaps_fill_the_span(reading.intervals)
+  }
 
   // None is listed twice, or it would be taken for two, and never chosen.
   claim are_distinct(result)

@@ -4,7 +4,9 @@ import ./cells { parse_cell }
 import ./clock { DayIndex, Weekday }
 import ./lengths { Minutes, parse_total }
 import ./limits { Bounds, Limits, start_bounds }
-import ./readings { Reading, are_distinct, day_off, is_plausible, plausible_readings }
+import ./readings {
+  Reading, accounts_for_each_minute, are_distinct, day_off, is_plausible, plausible_readings,
+}
 import ./rules { repeats, starts_for }
 import ./tokens { Unreadable }
 
@@ -45,8 +47,13 @@ pub spec fn is_parse_of(sheet: Sheet, limits: Limits, week: StatedWeek) -> Bool 
   is_total_of(sheet.total, week.total) and every day in 0..7 {
     is_cell_of(sheet, limits, day, week.days[day])
       and is_total_of(sheet.entries[day].total, week.days[day].total)
-      and are_distinct(week.days[day].readings)
+      and has_sound_readings(week.days[day])
   }
+}
+
+pub spec fn has_sound_readings(stated: Stated) -> Bool {
+  are_distinct(stated.readings)
+    and every reading in stated.readings { accounts_for_each_minute(reading) }
 }
 
 pub spec fn is_total_of(typed: [u8], total: Total) -> Bool {
@@ -93,7 +100,7 @@ pub fn parse_sheet(sheet: Sheet, limits: Limits) -> StatedWeek {
     invariant every done in 0..day {
       is_cell_of(sheet, limits, done, days[done])
         and is_total_of(sheet.entries[done].total, days[done].total)
-        and are_distinct(days[done].readings)
+        and has_sound_readings(days[done])
     }
 
     days.push(Stated {
@@ -116,9 +123,7 @@ fn parse_day(sheet: Sheet, day: DayIndex, earlier: [Stated], limits: Limits) -> 
   proved require earlier.size == day
   proved require every done in 0..day { is_cell_of(sheet, limits, done, earlier[done]) }
   claim is_cell_of(sheet, limits, day, result)
-  claim if (every stated in earlier { are_distinct(stated.readings) }) {
-    are_distinct(result.readings)
-  }
+  claim if (every stated in earlier { has_sound_readings(stated) }) { has_sound_readings(result) }
 
   cell = parse_cell(sheet.entries[day].cell, sheet.first_day.plus(day)) catch fault {
     return Stated { cell_fault: :unreadable(fault) }

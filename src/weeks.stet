@@ -8,7 +8,7 @@ import ./clock { DayIndex, Weekday }
 import ./lengths { parse_total }
 import ./limits { Limits, obeys }
 import ./questions { Question, asks, questions_for }
-import ./readings { Reading, is_plausible, is_reading_of }
+import ./readings { Reading, accounts_for_each_minute, is_plausible, is_reading_of }
 import ./rules { alone_fits, can_fit, fits_cell, fits_sheet, meets_total, repeats }
 import ./sheets { Sheet, StatedWeek, Total, is_cell_of, is_parse_of, is_total_of, parse_sheet }
 
@@ -89,7 +89,11 @@ export fn read_week(sheet: Sheet, limits: Limits) -> Week {
     }
   }
 
-  // **No minute is lost.**
+  // **No minute is lost.** From a shift's start to its end, each is worked or is part of a break.
+  claim every day in result.days {
+    if day.chosen is some(reading) { accounts_for_each_minute(reading) }
+  }
+
   claim (result.worked is not none) == result.days.all(day => day.chosen is not none)
   claim if result.worked is some(total) {
     total == result.days.sum(day => day.chosen?.worked else 0)

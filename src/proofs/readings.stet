@@ -102,3 +102,13 @@ proof fn stays_distinct(
       and longer[i][line.size] == nexts[i - before.size]
   }
 }
+
+proof fn gaps_fill_the_span(intervals: [Interval]) {
+  require is_in_order(intervals)
+  claim intervals.sum(each => each.end - each.start)
+      + gaps_in(intervals).sum(gap => gap.end - gap.start)
+    == (intervals.last()?.end else 0) - (intervals.first()?.start else 0)
+  decreases intervals.size
+
+  if intervals.size > 0 { gaps_fill_the_span(intervals[..intervals.size - 1]) }
+}
