@@ -266,6 +266,17 @@ fn compare_with_model(truth: TrueWeek) {
     }
   }
 
+  // In a week that can be read, each open day is asked about, unless it repeats another.
+  if not fitting.is_empty() {
+    var open = List<Weekday>()
+    for index, day in week.days {
+      if day.chosen is none and truth.days[index].repeats is none { open.push(day.weekday) }
+    }
+
+    expect week.questions.map(question => (question.day, question.topic))
+      == open.map(weekday => (some(weekday), Topic.several_readings))
+  }
+
   expect week.questions.is_empty() == (fitting.size == 1)
   expect week.worked.map(minutes => Int(minutes))
     == if fitting.size == 1 { fitting[0].sum(worked => worked.minutes()) } else { none }

@@ -67,11 +67,21 @@ test "each name of a day is that day, in a time and in a repeat" {
     == [:tuesday, :wednesday, :thursday, :thursday]
 }
 
+test "each word means the same as its plainest form" {
+  expect parsed("9 {each("to", "till", "til", "until")} 5") == parsed("9-5")
+  expect parsed("9-1 {each(",", ";", "/", "&", "+", "and")} 2-5") == parsed("9-1 2-5")
+  expect parsed("9-5 {each("day", "day shift")}") == parsed("9-5 days")
+  expect parsed("9-5 {each("night", "overnight", "night shift")}") == parsed("9-5 nights")
+  expect parsed("9-5 minus 30 {each("break", "lunch", "dinner", "tea", "meal")}")
+    == parsed("9-5 less 30")
+  expect parsed("9-{each("17pm", "17:00pm")}") == parsed("9-5pm")
+}
+
 test "cells that have no times" {
   expect parse_cell(" \t", :friday) == :blank
   expect parse_cell(each("OFF", "rest", "-"), :friday) == :off
   expect parse_cell(each("same as Mon", "as monday"), :friday) == :same_as(:monday)
-  expect parse_cell(each("ditto", "\"", "same", "same as above"), :friday) == :ditto
+  expect parse_cell(each("ditto", "\"", "same", "same as above", "as yesterday"), :friday) == :ditto
 }
 
 test "what isn't understood is refused, and never skipped" {

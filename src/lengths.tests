@@ -31,6 +31,11 @@ test total {
   "8 ish"          => "unreadable at ish"
 }
 
+test "each unit's names mean that unit" {
+  expect total("8 {each("h", "hr", "hrs", "hour", "hours")}") == "8h"
+  expect total("8 {each("m", "min", "mins", "minute", "minutes")}") == "8m"
+}
+
 test "a bare break can be in minutes or in hours" {
   var tokens = Tokens("1")
   expect read_length(edit tokens, :break_length) == [1, 60]

@@ -89,5 +89,13 @@ test "a repeated day is asked about only for a problem of its own" {
   expect topics(["7-8", "ditto"]) == [(:monday, :several_readings)]
   expect topics(["sick", "ditto", "ditto"]) == [(:monday, :unreadable_cell)]
   expect topics(["9-5", "ditto = 7"]) == [(:tuesday, :day_total_differs)]
+  expect topics(["7-8", "ditto = 7"])
+    == [(:monday, :several_readings), (:tuesday, :day_total_differs)]
   expect topics(["7-8 = 1", "ditto = 13"]) == [(:tuesday, :clashing_days)]
+}
+
+test "each question names its own day, whichever day the week begins on" {
+  sheet = sheet_of(["10-6 nights", "9-5", "7-8"], first_day: :saturday)
+  expect read_week(sheet, office).questions.map(question => (question.day, question.topic))
+    == [(:monday, :several_readings), (:sunday, :clashing_days)]
 }
