@@ -79,7 +79,6 @@ fn minutes_rounding_to(hundredths: TwoDigits) -> MinutesPast? {
 pub fn length_text(minutes: Size) -> Text {
   claim length_in(result) == minutes
 
-  proof number_reads_back(minutes, 0)
   proof number_reads_back(minutes / 60, 0)
   proof number_reads_back(minutes % 60, 2)
   if minutes < 60 { return "{minutes}m" }

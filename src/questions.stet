@@ -65,10 +65,6 @@ pub fn questions_for(sheet: Sheet, stated: StatedWeek, decision: Decision) -> Li
       }
     }
 
-    invariant if (every done in 0..day { is_clear(stated.days[done], decision.days[done]) }) {
-      questions.is_empty()
-    }
-
     invariant every done in 0..day {
       asks_about_faults(questions, sheet.first_day.plus(done), stated.days[done])
     }

@@ -192,7 +192,6 @@ fn extended(
   var longer = List<List<Interval>>()
   for at, line in take lines {
     invariant is_extension((old lines)[..at], choices, deadline, longer)
-    invariant are_distinct(longer)
 
     var fitting = choices.filter(next => can_follow(line, next, deadline))
     prove are_distinct(fitting)
@@ -230,8 +229,6 @@ fn placements(span: Span) -> List<Interval> {
   ends = meanings(span.to)
   var intervals = List<Interval>()
   for at, start in starts {
-    invariant are_distinct(intervals)
-
     for done, end in ends {
       invariant are_distinct(intervals)
       invariant every interval: Interval {

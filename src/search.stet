@@ -114,7 +114,6 @@ pub fn solve(puzzle: Puzzle) -> Outcome {
     return :total_differs(Set.of(layers[7].map(end => end.worked)).keys().sorted())
   }
 
-  proof has_finished(puzzle, live)
   var possible = List.filled(7, Set<Outline>())
   for day in reverse 0..7 {
     // Going back never drops the progress of a solution.

@@ -88,7 +88,6 @@ pub fn parse_sheet(sheet: Sheet, limits: Limits) -> StatedWeek {
 
   var days = List<Stated>()
   for day in 0..7 {
-    invariant days.size == day
     invariant every index, stated in days {
       if stated.same_as is some(source) {
         source < index

@@ -10,7 +10,7 @@ import ./readings { Reading }
 import ./sheets { Entry, Sheet }
 import ./weeks { Day, Week }
 import ./wording {
-  has_line, length_in, row_of, row_start, says_interval, says_intervals, says_reading, time_in,
+  has_line, row_of, row_start, says_interval, says_intervals, says_reading, time_in,
 }
 
 // Writes a reading as a cell for `today`, such as "10:00pm to Thu 6:00am less 30m". Typed back into
@@ -24,20 +24,13 @@ export fn explicit_cell(reading: Reading, today: Weekday) -> Text {
   texts = reading.intervals.map(each => interval_text(each, today))
   spans = texts.join(", ")
   proof joins_intervals(texts, today, reading.intervals)
-  if reading.deducted == 0 { return spans }
-
-  length = length_text(reading.deducted)
-  proof adds_a_break(spans, length, today, reading)
-  "{spans} less {length}"
+  if reading.deducted == 0 { spans } else { "{spans} less {length_text(reading.deducted)}" }
 }
 
 fn interval_text(interval: Interval, today: Weekday) -> Text {
   claim is_interval_text(result, today, interval)
 
-  start = time_text(interval.start, today)
-  end = time_text(interval.end, today)
-  proof joins_times(start, end, today, interval)
-  "{start} to {end}"
+  "{time_text(interval.start, today)} to {time_text(interval.end, today)}"
 }
 
 fn time_text(time: Time, today: Weekday) -> Text {

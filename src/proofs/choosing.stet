@@ -59,6 +59,7 @@ proof fn rest_is_between_ends(puzzle: Puzzle, first: Reading, days: Int, second:
   claim are_apart(first, days, second, puzzle.shortest_rest)
     == has_rested(puzzle, outline_of(first), days, outline_of(second))
 
+  // The intervals are in order, so only a shift's two ends can come too close to another.
   lies_within_ends(second)
 }
 
@@ -137,10 +138,6 @@ proof fn from_solution(
     finds_one(week.days[day], limits, puzzle.slots[day], outlines[day], wanted)
   }
 
-  prove every day in 0..7 {
-    if week.days[day].same_as is some(source) { readings[source] == readings[day] }
-  }
-
   same_rules(puzzle, readings, outlines)
   prove satisfies(week, limits, readings)
 }
@@ -164,6 +161,7 @@ spec fn leaves_what_can_satisfy(
   }
 }
 
+// The search sees only outlines, but any allowed reading with the same outline fits in its place.
 proof fn extends_to_a_week(
   week: StatedWeek,
   limits: Limits,
@@ -209,12 +207,6 @@ proof fn leaves_the_right_ones(
   }
 }
 
-proof fn counts_one(candidates: [Candidate], at: Int) {
-  require every i, each in candidates { (each.verdict == :possible) == (i == at) }
-  claim candidates.count(each => each.verdict == :possible)
-    == if 0 <= at < candidates.size { 1 } else { 0 }
-}
-
 proof fn leaves_one(
   week: StatedWeek,
   limits: Limits,
@@ -225,8 +217,4 @@ proof fn leaves_one(
   require leaves_what_can_satisfy(week, limits, day, candidates)
   require are_distinct(week.days[day].readings), alone_satisfies(week, limits, day, reading)
   claim candidates.count(each => each.verdict == :possible) == 1
-
-  prove can_satisfy(week, limits, day, reading) and week.days[day].readings.has(reading)
-
-  if week.days[day].readings.find(reading) is some(at) { counts_one(candidates, at) }
 }

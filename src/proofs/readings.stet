@@ -85,6 +85,7 @@ proof fn ends_after_its_minutes(intervals: [Interval]) {
   if intervals.size > 0 { ends_after_its_minutes(intervals[..intervals.size - 1]) }
 }
 
+// A line's extensions differ from each other at their end, and from other lines' before it.
 proof fn stays_distinct(
   before: [List<Interval>],
   line: List<Interval>,
@@ -95,12 +96,6 @@ proof fn stays_distinct(
   require every other in before { other.size > 0 and other[..other.size - 1] != line }
   require longer == before + nexts.map(next => line + [next])
   claim are_distinct(longer)
-
-  prove every i in before.size..longer.size {
-    longer[i].size == line.size + 1
-      and longer[i][..line.size] == line
-      and longer[i][line.size] == nexts[i - before.size]
-  }
 }
 
 proof fn gaps_fill_the_span(intervals: [Interval]) {

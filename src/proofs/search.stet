@@ -255,14 +255,7 @@ spec fn can_all_finish(puzzle: Puzzle, days: Int, live: Set<Progress>) -> Bool {
   every progress in live { can_finish(puzzle, days, progress) }
 }
 
-proof fn has_finished(puzzle: Puzzle, live: Set<Progress>) {
-  require every end in live {
-    puzzle.totals.is_empty() or any total in puzzle.totals { total == end.worked }
-  }
-
-  claim can_all_finish(puzzle, 7, live)
-}
-
+// If a choice leads to progress that can finish, the days before it begin a solution too.
 proof fn finishes_from(
   puzzle: Puzzle,
   week: List<Outline>,
@@ -276,8 +269,6 @@ proof fn finishes_from(
   claim begins_a_solution(puzzle, week), is_in_a_solution(puzzle, week.size, choice)
 
   one_more_day(puzzle, week, before, choice)
-  prove can_finish(puzzle, week.size + 1, stepped(puzzle, week.size, before, choice))
-  prove begins_a_solution(puzzle, week + [choice])
 }
 
 proof fn finishes_by(

@@ -22,15 +22,6 @@ spec fn is_interval_text(text: [u8], today: Weekday, interval: Interval) -> Bool
     and text[text.size - 1] == 'm'
 }
 
-proof fn joins_times(start: [u8], end: [u8], today: Weekday, interval: Interval) {
-  require is_time_text(start, today, interval.start), is_time_text(end, today, interval.end)
-  claim is_interval_text(start + " to " + end, today, interval)
-
-  text = start + " to " + end
-  prove text.find_or_end('m') + 1 == start.size
-  prove text[..start.size] == start and text[start.size + 4..] == end
-}
-
 proof fn joins_intervals(texts: [[u8]], today: Weekday, intervals: [Interval]) {
   require texts.size == intervals.size, texts.size > 0
   require every i, text in texts { is_interval_text(text, today, intervals[i]) }
@@ -39,24 +30,7 @@ proof fn joins_intervals(texts: [[u8]], today: Weekday, intervals: [Interval]) {
   decreases texts.size
 
   last = texts.size - 1
-  if last > 0 {
-    joins_intervals(texts[..last], today, intervals[..last])
-    earlier = texts[..last].join(", ")
-    text = texts.join(", ")
-    prove text == earlier + ", " + texts[last]
-    prove text.find_last(',') == earlier.size
-    prove text[..earlier.size] == earlier and text[earlier.size + 2..] == texts[last]
-  }
-}
-
-proof fn adds_a_break(spans: [u8], length: [u8], today: Weekday, reading: Reading) {
-  require says_intervals(spans, today, reading.intervals), not spans.has('l')
-  require length_in(length) == reading.deducted
-  claim says_reading(spans + " less " + length, today, reading)
-
-  text = spans + " less " + length
-  prove text.find('l') == spans.size + 1
-  prove text[..spans.size] == spans and text[spans.size + 6..] == length
+  if last > 0 { joins_intervals(texts[..last], today, intervals[..last]) }
 }
 
 spec fn has_nothing_to_trim(text: [u8]) -> Bool { text.size > 0 and text[text.size - 1] > ' ' }

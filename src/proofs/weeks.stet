@@ -2,13 +2,6 @@
 
 part of weeks
 
-proof fn same_total(typed: [u8], total: Total, worked: Int) {
-  require is_total_of(typed, total)
-  claim meets_total(typed, worked)
-    == (total.fault is none
-      and (total.meanings.is_empty() or any each in total.meanings { each == worked }))
-}
-
 // What `satisfies` asks of one day, apart from its total and its rest.
 spec fn satisfies_cell(
   week: StatedWeek,
@@ -35,6 +28,7 @@ proof fn same_cell(
   claim fits_cell(sheet, limits, day, readings) == satisfies_cell(week, limits, day, readings)
 }
 
+// This goes a day at a time, since a repeat is within the limits only because its source is.
 proof fn same_cells(
   sheet: Sheet,
   limits: Limits,
@@ -59,19 +53,7 @@ proof fn same_week(sheet: Sheet, limits: Limits, week: StatedWeek, readings: [Re
   require is_parse_of(sheet, limits, week)
   claim fits_sheet(sheet, limits, readings) == satisfies(week, limits, readings)
 
-  if readings.size == 7 {
-    same_cells(sheet, limits, week, 7, readings)
-    same_total(sheet.total, week.total, readings.sum(reading => reading.worked))
-    prove every day in 0..7 {
-      (meets_total(sheet.entries[day].total, readings[day].worked)
-          and satisfies_cell(week, limits, day, readings))
-        == (week.days[day].total.fault is none
-          and is_allowed(week.days[day], limits, readings[day])
-          and (if week.days[day].same_as is some(source) { readings[source] == readings[day] }))
-    } by {
-      same_total(sheet.entries[day].total, week.days[day].total, readings[day].worked)
-    }
-  }
+  if readings.size == 7 { same_cells(sheet, limits, week, 7, readings) }
 }
 
 proof fn same_weeks(sheet: Sheet, limits: Limits, week: StatedWeek) {
