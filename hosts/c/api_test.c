@@ -77,6 +77,18 @@ static void test_bad_limits_stop_the_call(void) {
   timecells_free_heap(&heap);
 }
 
+// Otherwise a timesheet could show one length beside times that come to another.
+static void test_a_reading_that_does_not_add_up_stops_the_call(void) {
+  timecells_Sheet sheet = sheet_with("9am-5pm");
+  timecells_Week week = timecells_read_week(&sheet, &anything);
+  EXPECT(week.days.data[0].chosen.is_some);
+  week.days.data[0].chosen.value.worked += 1;
+  timecells_Heap heap = {0};
+  EXPECT(timecells_TRY(&heap, timecells_write_timesheet(&sheet, &week)) != timecells_RETURNED);
+  timecells_free_heap(&heap);
+  timecells_drop_Week(&week);
+}
+
 static void test_a_megabyte_cell(void) {
   enum { SIZE = 1 << 20 };
   static char cell[SIZE + 1];
@@ -129,6 +141,7 @@ int main(void) {
   test_a_question_is_answered_with_an_explicit_cell();
   expect_one_question("9\x96" "5", timecells_Topic_unreadable_cell);  // A dash in Windows-1252.
   test_bad_limits_stop_the_call();
+  test_a_reading_that_does_not_add_up_stops_the_call();
   test_a_megabyte_cell();
   test_the_most_readings();
   test_the_widest_search();
