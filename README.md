@@ -89,24 +89,43 @@ Anything else gets a question. Capitals don't matter.
 | A total, of time worked after breaks | `8`, `7.5`, `7:30`, `7h30`, `450m`, or nothing or `-` for none |
 
 ## What's proved
-These hold for every sheet and all limits. They start from what the cells and totals were parsed as.
-- A reading is chosen only if the whole week can satisfy the limits and totals, and every way of
-  doing so has that reading on that day.
-- A shift's readings are all the ways of placing its times in order within 24 hours, from a start on
-  its day (NOTES.md has the exception for nights). A chosen one has the cell's own times and break,
-  with only a missing am, pm or day filled in.
-- A reading's worked time is its intervals less its break, and the week's is the sum of its days.
-  Cutting an interval at midnight loses, adds and moves no minute.
-- A week's chosen intervals never overlap.
-- A week in which some day isn't chosen has a question.
+These hold for every sheet and all limits. They start from what each cell and each total was parsed
+as, taken alone. src/rules.stet says what it means for hours to fit a sheet, and the claims are on
+`read_week` and the other exports.
+- **Nobody's hours are guessed.** A reading is chosen exactly when the whole week can fit the sheet,
+  and every way of doing so has that reading on that day. Fitting covers each day's total and the
+  week's, the start limit that a cell's words call for, the other limits, and the day that a repeat
+  points to. Nothing fits a cell or a total that can't be read.
+- **No time is changed.** A shift's `candidates` are all the ways of placing its times in order
+  within 24 hours, from a start on its day (NOTES.md has the exceptions), with a break that leaves
+  some work. A chosen one has the cell's own times and break, with only a missing am, pm or day
+  filled in. A repeat has the very hours of the day that it names, and a day off has none. If the
+  week can be read, the candidates marked `possible` are just those that fit it.
+- **No minute is lost.** A reading's worked time is its intervals less its stated break, its `breaks`
+  are the gaps between them, and the week's time is the sum of its days. Cutting an interval at
+  midnight loses, adds and moves no minute.
+- **No minute is paid twice.** A week's chosen intervals never overlap.
+- **An unsettled week has a question,** and a settled one has none. Each cell or total that can't be
+  read, and each repeat that points nowhere, has a question of its own.
+- **What's approved is what's paid.** The timesheet has a row for each chosen day, with that
+  reading's times, break and worked time, and a settled week's has a row with its total. No other
+  hours could be meant by those words, read as src/wording.stet says. It's headed
+  `READY FOR APPROVAL` exactly when there's no question.
 - Nothing that's typed can make the library panic, though it can run out of memory.
 
 ## What's only tested
-- Parsing cells and totals, finding the day that a repeat points to, and picking the start limits
-  that a cell's words call for.
-- That a day is chosen whenever only one reading fits it. Made-up weeks are compared with a slow
-  model that tries every combination.
-- That `candidates` passes on each of a shift's readings, the reason given for ruling one out, the
-  gaps in `breaks`, which questions are asked, and that a settled week has none.
-- The written timesheet, including that an explicit cell reads back as the same single reading.
-- The C caller.
+- Parsing one cell or one total, including that a word which isn't understood is never skipped.
+  Every minute of the day and every length up to 30 hours is tried in its usual spellings. Whole
+  weeks are made up, typed carelessly, and compared with a slow model that tries every combination.
+- That the library reads an explicit cell back as the same single reading. That's tried for every
+  start and every break, and for made-up shifts.
+- The rest of the timesheet: the days' names, the order of its rows, that it has no others, what it
+  shows of a day that isn't chosen, the typed text and the list of questions.
+- The reason given for ruling a candidate out, the `candidates` of a repeat or a day off, which
+  other questions are asked, and their wording.
+- The C caller, and so the minutes that it passes on to be paid.
+
+## What's checked on each call
+Values that come from C are checked against their types, such as limits that are back to front, or a
+reading whose minutes don't add up. Nothing checks that the week given to `timecells_write_timesheet`
+is the one that was read from that sheet.
