@@ -133,6 +133,21 @@ export fn read_week(sheet: Sheet, limits: Limits) -> Week {
   stated = parse_sheet(sheet, limits)
   proof same_weeks(sheet, limits, stated)
   decision = decide(stated, limits)
+
+  // What's known of a day's readings then holds of its candidates, and of the one that's chosen.
+  prove every day in 0..7 {
+    every reading: Reading {
+      stated.days[day].readings.has(reading)
+        == any each in decision.days[day].candidates { each.reading == reading }
+    }
+  }
+
+  prove every day in 0..7 {
+    if decision.days[day].chosen is some(reading) {
+      stated.days[day].readings.has(reading) and accounts_for_each_minute(reading)
+    }
+  }
+
   asked = questions_for(sheet, stated, decision)
   days = List.filled_by(7, day => Day {
     weekday: sheet.first_day.plus(day),
