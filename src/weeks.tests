@@ -99,3 +99,12 @@ test "each question names its own day, whichever day the week begins on" {
   expect read_week(sheet, office).questions.map(question => (question.day, question.topic))
     == [(:monday, :several_readings), (:sunday, :clashing_days)]
 }
+
+test "an overnight shift is never paid as an evening" {
+  // From 5pm to 8am is longer than these limits allow.
+  expect topics(["5-8 overnight"]) == [(:monday, :outside_limits)]
+  expect topics([each("5pm-8pm overnight", "6pm-midnight overnight")])
+    == [(:monday, :impossible_times)]
+  expect read_week(sheet_of(["7-8 overnight"]), office).worked == 13 * 60
+  expect read_week(sheet_of([each("10-6 overnight", "12-8 overnight")]), office).worked == 8 * 60
+}
