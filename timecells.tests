@@ -3,7 +3,7 @@
 
 import random
 import ./src/approver { Hours, hours_in, minutes_in, rows_in }
-import ./src/samples { office, sheet_of }
+import ./src/samples { anything, office, sheet_of }
 import ./src/spellings {
   break_spellings, day_name, marked_spellings, total_spellings, unmarked_spellings,
 }
@@ -76,7 +76,8 @@ fn random_shift(edit rng: random.Rng, weekday: Int) -> TypedShift {
   if times[0] >= 24 * 60 and rng.below(4) == 0 {
     shift.times[0] = pick(edit rng, with_day_name(marked_spellings(times[0]), times[0], weekday))
   } else if times[0] >= 24 * 60 or (times[0] >= 16 * 60 and rng.below(2) == 0) {
-    shift.kind = "nights"
+    is_overnight = times[times.size - 1] > 24 * 60 and rng.below(2) == 0
+    shift.kind = if is_overnight { "overnight" } else { "nights" }
   } else if times[0] < 16 * 60 and rng.below(4) == 0 {
     shift.kind = "days"
   }
@@ -169,15 +170,14 @@ fn could_be_total(typed: Str, minutes: Int) -> Bool {
 fn can_start_at(shift: TypedShift, start: Int, rules: Limits) -> Bool {
   first = shift.times[0]
   names_its_day = first == "24:00" or first.starts_with(day_name(shift.weekday + start / 1440))
-  if start >= if names_its_day or shift.kind == "nights" { 36 * 60 } else { 24 * 60 } {
-    return false
-  }
+  is_night = shift.kind is "nights" | "overnight"
+  if start >= if names_its_day or is_night { 36 * 60 } else { 24 * 60 } { return false }
 
   if shift.kind == "days" {
     return rules.day_start.least <= start <= rules.day_start.most
   }
 
-  if shift.kind == "nights" {
+  if is_night {
     return rules.night_start.least <= start <= rules.night_start.most
   }
 
@@ -212,6 +212,7 @@ fn lookalikes(day: TrueDay, rules: Limits) -> List<Worked> {
 
   lines.flat_map(times => breaks.map(deducted => Worked { times, deducted })).filter(worked => {
     can_start_at(shift, worked.times[0], rules)
+      and (shift.kind != "overnight" or worked.times[shift.times.size - 1] > 24 * 60)
       and worked.times[shift.times.size - 1] - worked.times[0] <= rules.longest_span
       and rules.worked.least <= worked.minutes() <= rules.worked.most
       and could_be_total(day.total, worked.minutes())
@@ -285,6 +286,21 @@ fn compare_with_model(truth: TrueWeek) {
 test "a day is chosen exactly when all the weeks that fit agree on it" (seed: u32) {
   var rng = random.new(seed)
   for _ in 0..5 { compare_with_model(random_week(edit rng)) }
+}
+
+// Few of the made-up shifts are over 12 hours, or are called something that they can't be.
+test "each kind of shift leaves just the hours that it describes" {
+  kind = each("", "days", "nights", "overnight")
+  rules = each(office, anything)
+  for from in 1..=12 {
+    for to in 1..=12 {
+      worked = Worked { times: [from * 60, to * 60] }
+      shift = TypedShift { worked, weekday: 0, times: ["{from}", "{to}"], kind }
+      var days = List.filled_by(7, weekday => TrueDay { shift: TypedShift { weekday } })
+      days[0] = TrueDay { shift }
+      compare_with_model(TrueWeek { first_day: 0, days, total: "", rules })
+    }
+  }
 }
 
 // A generator that made only impossible weeks would leave the test above with nothing to compare.
