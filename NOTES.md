@@ -29,6 +29,8 @@
 - A shift starts on its cell's day, so Monday's `midnight-8` is early on Monday. If it says `nights`,
   or names the next day, or starts at `24:00`, it may start up to noon of the next day. For `nights`,
   the `night_start` limit decides which.
+- `overnight` is `nights` that has to run past the midnight which ends its cell's day, so
+  `5-8 overnight` is never 5pm to 8pm.
 - A time with a leading zero or an hour over 12 is on the 24-hour clock. `1030` has no mark.
 - `unmarked_start` doesn't apply to a cell that has even one marked time.
 - A length keeps all its meanings, and a total is met by any one of them. `7.30` is 7h30m or 7.3

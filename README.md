@@ -82,7 +82,7 @@ Anything else gets a question. Capitals don't matter.
 | A time with no mark | `9`, `530`, `5:30`, `5.30` |
 | A marked time | `9am`, `5 p.m.`, `5p`, `1730`, `09:00`, `24:00`, `noon`, `midnight`, `Tue 6am` |
 | Intervals | `9-1, 2-530`, `9 to 1 and 2 till 5` |
-| A kind of shift, before or after them | `days`, `nights`, `night shift` |
+| A kind of shift, before or after them | `days`, `nights`, `night shift`, `overnight` |
 | One unpaid break, after them | `less 30`, `minus 1h lunch`, `less 0.5` |
 | A repeat | `same as Mon`, `same`, `ditto`, `"` |
 | A day off | nothing, `off`, `rest`, `-` |

@@ -13,7 +13,8 @@ pub data Shift {
   deductions: List<Minutes>,
 } where spans.size > 0, every i in 0..deductions.size { not deductions[..i].has(deductions[i]) }
 
-pub type ShiftKind = unstated | days | nights
+// An overnight shift is a night shift that runs past the midnight which ends its cell's day.
+pub type ShiftKind = unstated | days | nights | overnight
 
 pub data Span { from: TypedTime, to: TypedTime }
 
@@ -79,7 +80,7 @@ fn read_shift(edit tokens: Tokens, today: Weekday) -> Shift fails Unreadable {
   Shift { spans, kind: read_kind(edit tokens, kind), deductions }
 }
 
-// Reads "days" or "nights", unless the cell has already said which.
+// Reads "days", "nights" or "overnight", unless the cell has already said which.
 fn read_kind(edit tokens: Tokens, known: ShiftKind) -> ShiftKind {
   if known != :unstated { return known }
   kind = tokens.next_as(parse_kind) else return :unstated
@@ -89,9 +90,10 @@ fn read_kind(edit tokens: Tokens, known: ShiftKind) -> ShiftKind {
 }
 
 table parse_kind(word: Str) -> ShiftKind? {
-  "day" or "days"                    => :days
-  "night" or "nights" or "overnight" => :nights
-  else                               => none
+  "day" or "days"     => :days
+  "night" or "nights" => :nights
+  "overnight"         => :overnight
+  else                => none
 }
 
 fn read_span(edit tokens: Tokens, today: Weekday) -> Span fails Unreadable {

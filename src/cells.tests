@@ -21,6 +21,7 @@ test parsed {
   "10-6 nights less 30"           => "10:00?-6:00? nights less [30, 1800]"
   "9 to 12.30 & 1:15 till 5 9-10" => "9:00?-0:30? 1:15?-5:00? 9:00?-10:00?"
   "Day shift 7-3, minus 1h lunch" => "7:00?-3:00? days less [60]"
+  "overnight shift 5-8"           => "5:00?-8:00? overnight"
   "10-6 less 45m, nights"         => "10:00?-6:00? nights less [45]"
   "9-1 and 2-3 + 4-5; 6-7 / 8-9," => "9:00?-1:00? 2:00?-3:00? 4:00?-5:00? 6:00?-7:00? 8:00?-9:00?"
   "9a-5 P.M."                     => "9:00-17:00"
@@ -71,7 +72,7 @@ test "each word means the same as its plainest form" {
   expect parsed("9 {each("to", "till", "til", "until")} 5") == parsed("9-5")
   expect parsed("9-1 {each(",", ";", "/", "&", "+", "and")} 2-5") == parsed("9-1 2-5")
   expect parsed("9-5 {each("day", "day shift")}") == parsed("9-5 days")
-  expect parsed("9-5 {each("night", "overnight", "night shift")}") == parsed("9-5 nights")
+  expect parsed("9-5 {each("night", "night shift")}") == parsed("9-5 nights")
   expect parsed("9-5 minus 30 {each("break", "lunch", "dinner", "tea", "meal")}")
     == parsed("9-5 less 30")
   expect parsed("9-{each("17pm", "17:00pm")}") == parsed("9-5pm")

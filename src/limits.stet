@@ -12,11 +12,12 @@ fn Bounds.allows(self, minutes: Int) -> Bool { @least <= minutes <= @most }
 // What a shift can look like at this workplace, in minutes. Starts count from the midnight that
 // begins the cell's day.
 pub data Limits {
-  // When a shift may start if its cell has no am, pm, 24-hour time, "days" or "nights".
+  // When a shift may start if its cell has no am, pm, 24-hour time or kind of shift.
   unmarked_start: Bounds,
   // When a shift may start if its cell says "days".
   day_start: Bounds,
-  // When a shift may start if its cell says "nights". From 1440 on, that's the next morning.
+  // When a shift may start if its cell says "nights" or "overnight". From 1440 on, that's the next
+  // morning.
   night_start: Bounds,
   // From a shift's first start to its last end, breaks included.
   longest_span: Minutes,
@@ -43,7 +44,7 @@ pub type Verdict =
 pub fn start_bounds(shift: Shift, limits: Limits) -> Bounds? {
   match shift.kind {
     :days => limits.day_start
-    :nights => limits.night_start
+    :nights | :overnight => limits.night_start
     :unstated => {
       has_mark = shift.spans.any(span => span.from.is_marked or span.to.is_marked)
       if has_mark { none } else { limits.unmarked_start }

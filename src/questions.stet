@@ -11,7 +11,8 @@ pub type Topic =
   | unreadable_total
   // A "same as" or a ditto doesn't point to an earlier cell that's filled in.
   | bad_reference
-  // The times don't fit in 24 hours from a start on the cell's day, or the break leaves no work.
+  // The times don't fit in 24 hours from a start on the cell's day, or aren't overnight as the cell
+  // says, or the break leaves no work.
   | impossible_times
   | outside_limits
   | day_total_differs
@@ -122,7 +123,7 @@ fn cell_question(
   if choice.candidates.is_empty() {
     return (
       :impossible_times,
-      "{cell} doesn't fit in 24 hours from a start that day, or its break leaves no work. What were the hours?",
+      "{cell} contradicts itself, doesn't fit in 24 hours from a start that day, or has a break that leaves no work. What were the hours?",
     )
   }
 

@@ -40,8 +40,9 @@ pub spec fn is_timeline(spans: [Span], deadline: Int, line: [Interval]) -> Bool 
 }
 
 pub spec fn is_reading_of(shift: Shift, intervals: [Interval], deducted: Int) -> Bool {
-  can_start_next_day = shift.kind == :nights or shift.spans[0].from.day is not none
+  can_start_next_day = shift.kind is :nights | :overnight or shift.spans[0].from.day is not none
   is_timeline(shift.spans, if can_start_next_day { 36 * 60 } else { 24 * 60 }, intervals)
+    and (if shift.kind == :overnight { intervals[intervals.size - 1].end > 1440 })
     and (any typed in shift.deductions { typed == deducted })
     and deducted < intervals.sum(interval => interval.end - interval.start)
 }
@@ -70,8 +71,8 @@ pub fn day_off() -> Reading {
   Reading { intervals: [], breaks: [], deducted: 0, worked: 0 }
 }
 
-// Returns every reading of a shift. Its times are taken in the order typed and within 24 hours, and
-// its break has to leave some work.
+// Returns every reading of a shift. Its times are taken in the order typed and within 24 hours, its
+// break has to leave some work, and if it says "overnight" it has to run past midnight.
 pub fn plausible_readings(shift: Shift) -> List<Reading> {
   // **No time is changed.**
   claim every reading in result { is_reading_of(shift, reading.intervals, reading.deducted) }
@@ -99,7 +100,11 @@ pub fn plausible_readings(shift: Shift) -> List<Reading> {
   claim are_distinct(result)
 
   var readings = List<Reading>()
-  lines = timelines(shift.spans, start_deadline(shift))
+  var lines = timelines(shift.spans, start_deadline(shift))
+  if shift.kind == :overnight {
+    lines.retain(line => line[line.size - 1].end > minutes_per_day)
+  }
+
   for at, intervals in lines {
     invariant every line in lines[..at] { is_listed(line, shift.deductions, readings) }
     invariant are_distinct(readings)
@@ -152,7 +157,7 @@ fn with_deductions(intervals: [Interval], deductions: [Minutes]) -> List<Reading
 // A shift starts on its cell's day. But Monday's "1-5 nights" may well be early on Tuesday, and a
 // cell can say so outright.
 fn start_deadline(shift: Shift) -> Int {
-  can_start_next_day = shift.kind == :nights or shift.spans[0].from.day is not none
+  can_start_next_day = shift.kind is :nights | :overnight or shift.spans[0].from.day is not none
   if can_start_next_day { minutes_per_day + half_day } else { minutes_per_day }
 }
 

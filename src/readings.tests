@@ -15,18 +15,20 @@ fn listed(typed: Str) -> Text {
 }
 
 test listed {
-  "9-5"              => "9-17 | 9-29 | 21-29 | 21-41"
-  "9-5pm"            => "9-17 | 21-41"
-  "10pm-6am"         => "22-30"
-  "9-9"              => "9-21 | 9-33 | 21-33 | 21-45"
-  "8am-8am"          => "8-32"
-  "9am-1, 2-530"     => "9-13 14-17.5 | 9-13 14-29.5 | 9-13 26-29.5 | 9-25 26-29.5"
-  "1am-5am"          => "1-5"
-  "1am-5am nights"   => "1-5 | 25-29"
-  "Tue 1am-5am"      => "25-29"
-  "24:00-08:00"      => "24-32"
-  "Wed 9-5"          => ""
-  "9am-5pm, 4pm-6pm" => ""
+  "9-5"               => "9-17 | 9-29 | 21-29 | 21-41"
+  "9-5pm"             => "9-17 | 21-41"
+  "10pm-6am"          => "22-30"
+  "9-9"               => "9-21 | 9-33 | 21-33 | 21-45"
+  "8am-8am"           => "8-32"
+  "9am-1, 2-530"      => "9-13 14-17.5 | 9-13 14-29.5 | 9-13 26-29.5 | 9-25 26-29.5"
+  "1am-5am"           => "1-5"
+  "1am-5am nights"    => "1-5 | 25-29"
+  "5pm-8 overnight"   => "17-32"
+  "1am-5am overnight" => "25-29"
+  "Tue 1am-5am"       => "25-29"
+  "24:00-08:00"       => "24-32"
+  "Wed 9-5"           => ""
+  "9am-5pm, 4pm-6pm"  => ""
 }
 
 test "a night shift loses no minute at midnight" {

@@ -58,7 +58,7 @@ pub spec fn fits_cell(sheet: Sheet, limits: Limits, day: DayIndex, readings: [Re
 // The limit on its start that a cell's words call for.
 pub spec fn starts_for(shift: Shift, limits: Limits) -> Bounds? {
   if shift.kind == :days { return limits.day_start }
-  if shift.kind == :nights { return limits.night_start }
+  if shift.kind is :nights | :overnight { return limits.night_start }
   is_unmarked = every span in shift.spans { not span.from.is_marked and not span.to.is_marked }
   if is_unmarked { limits.unmarked_start } else { none }
 }

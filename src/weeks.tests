@@ -41,7 +41,7 @@ test "each of a day's problems has its own question" {
     ),
     (
       "9am-5pm less 9h",
-      `impossible_times: "9am-5pm less 9h" doesn't fit in 24 hours from a start that day, or its break leaves no work. What were the hours?`,
+      `impossible_times: "9am-5pm less 9h" contradicts itself, doesn't fit in 24 hours from a start that day, or has a break that leaves no work. What were the hours?`,
     ),
     (
       "6am-11pm",
