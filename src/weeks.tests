@@ -108,3 +108,12 @@ test "an overnight shift is never paid as an evening" {
   expect read_week(sheet_of(["7-8 overnight"]), office).worked == 13 * 60
   expect read_week(sheet_of([each("10-6 overnight", "12-8 overnight")]), office).worked == 8 * 60
 }
+
+test "a row of dots, or a lone one, is asked about" {
+  expect topics([each("9am-1pm...", "off..", ".")]) == [(:monday, :unreadable_cell)]
+  expect topics([each("9-5 = 8h...", "9-5 =.")]) == [(:monday, :unreadable_total)]
+}
+
+test "a full stop can end a cell or a total, even with a space after it" {
+  expect topics([each("9-5.", "9-5. ", "9-5.\r\n", "9-5. = 8. ")]).is_empty()
+}
