@@ -27,3 +27,27 @@ test parse_number {
   "99999999999999999999" => none
   "am"                   => none
 }
+
+// Every text of up to five characters, with one character for each way that they're treated.
+fn short_texts() -> List<Text> {
+  var texts: List<Text> = [""]
+  for size in 0..5 {
+    longest = texts.filter(text => text.size == size)
+    for next in ["9", "p", ".", ":", "-", " "] { texts.append(longest.map(text => text + next)) }
+  }
+
+  texts
+}
+
+test "nothing is left out but spaces, and the stop that ends a word or a number" {
+  for typed in short_texts() {
+    kept = Tokens(typed).words.join("")
+    expect kept.replace(".", "") == typed.replace(".", "").replace(" ", "")
+    expect typed.count(".") - kept.count(".") <= typed.count("p.") + typed.count("9.")
+  }
+}
+
+test "space around a text never changes its words" {
+  space = each(" ", "\r\n", "\u{a0}")
+  for typed in short_texts() { expect words_of("{space}{typed}{space}") == words_of(typed) }
+}
