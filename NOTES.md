@@ -43,6 +43,8 @@
   cell of this week that's filled in.
 - Words such as `sick` and `holiday` get a question, since they may be paid.
 - An `and`, `&` or `+` has to be followed by another interval, so `9-5+` gets a question.
+- A full stop is ignored straight after a word, or after the last number. Any other stop that isn't
+  part of a number gets a question, as in `9am-1pm...` or a cell of just `.`.
 - A total that can't be read holds the week up, and isn't taken as no total.
 - One day can be chosen while another still has several readings. The week's `worked` waits for all.
 - A repeated day isn't asked a question that its source is asked.

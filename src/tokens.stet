@@ -10,13 +10,15 @@ pub type Tokens { words: List<Text>, at: Size = 0 }
 // typo.
 pub fn Tokens.new(typed: [u8]) -> Tokens {
   chars = typed.utf8_lossy().char_list().map(plain_char)
+  last = chars.find_last_where(char => not char.is_space())
   var words = List<Text>(), previous = Kind.space
   for at, char in chars {
     is_before_digit = chars.get(at + 1) is some(next) and next.is_digit()
 
-    // These are the stops in "a.m." and "Tues.", and one at the very end.
-    if char == '.' and not is_before_digit and (previous == :letter or at == chars.size - 1) {
-      continue
+    // These are the stops in "a.m." and "Tues.", and one after the last number. Any other is kept,
+    // since "9am-1pm..." says that there was more.
+    if char == '.' and not is_before_digit and chars.get(at - 1) is some(before) {
+      if before is 'a'..='z' or (before.is_digit() and last == at) { continue }
     }
 
     kind = kind_of(char, is_before_digit)
