@@ -117,3 +117,14 @@ test "a row of dots, or a lone one, is asked about" {
 test "a full stop can end a cell or a total, even with a space after it" {
   expect topics([each("9-5.", "9-5. ", "9-5.\r\n", "9-5. = 8. ")]).is_empty()
 }
+
+test "a repeat isn't asked which hours it means, just because the week has some other fault" {
+  expect topics(["7-8 = 13", "ditto", "sick"]) == [(:wednesday, :unreadable_cell)]
+  expect topics(["7-8 = 5", "ditto"]) == [(:monday, :day_total_differs)]
+}
+
+test "a repeat's wrong total is asked about, even if its source has another" {
+  expect topics(["9-5 = 7", "ditto = 6"])
+    == [(:monday, :day_total_differs), (:tuesday, :day_total_differs)]
+  expect topics(["9-5 = 7", "ditto = 7"]) == [(:monday, :day_total_differs)]
+}
