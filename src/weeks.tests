@@ -128,3 +128,26 @@ test "a repeat's wrong total is asked about, even if its source has another" {
     == [(:monday, :day_total_differs), (:tuesday, :day_total_differs)]
   expect topics(["9-5 = 7", "ditto = 7"]) == [(:monday, :day_total_differs)]
 }
+
+fn topics_on(weekday: Weekday, lines: [Str]) -> List<Topic> {
+  topics(lines).filter(((day, _)) => day == weekday).map(((_, topic)) => topic)
+}
+
+const some_totals: [Str; 5] = ["", "1", "8", "13", "lots"]
+
+test "a repeat is asked what its total would be asked alone, unless its source has that total" {
+  cell = each("9-5", "7-8", "off", "6am-11pm", "9am-5pm less 9h", "sick")
+  other_day = each("", "sick", "9-5 = 7")
+  for source_total in some_totals {
+    for total in some_totals {
+      alone = topics_on(:monday, ["{cell} = {total}"])
+      expected = alone.filter(topic => {
+        topic == :unreadable_total or (topic == :day_total_differs and total != source_total)
+      })
+
+      lines = ["{cell} = {source_total}", other_day, "same as Mon = {total}"]
+      on_repeat = topics_on(:wednesday, lines.map(line => line[..]))
+      expect on_repeat.filter(topic => topic != :clashing_days) == expected
+    }
+  }
+}
