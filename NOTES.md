@@ -47,5 +47,8 @@
   part of a number gets a question, as in `9am-1pm...` or a cell of just `.`.
 - A total that can't be read holds the week up, and isn't taken as no total.
 - One day can be chosen while another still has several readings. The week's `worked` waits for all.
-- A repeated day isn't asked a question that its source is asked.
+- A repeat is never asked which hours it means, since its source settles that. It's asked about a
+  total of its own, unless its source has the same one.
+- While no reading of the whole week fits, each day's readings are narrowed only by its own limits
+  and total, and a clash between days may wait until the other questions are answered.
 - Typed text is shown on one line, with control characters and bad UTF-8 replaced.

@@ -39,11 +39,15 @@ pub spec fn is_clear(stated: Stated, choice: Choice) -> Bool {
   stated.cell_fault is none and stated.total.fault is none and choice.count_left() == 1
 }
 
+pub spec fn needs_no_answer(stated: Stated, choice: Choice) -> Bool {
+  choice.count_left() == 1 or (stated.same_as is not none and choice.count_left() > 1)
+}
+
 pub fn questions_for(sheet: Sheet, stated: StatedWeek, decision: Decision) -> List<Question> {
   claim if result.is_empty() {
     has_readable_totals(stated)
       and decision.obstacle is none | some(:unreadable_total)
-      and every day in decision.days { day.count_left() == 1 }
+      and every day in 0..7 { needs_no_answer(stated.days[day], decision.days[day]) }
   }
 
   claim if decision.obstacle is none
@@ -62,7 +66,8 @@ pub fn questions_for(sheet: Sheet, stated: StatedWeek, decision: Decision) -> Li
   for day in 0..7 {
     invariant if questions.is_empty() {
       every done in 0..day {
-        decision.days[done].count_left() == 1 and stated.days[done].total.fault is none
+        needs_no_answer(stated.days[done], decision.days[done])
+          and stated.days[done].total.fault is none
       }
     }
 
@@ -71,7 +76,7 @@ pub fn questions_for(sheet: Sheet, stated: StatedWeek, decision: Decision) -> Li
     }
 
     weekday = sheet.first_day.plus(day)
-    if cell_question(sheet, day, stated.days[day], decision) is some((topic, text)) {
+    if cell_question(sheet, day, stated, decision) is some((topic, text)) {
       questions.push(Question { day: weekday, topic, text })
     }
 
@@ -92,9 +97,10 @@ pub fn questions_for(sheet: Sheet, stated: StatedWeek, decision: Decision) -> Li
 fn cell_question(
   sheet: Sheet,
   day: DayIndex,
-  stated: Stated,
+  week: StatedWeek,
   decision: Decision,
 ) -> (Topic, Text)? {
+  stated = week.days[day]
   cell = quoted(sheet.entries[day].cell)
   match stated.cell_fault {
     some(:unreadable(fault)) => {
@@ -113,8 +119,13 @@ fn cell_question(
   left = choice.count_left()
   if left == 1 { return none }
 
-  // The answer about the day that's repeated will do for this one too.
-  if stated.same_as is some(source) and decision.days[source].count_left() == left { return none }
+  within_limits = choice.candidates.filter(each => each.verdict == :day_total_differs)
+
+  // A repeat's hours are its source's to settle, so it's only asked about a total of its own.
+  if stated.same_as is some(source) {
+    has_own_problem = not within_limits.is_empty() and stated.total != week.days[source].total
+    if left > 1 or (decision.days[source].count_left() == 0 and not has_own_problem) { return none }
+  }
 
   if left > 1 {
     return (:several_readings, "{cell} can be read in {left} ways. Which is right?")
@@ -127,7 +138,6 @@ fn cell_question(
     )
   }
 
-  within_limits = choice.candidates.filter(each => each.verdict == :day_total_differs)
   if within_limits.is_empty() {
     return (:outside_limits, "{cell} has no reading within the shift limits. What were the hours?")
   }
