@@ -151,3 +151,7 @@ test "a repeat is asked what its total would be asked alone, unless its source h
     }
   }
 }
+
+test "a total under an hour can be typed as 24-hour times are" {
+  expect read_week(sheet_of(["0900-0945 = 0045"], "045"), anything).worked == 45
+}
