@@ -43,6 +43,10 @@ pub fn total_spellings(minutes: Int) -> List<Text> {
   if minutes % 60 == 0 { texts.extend(["{hours}", "{hours} hrs"]) }
   if hours > 0 { texts.push("{hours}{past}") }
   if minutes >= 100 { texts.push("{minutes}") }
+
+  // Any of the bare numbers can be filled out with zeros, as a 24-hour time is.
+  texts.extend(["{hours.zero_pad(2)}{past}", minutes.zero_pad(4)])
+  if minutes % 60 == 0 { texts.push(hours.zero_pad(4)) }
   texts
 }
 
