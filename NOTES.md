@@ -35,7 +35,7 @@
 - `unmarked_start` doesn't apply to a cell that has even one marked time.
 - A length keeps all its meanings, and a total is met by any one of them. `7.30` is 7h30m or 7.3
   hours, `less 1` is a minute or an hour, and `130` is 130 minutes, 1:30 or 130 hours. `7.5` is only
-  decimal, and a total of `8` is only hours.
+  decimal. A total of `8` or `45` is only hours, but `045` or `0045` can be minutes too.
 - Two decimal places stand for the one whole minute that rounds to them, so `7.33` can be 7h20m.
   There's no other tolerance.
 - A break has to leave some work.

@@ -31,9 +31,10 @@ pub fn read_length(edit tokens: Tokens, purpose: Purpose) -> List<Minutes> fails
     return meanings
   }
 
+  digits = tokens.peek()?.size else 0
   count = tokens.next_as(parse_whole) else fail tokens.unreadable()
   if tokens.accept(minute_words) { return [count] }
-  if not tokens.accept(hour_words) { return without_unit(count, purpose) }
+  if not tokens.accept(hour_words) { return without_unit(count, digits, purpose) }
 
   minutes = tokens.next_as(minutes_past_hour) else return [count * 60]
   _ = tokens.accept(minute_words)
@@ -44,11 +45,12 @@ type MinutesPast = Int where 0 <= it < 60
 
 fn minutes_past_hour(word: Str) -> MinutesPast? { MinutesPast.of(try word.parse_digits(10)) }
 
-// "130" is 130 minutes, 130 hours, or 1:30 typed as the times are.
-fn without_unit(count: Whole, purpose: Purpose) -> List<Minutes> {
+// "130" is 130 minutes, 130 hours, or 1:30 typed as the times are, and "030" is read in the same
+// ways.
+fn without_unit(count: Whole, digits: Size, purpose: Purpose) -> List<Minutes> {
   var meanings: List<Minutes> = [count * 60]
-  if count >= 100 or purpose == :break_length { meanings.push_unique(count) }
-  if count >= 100 and count % 100 < 60 { meanings.push_unique(count / 100 * 60 + count % 100) }
+  if digits >= 3 or purpose == :break_length { meanings.push_unique(count) }
+  if digits >= 3 and count % 100 < 60 { meanings.push_unique(count / 100 * 60 + count % 100) }
   meanings.sorted()
 }
 
