@@ -1,14 +1,26 @@
 # Notes
 
 ## Open questions about the spec
+- **Should the limits on a shift's length settle it with no total to back them?** We assume so. But
+  a true shift that's outside them is then paid 12 hours long or short, with no question. Under the
+  README's limits, `9-930` and `1230-1300` are 12h30m, and `5-8 nights` is 3h. Asking instead would
+  hold up many ordinary cells that have no total, such as `9-1`.
 - **What about the nights when the clocks change?** A sheet has no dates, so minutes are counted on
   the wall clock. A shift across a change is an hour out, and its true total gets a question.
 - **Does rest carry over from the week before?** Each week is read alone, so its first shift isn't
-  compared with the last shift of the week before.
+  compared with the last shift of the week before. Sunday's `12-8 nights` and the next Monday's
+  `midnight-8` are the same hours, and both are paid.
 - **May some days be paid while the week doesn't add up?** We assume not. If a cell can't be read, or
   no reading of the whole week fits, nothing is chosen for any day.
 - **Which side of midnight is a "less 30" on?** The cell doesn't say, so the library doesn't either.
   It comes off the shift's worked time, and the payroll job decides at which rate.
+- **Is `9-1,` a whole cell, or one that was cut short?** We take a closing `,`, `;` or `/` as
+  punctuation, and pay 9 to 1. It could get a question, as `9-1 &` does.
+- **Is `less.60` an hour, or 0.6 of one?** We take a stop before a digit as a decimal point, so it's
+  36 minutes. It could get a question.
+- **Should a week carry the text that it was read from?** `write_timesheet` trusts its caller to pass
+  the same sheet again. With another, it shows one person's hours beside another's words, ready for
+  approval. Keeping the text in the week would rule that out, but would change the C interface.
 
 ## Rules that must always hold
 1. **Nobody's hours are guessed.** A reading is chosen only when it alone satisfies the limits and

@@ -66,9 +66,12 @@ dist/c/timecells.h describes each struct. Free each result with its `timecells_d
 time is minutes from the midnight that begins its cell's day, so 6am the next morning is 1800.
 
 The limits are all yours, with no defaults. They matter: `9-5` is eight hours by day or by night, so
-no total can settle it, and only `unmarked_start` or the rest between shifts can. A limit that's
-negative, back to front or over 6,000,000 aborts the process, as running out of memory does, unless
-the call is inside `timecells_TRY`. hosts/c/api_test.c shows how.
+no total can settle it, and only `unmarked_start` or the rest between shifts can. Make them wide
+enough for every real shift, since one that's outside them can be read as 12 hours longer or shorter.
+With the limits above and no total, `9-930` is 12h30m, because half an hour is too short.
+
+A limit that's negative, back to front or over 6,000,000 aborts the process, as running out of memory
+does, unless the call is inside `timecells_TRY`. hosts/c/api_test.c shows how.
 
 An ordinary week takes about 20 microseconds to read and write. Every reading is listed, so a cell's
 cost grows with the square of its intervals. The worst that we could make, with 720 intervals on each
@@ -98,13 +101,15 @@ as, taken alone. src/rules.stet says what it means for hours to fit a sheet, and
   points to. Nothing fits a cell or a total that can't be read.
 - **No time is changed.** A shift's `candidates` are all the ways of placing its times in order
   within 24 hours, from a start on its day (NOTES.md has the exceptions), with a break that leaves
-  some work. A chosen one has the cell's own times and break, with only a missing am, pm or day
-  filled in. A repeat has the very hours of the day that it names, and a day off has none. If the
-  week can be read, the candidates marked `possible` are just those that fit it.
+  some work, and running past midnight if it says `overnight`. A chosen one has the cell's own times
+  and break, with only a missing am, pm or day filled in. A repeat has the very hours of the day that
+  it names, and a day off has none. If the week can be read, the candidates marked `possible` are
+  just those that fit it.
 - **No minute is lost.** A reading's worked time is its intervals less its stated break, its `breaks`
   are the gaps between them, and the week's time is the sum of its days. Cutting an interval at
   midnight loses, adds and moves no minute.
-- **No minute is paid twice.** A week's chosen intervals never overlap.
+- **No minute is paid twice.** A week's chosen intervals never overlap. Nothing compares one week
+  with the next.
 - **An unsettled week has a question,** and a settled one has none. Each cell or total that can't be
   read, and each repeat that points nowhere, has a question of its own.
 - **What's approved is what's paid.** The timesheet has a row for each chosen day, with that
@@ -128,4 +133,4 @@ as, taken alone. src/rules.stet says what it means for hours to fit a sheet, and
 ## What's checked on each call
 Values that come from C are checked against their types, such as limits that are back to front, or a
 reading whose minutes don't add up. Nothing checks that the week given to `timecells_write_timesheet`
-is the one that was read from that sheet.
+is the one that was read from that sheet, or that its total and questions still match its days.
