@@ -1,4 +1,5 @@
 import ./clock { Interval }
+import ./limits { Bounds }
 import ./questions { Topic }
 import ./samples { anything, office, sheet_of }
 
@@ -154,4 +155,49 @@ test "a repeat is asked what its total would be asked alone, unless its source h
 
 test "a total under an hour can be typed as 24-hour times are" {
   expect read_week(sheet_of(["0900-0945 = 0045"], "045"), anything).worked == 45
+}
+
+// Monday's candidates, each as its starts and ends.
+fn candidate_times(line: Str) -> List<List<Int>> {
+  read_week(sheet_of([line]), office).days[0].candidates.map(each => {
+    var times = List<Int>()
+    for interval in each.reading.intervals { times.extend([interval.start, interval.end]) }
+    times
+  })
+}
+
+// When Monday's chosen shift starts, and the minutes worked in it.
+fn start_and_worked(line: Str, rules: Limits = office) -> (Int, Int)? {
+  reading = try read_week(sheet_of([line]), rules).days[0].chosen
+  (reading.intervals[0].start, reading.worked)
+}
+
+test "a long day on the 24-hour clock is never paid as a short evening" {
+  line = each("1000-2330", "1000-2330 = 1.5")
+  expect candidate_times(line) == [[10 * 60, 23 * 60 + 30]]
+  expect topics([line]) == [(:monday, :outside_limits)]
+
+  longer = Limits { ..office, worked: Bounds { least: 60, most: 14 * 60 } }
+  expect start_and_worked("1000-2330", longer) == (10 * 60, 810)
+}
+
+test "1230 on the 24-hour clock is in the afternoon, whatever the total says" {
+  expect start_and_worked("1230-1330") == (12 * 60 + 30, 60)
+  expect topics(["1230-1330 = 13"]) == [(:monday, :day_total_differs)]
+}
+
+test "hours on the 24-hour clock that are outside the limits are asked about" {
+  expect candidate_times("1230-1300") == [[12 * 60 + 30, 13 * 60]]
+  expect candidate_times("10:00-06:00") == [[10 * 60, 30 * 60]]
+  expect topics([each("1230-1300", "10:00-06:00", "10:00-06:00 nights")])
+    == [(:monday, :outside_limits)]
+}
+
+test "a short time, one with its own mark, and a cell with no 24-hour time keep their meanings" {
+  expect start_and_worked("10:00-05:30pm") == (10 * 60, 450)
+  expect start_and_worked("2200-6") == (22 * 60, 480)
+  expect start_and_worked("1800-12:00 midnight") == (18 * 60, 360)
+  expect start_and_worked("1000-600") == (10 * 60, 480)
+  expect asked(["2300-12"])
+    == [`Mon several_readings: "2300-12" can be read in 2 ways. Which is right?`]
 }
