@@ -5,7 +5,8 @@ import random
 import ./src/approver { Hours, hours_in, minutes_in, rows_in }
 import ./src/samples { anything, office, sheet_of }
 import ./src/spellings {
-  break_spellings, day_name, marked_spellings, total_spellings, unmarked_spellings,
+  break_spellings, day_name, four_digit_spellings, marked_spellings, total_spellings,
+  unmarked_spellings,
 }
 import ./src/timesheet { explicit_cell, write_timesheet }
 import ./src/weeks { read_week }
@@ -39,9 +40,15 @@ fn with_day_name(texts: [Text], time: Int, weekday: Int) -> List<Text> {
   texts.map(text => "{day_name(weekday + time / 1440)} {text}")
 }
 
-fn random_spelling(edit rng: random.Rng, time: Int, weekday: Int, is_careful: Bool) -> Text {
+// How someone types the times of one shift.
+type Habit = careless | careful | twenty_four_hour
+
+fn random_spelling(edit rng: random.Rng, time: Int, weekday: Int, habit: Habit) -> Text {
+  is_careful = habit != :careless
   if is_careful and time == 1440 and rng.below(2) == 0 { return "24:00" }
-  texts = if is_careful and rng.below(2) == 0 {
+  texts = if habit == :twenty_four_hour {
+    four_digit_spellings(time)
+  } else if is_careful and rng.below(2) == 0 {
     marked_spellings(time)
   } else {
     unmarked_spellings(time)
@@ -67,10 +74,10 @@ fn random_shift(edit rng: random.Rng, weekday: Int) -> TypedShift {
     for edit time in times { time += rng.below(30) }
   }
 
-  is_careful = rng.below(2) == 0
+  habit = pick(edit rng, [Habit.careless, :careless, :careful, :careful, :twenty_four_hour])
   var shift = TypedShift { worked: Worked { times }, weekday }
   for time in times {
-    shift.times.push(random_spelling(edit rng, time, weekday, is_careful))
+    shift.times.push(random_spelling(edit rng, time, weekday, habit))
   }
 
   if times[0] >= 24 * 60 and rng.below(4) == 0 {
@@ -163,6 +170,25 @@ fn could_be_typed(typed: Str, time: Int, weekday: Int) -> Bool {
   (texts + with_day_name(texts, time, weekday)).has(typed) or (typed == "24:00" and time == 1440)
 }
 
+fn could_be_four_digits(typed: Str, time: Int, weekday: Int) -> Bool {
+  texts = four_digit_spellings(time)
+  (texts + with_day_name(texts, time, weekday)).has(typed)
+}
+
+// Whether some time was typed in a way that only the 24-hour clock explains.
+fn uses_24_hour_clock(shift: TypedShift) -> Bool {
+  for i, typed in shift.times {
+    time = shift.worked.times[i]
+    if typed == "24:00" { return true }
+    if could_be_four_digits(typed, time, shift.weekday)
+        and not could_be_unmarked(typed, time, shift.weekday) {
+      return true
+    }
+  }
+
+  false
+}
+
 fn could_be_total(typed: Str, minutes: Int) -> Bool {
   typed.is_empty() or total_spellings(minutes).has(typed)
 }
@@ -195,9 +221,11 @@ fn lookalikes(day: TrueDay, rules: Limits) -> List<Worked> {
 
   var lines: List<List<Int>> = [[]]
   for i, typed in shift.times {
-    times = List
+    var times = List
       .filled_by(6, half => shift.worked.times[i] % 720 + half * 720)
       .filter(time => could_be_typed(typed, time, shift.weekday))
+    on_24_hour_clock = times.filter(time => could_be_four_digits(typed, time, shift.weekday))
+    if uses_24_hour_clock(shift) and not on_24_hour_clock.is_empty() { times = on_24_hour_clock }
     lines = lines
       .flat_map(line => times.map(time => line + [time]))
       .filter(line => i == 0 or line[i] >= line[i - 1] + i % 2)
@@ -309,6 +337,28 @@ test "the made-up weeks are often settled, often open, and often impossible" {
   var counts = [0; 3]
   for _ in 0..200 { counts[min(solutions(random_week(edit rng)).size, 2)] += 1 }
   expect counts.all(count => count >= 30)
+}
+
+test "what was typed on the 24-hour clock is never moved by twelve hours" (seed: u32) {
+  var rng = random.new(seed)
+  for _ in 0..20 {
+    times = random_shift(edit rng, 0).worked.times
+
+    // Hours that are all from 1000 to 1259 don't show which clock they're on.
+    if times.all(time => 10 <= time / 60 % 24 <= 12) { continue }
+
+    typed = times.map(time => pick(edit rng, four_digit_spellings(time)))
+    spans = typed.chunks(2).map(pair => pair.join("-")).join(", ")
+    kind = pick(edit rng, ["", "days", "nights", "overnight"])
+    total = pick(edit rng, total_spellings(Worked { times }.minutes() + rng.below(2) * 720))
+    line = "{spans} {kind} = {pick(edit rng, ["", total])}"
+    day = read_week(sheet_of([line]), random_rules(edit rng)).days[0]
+    expect kind == "overnight" or not day.candidates.is_empty()
+    for each in day.candidates {
+      expect worked_of(each.reading).times.map(time => time % 1440)
+        == times.map(time => time % 1440)
+    }
+  }
 }
 
 fn hours_of(reading: Reading) -> Hours {

@@ -15,17 +15,21 @@ pub fn unmarked_spellings(time: Int) -> List<Text> {
   texts
 }
 
-// Ways to type a time that do say.
+// Ways to type a time on the 24-hour clock, with four digits.
+pub fn four_digit_spellings(time: Int) -> List<Text> {
+  hour = (time / 60 % 24).zero_pad(2)
+  minute = (time % 60).zero_pad(2)
+  ["{hour}{minute}", "{hour}:{minute}", "{hour}.{minute}"]
+}
+
+// Ways to type a time that say which half of the day it's in, whatever else the cell has.
 pub fn marked_spellings(time: Int) -> List<Text> {
   hour = time / 60 % 24
-  minute = (time % 60).zero_pad(2)
   marks: List<Text> = if hour < 12 { ["am", "a", " A.M."] } else { ["pm", "p", " P.M."] }
   var texts = unmarked_spellings(time).flat_map(digits => marks.map(mark => digits + mark))
 
   // From 1000 to 1259, the 24-hour clock looks just like a time with no mark.
-  if hour < 10 or hour > 12 {
-    texts.extend(["{hour.zero_pad(2)}{minute}", "{hour.zero_pad(2)}:{minute}"])
-  }
+  if hour < 10 or hour > 12 { texts.append(four_digit_spellings(time)) }
 
   if time % 1440 == 0 { texts.extend(["midnight", "12 midnight"]) }
   if time % 1440 == 720 { texts.extend(["noon", "midday", "12 noon"]) }
