@@ -3,7 +3,7 @@
 ## Open questions about the spec
 - **Should the limits on a shift's length settle it with no total to back them?** We assume so. But
   a true shift that's outside them is then paid 12 hours long or short, with no question. Under the
-  README's limits, `9-930` and `1230-1300` are 12h30m, and `5-8 nights` is 3h. Asking instead would
+  README's limits, `9-930` is 12h30m, and `5-8 nights` is 3h. Asking instead would
   hold up many ordinary cells that have no total, such as `9-1`.
 - **What about the nights when the clocks change?** A sheet has no dates, so minutes are counted on
   the wall clock. A shift across a change is an hour out, and its true total gets a question.
@@ -34,6 +34,8 @@
    what can't be understood is asked about.
 6. **What I approve is what's paid.** The written timesheet says exactly what was chosen, in words
    that have only one reading.
+7. **What I typed on the 24-hour clock is never moved by twelve hours,** whatever the limits, the
+   totals or `nights` would favor.
 
 ## Other rules that a user would notice
 - A cell is one shift. Its times are in the order typed and within 24 hours, and no interval is empty,
@@ -43,7 +45,6 @@
   the `night_start` limit decides which.
 - `overnight` is `nights` that has to run past the midnight which ends its cell's day, so
   `5-8 overnight` is never 5pm to 8pm.
-- A time with a leading zero or an hour over 12 is on the 24-hour clock. `1030` has no mark.
 - `unmarked_start` doesn't apply to a cell that has even one marked time.
 - A length keeps all its meanings, and a total is met by any one of them. `7.30` is 7h30m or 7.3
   hours, `less 1` is a minute or an hour, and `130` is 130 minutes, 1:30 or 130 hours. `7.5` is only

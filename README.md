@@ -91,6 +91,11 @@ Anything else gets a question. Capitals don't matter.
 | A day off | nothing, `off`, `rest`, `-` |
 | A total, of time worked after breaks | `8`, `7.5`, `7:30`, `7h30`, `450m`, or nothing or `-` for none |
 
+A time with a leading zero or an hour over 12, and no am or pm of its own, is on the 24-hour clock.
+So is each four-digit time in the same cell (`1030`, `10:30`, `12.30`), unless it has its own am, pm,
+noon or midnight. So `1000-2330` starts at 10am, and `1200-1800` at noon. The `12` in `2300-12` has no
+mark, and nor has either time in `1000-600`.
+
 ## What's proved
 These hold for every sheet and all limits. They start from what each cell and each total was parsed
 as, taken alone. src/rules.stet says what it means for hours to fit a sheet, and the claims are on
@@ -119,9 +124,10 @@ as, taken alone. src/rules.stet says what it means for hours to fit a sheet, and
 - Nothing that's typed can make the library panic, though it can run out of memory.
 
 ## What's only tested
-- Parsing one cell or one total, including that a word which isn't understood is never skipped.
-  Every minute of the day and every length up to 30 hours is tried in its usual spellings. Whole
-  weeks are made up, typed carelessly, and compared with a slow model that tries every combination.
+- Parsing one cell or one total, including which of its times are on the 24-hour clock, and that a
+  word which isn't understood is never skipped. Every minute of the day and every length up to 30
+  hours is tried in its usual spellings. Whole weeks are made up, typed carelessly, and compared with
+  a slow model that tries every combination.
 - That the library reads an explicit cell back as the same single reading. That's tried for every
   start and every break, and for made-up shifts.
 - The rest of the timesheet: the days' names, the order of its rows, that it has no others, what it

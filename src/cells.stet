@@ -1,6 +1,6 @@
 // Parses one cell into what it says, without deciding anything that it leaves open.
 
-import ./clock { Weekday, half_day, minutes_per_day }
+import ./clock { DayIndex, Weekday, half_day, minutes_per_day }
 import ./lengths { Minutes, read_length }
 import ./tokens { Tokens, Unreadable, parse_number }
 
@@ -59,7 +59,7 @@ const joining_words: [Str; 3] = ["&", "+", "and"]
 // The intervals have to come before the break. In "9-5 less 30 lunch 12-1", the "12-1" isn't work.
 fn read_shift(edit tokens: Tokens, today: Weekday) -> Shift fails Unreadable {
   var kind = read_kind(edit tokens, :unstated)
-  var spans: List<Span> = [read_span(edit tokens, today)]
+  var spans: List<RawSpan> = [read_span(edit tokens, today)]
   loop {
     if not tokens.accept(joining_words) {
       _ = tokens.accept(separators)
@@ -77,7 +77,7 @@ fn read_shift(edit tokens: Tokens, today: Weekday) -> Shift fails Unreadable {
     _ = tokens.accept([","])
   }
 
-  Shift { spans, kind: read_kind(edit tokens, kind), deductions }
+  Shift { spans: on_one_clock(spans), kind: read_kind(edit tokens, kind), deductions }
 }
 
 // Reads "days", "nights" or "overnight", unless the cell has already said which.
@@ -96,10 +96,52 @@ table parse_kind(word: Str) -> ShiftKind? {
   else                => none
 }
 
-fn read_span(edit tokens: Tokens, today: Weekday) -> Span fails Unreadable {
+data RawSpan { from: RawTime, to: RawTime }
+
+// A time before it's known which clock its cell uses.
+data RawTime { face: Face, day: DayIndex? }
+
+// A time is in words if it has am, pm, noon or midnight.
+type Face = in_words(MinuteOfDay) | bare(Digits)
+
+// One time on the 24-hour clock shows that the whole cell uses it, so "1000-2330" starts at 10am.
+fn on_one_clock(spans: [RawSpan]) -> List<Span> {
+  uses_24_hour_clock =
+    spans.any(span => span.from.shows_24_hour_clock() or span.to.shows_24_hour_clock())
+
+  spans.map(span => Span {
+    from: span.from.in_cell(uses_24_hour_clock),
+    to: span.to.in_cell(uses_24_hour_clock),
+  })
+}
+
+fn RawTime.shows_24_hour_clock(self) -> Bool {
+  @face is :bare(digits) and (digits.has_leading_zero or digits.hour > 12)
+}
+
+fn RawTime.in_cell(self, uses_24_hour_clock: Bool) -> TypedTime {
+  day = @day.map(days => Int(days))
+  match @face {
+    :in_words(minute) => TypedTime { minute, is_marked: true, day }
+
+    // 24:00 is the end of its day, and not the beginning.
+    :bare(digits) if digits.hour == 24 => TypedTime {
+      minute: 0,
+      is_marked: true,
+      day: (day else 0) + 1,
+    }
+    :bare(digits) => {
+      is_marked = @shows_24_hour_clock() or (uses_24_hour_clock and digits.count == 4)
+      minute = digits.hour * 60 + digits.minute
+      TypedTime { minute: if is_marked { minute } else { minute % half_day }, is_marked, day }
+    }
+  }
+}
+
+fn read_span(edit tokens: Tokens, today: Weekday) -> RawSpan fails Unreadable {
   from = read_time(edit tokens, today)
   if not tokens.accept(["-", "to", "till", "til", "until"]) { fail tokens.unreadable() }
-  Span { from, to: read_time(edit tokens, today) }
+  RawSpan { from, to: read_time(edit tokens, today) }
 }
 
 fn can_begin_time(word: Str) -> Bool {
@@ -108,28 +150,23 @@ fn can_begin_time(word: Str) -> Bool {
     or parse_weekday(word) is not none
 }
 
-fn read_time(edit tokens: Tokens, today: Weekday) -> TypedTime fails Unreadable {
-  day = tokens.next_as(parse_weekday).map(named => Int(today.days_until(named)))
+fn read_time(edit tokens: Tokens, today: Weekday) -> RawTime fails Unreadable {
+  day = tokens.next_as(parse_weekday).map(named => today.days_until(named))
   if tokens.next_as(parse_named_time) is some(minute) {
-    return TypedTime { minute, is_marked: true, day }
+    return RawTime { face: :in_words(minute), day }
   }
 
   digits = tokens.next_as(parse_digits) else fail tokens.unreadable()
   if tokens.next_as(word => marked_minute(digits, word)) is some(minute) {
-    return TypedTime { minute, is_marked: true, day }
+    return RawTime { face: :in_words(minute), day }
   }
 
-  // 24:00 is the end of its day, and not the beginning.
-  if digits.hour == 24 {
-    return TypedTime { minute: 0, is_marked: true, day: (day else 0) + 1 }
-  }
-
-  is_marked = digits.has_leading_zero or digits.hour > 12
-  minute = digits.hour * 60 + digits.minute
-  TypedTime { minute: if is_marked { minute } else { minute % half_day }, is_marked, day }
+  RawTime { face: :bare(digits), day }
 }
 
-data Digits { hour: Size, minute: Size, has_leading_zero: Bool } where hour <= 24 and minute < 60
+// `count` is how many digits were typed.
+data Digits { hour: Size, minute: Size, count: Size, has_leading_zero: Bool }
+  where hour <= 24 and minute < 60
 
 // Reads "9", "930", "0930", "9:30" or "9.30". It leaves "9.5", which could be 9:30 or 9:50.
 fn parse_digits(word: Str) -> Digits? {
@@ -141,7 +178,8 @@ fn parse_digits(word: Str) -> Digits? {
   }
 
   if minute >= 60 or hour * 60 + minute > minutes_per_day { return none }
-  Digits { hour, minute, has_leading_zero: word.starts_with("0") }
+  count = word.bytes.count(byte => byte.is_digit())
+  Digits { hour, minute, count, has_leading_zero: word.starts_with("0") }
 }
 
 // Returns none unless `mark` is a mark that can follow these digits.
