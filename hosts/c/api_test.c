@@ -68,6 +68,40 @@ static void expect_one_question(const char *cell, timecells_Topic topic) {
   timecells_drop_Week(&week);
 }
 
+static bool has_text(timecells_Text text, const char *part) {
+  size_t size = strlen(part);
+  for (size_t at = 0; at + size <= text.size; at++) {
+    if (memcmp(text.data + at, part, size) == 0) return true;
+  }
+  return false;
+}
+
+static void test_a_buffer_is_reused_for_the_next_sheet(void) {
+  timecells_Limits by_day = anything;
+  by_day.unmarked_start = (timecells_Bounds){6 * HOUR, 18 * HOUR - 1};
+  by_day.longest_span = 14 * HOUR;
+
+  char *buffer = strdup("9-5");
+  EXPECT(buffer);
+  timecells_Sheet sheet = {.first_day = timecells_Weekday_monday};
+  sheet.entries.data[0].cell = bytes(buffer);
+  timecells_Week first = timecells_read_week(&sheet, &by_day);
+  strcpy(buffer, "9-1");
+  timecells_Week second = timecells_read_week(&sheet, &by_day);
+
+  timecells_Text timesheet = timecells_write_timesheet(&sheet, &first);
+  EXPECT(has_text(timesheet, "Mon        8h  9:00am to 5:00pm\n               typed \"9-5\"\n"));
+  timecells_drop_Text(&timesheet);
+
+  timesheet = timecells_write_timesheet(&sheet, &second);
+  EXPECT(has_text(timesheet, "Mon        4h  9:00am to 1:00pm\n               typed \"9-1\"\n"));
+  timecells_drop_Text(&timesheet);
+
+  free(buffer);
+  timecells_drop_Week(&first);
+  timecells_drop_Week(&second);
+}
+
 static void test_bad_limits_stop_the_call(void) {
   timecells_Sheet sheet = sheet_with("9-5");
   timecells_Limits backwards = anything;
@@ -140,6 +174,7 @@ static void test_the_widest_search(void) {
 int main(void) {
   test_a_question_is_answered_with_an_explicit_cell();
   expect_one_question("9\x96" "5", timecells_Topic_unreadable_cell);  // A dash in Windows-1252.
+  test_a_buffer_is_reused_for_the_next_sheet();
   test_bad_limits_stop_the_call();
   test_a_reading_that_does_not_add_up_stops_the_call();
   test_a_megabyte_cell();
