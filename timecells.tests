@@ -402,6 +402,38 @@ test "the timesheet's rows say just what was chosen" (seed: u32) {
   for _ in 0..5 { compare_with_timesheet(random_week(edit rng)) }
 }
 
+// What a timesheet should show of one of `TrueWeek.lines`.
+fn echo_of(line: Str) -> Text {
+  (cell, total) = line.cut('=')
+  echo = "typed \"{cell.trim()}\""
+  if (total else "").is_blank() { echo } else { "{echo}, total \"{(total else "").trim()}\"" }
+}
+
+test "each timesheet of a payroll shows the words that its own hours were read from" (seed: u32) {
+  var rng = random.new(seed)
+  payroll = List.filled_by(3, _ => random_week(edit rng))
+
+  // As a job would, this reads everyone's sheet from the same place, and writes afterwards.
+  var lines = List<Text>(), total = "", weeks = List<Week>()
+  for truth in payroll {
+    lines = truth.lines()
+    total = truth.total
+    sheet = sheet_of(lines.map(line => line[..]), total, Weekday.all[truth.first_day])
+    weeks.push(read_week(sheet, truth.rules))
+  }
+
+  for person, truth in payroll {
+    rows = rows_in(write_timesheet(sheet_of(lines.map(line => line[..]), total), weeks[person]))
+    for index, line in truth.lines() {
+      row = rows[index]
+      expect (if row.worked is none { [row.details] } else { row.notes }) == [echo_of(line)]
+    }
+
+    expect rows[7].details
+      == if truth.total.is_empty() { "" } else { "typed total \"{truth.total}\"" }
+  }
+}
+
 // Answers for one open day after another, with any of the readings that are left.
 fn answer_until_settled(edit rng: random.Rng, truth: TrueWeek) {
   var lines = truth.lines()
