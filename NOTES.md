@@ -18,9 +18,6 @@
   punctuation, and pay 9 to 1. It could get a question, as `9-1 &` does.
 - **Is `less.60` an hour, or 0.6 of one?** We take a stop before a digit as a decimal point, so it's
   36 minutes. It could get a question.
-- **Should a week carry the text that it was read from?** `write_timesheet` trusts its caller to pass
-  the same sheet again. With another, it shows one person's hours beside another's words, ready for
-  approval. Keeping the text in the week would rule that out, but would change the C interface.
 
 ## Rules that must always hold
 1. **Nobody's hours are guessed.** A reading is chosen only when it alone satisfies the limits and
@@ -36,6 +33,7 @@
    that have only one reading.
 7. **What I typed on the 24-hour clock is never moved by twelve hours,** whatever the limits, the
    totals or `nights` would favor.
+8. **The words shown beside my hours are the ones that those hours were read from.**
 
 ## Other rules that a user would notice
 - A cell is one shift. Its times are in the order typed and within 24 hours, and no interval is empty,

@@ -58,12 +58,13 @@ int main(void) {
 | Function | What it gives |
 |-|-|
 | `timecells_read_week` | Each day's `candidates` with their verdicts, its `chosen` reading, the week's `worked` minutes, and the `questions` |
-| `timecells_write_timesheet` | The timesheet for approval |
+| `timecells_write_timesheet` | The timesheet for approval, from the week alone |
 | `timecells_explicit_cell` | One reading as a cell. To answer a question, put this in the cell and read the week again |
 | `timecells_split_at_midnight` | An interval's part on each calendar day |
 
 dist/c/timecells.h describes each struct. Free each result with its `timecells_drop_…` function. A
 time is minutes from the midnight that begins its cell's day, so 6am the next morning is 1800.
+A week has its own copy of what was typed, so the sheet's text can be freed or reused once it's read.
 
 The limits are all yours, with no defaults. They matter: `9-5` is eight hours by day or by night, so
 no total can settle it, and only `unmarked_start` or the rest between shifts can. Make them wide
@@ -121,6 +122,9 @@ as, taken alone. src/rules.stet says what it means for hours to fit a sheet, and
   reading's times, break and worked time, and a settled week's has a row with its total. No other
   hours could be meant by those words, read as src/wording.stet says. It's headed
   `READY FOR APPROVAL` exactly when there's no question.
+- **The words beside the hours are their own.** A week keeps each cell and total that it was read
+  from, byte for byte, and the line under a chosen day's row is made from that day's. How that line
+  quotes them is only tested.
 - Nothing that's typed can make the library panic, though it can run out of memory.
 
 ## What's only tested
@@ -131,12 +135,12 @@ as, taken alone. src/rules.stet says what it means for hours to fit a sheet, and
 - That the library reads an explicit cell back as the same single reading. That's tried for every
   start and every break, and for made-up shifts.
 - The rest of the timesheet: the days' names, the order of its rows, that it has no others, what it
-  shows of a day that isn't chosen, the typed text and the list of questions.
+  shows of a day that isn't chosen, the week's typed total and the list of questions.
 - The reason given for ruling a candidate out, the `candidates` of a repeat or a day off, which
   other questions are asked, and their wording.
 - The C caller, and so the minutes that it passes on to be paid.
 
 ## What's checked on each call
 Values that come from C are checked against their types, such as limits that are back to front, or a
-reading whose minutes don't add up. Nothing checks that the week given to `timecells_write_timesheet`
-is the one that was read from that sheet, or that its total and questions still match its days.
+reading whose minutes don't add up. If C edits a week before it calls `timecells_write_timesheet`,
+nothing checks that its typed text, total and questions still match its days.

@@ -369,7 +369,7 @@ fn compare_with_timesheet(truth: TrueWeek) {
   lines = truth.lines()
   sheet = sheet_of(lines.map(line => line[..]), truth.total, Weekday.all[truth.first_day])
   week = read_week(sheet, truth.rules)
-  timesheet = write_timesheet(sheet, week)
+  timesheet = write_timesheet(week)
   rows = rows_in(timesheet)
   expect rows.size == 8 and rows[7].label == "Week"
   expect rows[7].worked == week.worked.map(minutes => Int(minutes))
@@ -412,18 +412,14 @@ fn echo_of(line: Str) -> Text {
 test "each timesheet of a payroll shows the words that its own hours were read from" (seed: u32) {
   var rng = random.new(seed)
   payroll = List.filled_by(3, _ => random_week(edit rng))
-
-  // As a job would, this reads everyone's sheet from the same place, and writes afterwards.
-  var lines = List<Text>(), total = "", weeks = List<Week>()
-  for truth in payroll {
+  weeks = payroll.map(truth => {
     lines = truth.lines()
-    total = truth.total
-    sheet = sheet_of(lines.map(line => line[..]), total, Weekday.all[truth.first_day])
-    weeks.push(read_week(sheet, truth.rules))
-  }
+    sheet = sheet_of(lines.map(line => line[..]), truth.total, Weekday.all[truth.first_day])
+    read_week(sheet, truth.rules)
+  })
 
   for person, truth in payroll {
-    rows = rows_in(write_timesheet(sheet_of(lines.map(line => line[..]), total), weeks[person]))
+    rows = rows_in(write_timesheet(weeks[person]))
     for index, line in truth.lines() {
       row = rows[index]
       expect (if row.worked is none { [row.details] } else { row.notes }) == [echo_of(line)]
@@ -472,12 +468,12 @@ test "a week is either settled or has a question" (seed: u32) {
     week = read_week(sheet, office)
     is_settled = week.days.all(day => day.chosen is not none)
     expect week.questions.is_empty() == is_settled and (week.worked is not none) == is_settled
-    expect write_timesheet(sheet, week).starts_with("READY") == is_settled
+    expect write_timesheet(week).starts_with("READY") == is_settled
   }
 }
 
 test "any bytes at all get an answer" (cell: [u8], day_total: [u8], total: [u8]) {
   sheet = Sheet { first_day: :friday, entries: [Entry { cell, total: day_total }; 7], total }
   week = read_week(sheet, office)
-  expect write_timesheet(sheet, week).starts_with("READY") == (week.worked is not none)
+  expect write_timesheet(week).starts_with("READY") == (week.worked is not none)
 }

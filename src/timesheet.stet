@@ -7,7 +7,6 @@ import ./lengths { length_text }
 import ./limits { Verdict }
 import ./questions { quoted }
 import ./readings { Reading }
-import ./sheets { Entry, Sheet }
 import ./weeks { Day, Week }
 import ./wording {
   has_line, row_of, row_start, says_interval, says_intervals, says_reading, time_in,
@@ -42,14 +41,22 @@ fn time_text(time: Time, today: Weekday) -> Text {
   "{day}{if hour == 0 { 12 } else { hour }}:{(time % 60).zero_pad(2)}{mark}"
 }
 
-// Writes the timesheet, in UTF-8, for a sheet and what `read_week` returned for it.
-export fn write_timesheet(sheet: Sheet, week: Week) -> Text {
+// Writes the timesheet, in UTF-8, for a week that `read_week` returned.
+export fn write_timesheet(week: Week) -> Text {
   // **What I approve is what's paid.** What the words mean is claimed by the functions that write
   // them.
   claim every day in week.days {
     if day.chosen is some(reading) {
       cell = explicit_cell(reading, day.weekday)
       has_line(result, row_of(day.weekday.short, length_text(reading.worked), cell))
+    }
+  }
+
+  // **The words beside my hours are my own day's.**
+  claim every day in week.days {
+    if day.chosen is some(reading) and typed_text(day) is some(words) {
+      cell = explicit_cell(reading, day.weekday)
+      has_line(result, row_of(day.weekday.short, length_text(reading.worked), cell) + note(words))
     }
   }
 
@@ -76,17 +83,20 @@ export fn write_timesheet(sheet: Sheet, week: Week) -> Text {
       }
     }
 
-    text.add(day_text(day, sheet.entries[index]))
+    invariant every done in week.days[..index] {
+      if done.chosen is some(reading) and typed_text(done) is some(words) {
+        cell = explicit_cell(reading, done.weekday)
+        has_line(text, row_of(done.weekday.short, length_text(reading.worked), cell) + note(words))
+      }
+    }
+
+    text.add(day_text(day))
   }
 
   text.add("\n")
-  text.add(
-    row(
-      "Week",
-      week.worked,
-      if sheet.total.trim().is_empty() { "" } else { "typed total {quoted(sheet.total)}" },
-    )
-  )
+  total = week.typed_total
+  echo = if total.trim().is_empty() { "" } else { "typed total {quoted(total)}" }
+  text.add(row("Week", week.worked, echo))
 
   if not week.questions.is_empty() { text.add("\nQuestions\n") }
   for question in week.questions {
@@ -96,14 +106,19 @@ export fn write_timesheet(sheet: Sheet, week: Week) -> Text {
   text
 }
 
-fn day_text(day: Day, entry: Entry) -> Text {
+fn day_text(day: Day) -> Text {
   claim result.ends_with("\n")
   claim if day.chosen is some(reading) {
     cell = explicit_cell(reading, day.weekday)
     result.starts_with(row_of(day.weekday.short, length_text(reading.worked), cell))
   }
 
-  typed = typed_text(entry)
+  claim if day.chosen is some(reading) and typed_text(day) is some(words) {
+    cell = explicit_cell(reading, day.weekday)
+    result == row_of(day.weekday.short, length_text(reading.worked), cell) + note(words)
+  }
+
+  typed = typed_text(day)
   if day.chosen is some(reading) {
     line = row(day.weekday.short, reading.worked, explicit_cell(reading, day.weekday))
     return if typed is some(echo) { line + note(echo) } else { line }
@@ -125,12 +140,12 @@ fn day_text(day: Day, entry: Entry) -> Text {
 }
 
 // Returns none if nothing was typed.
-fn typed_text(entry: Entry) -> Text? {
-  if not entry.total.trim().is_empty() {
-    return "typed {quoted(entry.cell)}, total {quoted(entry.total)}"
+fn typed_text(day: Day) -> Text? {
+  if not day.typed_total.trim().is_empty() {
+    return "typed {quoted(day.typed_cell)}, total {quoted(day.typed_total)}"
   }
 
-  if entry.cell.trim().is_empty() { none } else { "typed {quoted(entry.cell)}" }
+  if day.typed_cell.trim().is_empty() { none } else { "typed {quoted(day.typed_cell)}" }
 }
 
 table objection(verdict: Verdict) -> Str? {

@@ -4,8 +4,7 @@ import ./samples { anything, office, sheet_of }
 import ./weeks { read_week }
 
 fn written(lines: [Str], total: Str = "") -> Text {
-  sheet = sheet_of(lines, total)
-  write_timesheet(sheet, read_week(sheet, office))
+  write_timesheet(read_week(sheet_of(lines, total), office))
 }
 
 test "a settled week shows each day beside what was typed" {

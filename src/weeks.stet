@@ -14,6 +14,9 @@ import ./sheets { Sheet, StatedWeek, Total, is_cell_of, is_parse_of, is_total_of
 
 pub data Day {
   weekday: Weekday,
+  // The week's own copies of the cell and the total that this day was read from.
+  typed_cell: List<u8>,
+  typed_total: List<u8>,
   // Every plausible reading of the cell, and what became of it.
   candidates: List<Candidate>,
   // The one reading that the limits and totals leave, if they leave just one.
@@ -23,6 +26,8 @@ pub data Day {
 pub data Week {
   // In the sheet's order.
   days: List<Day>,
+  // The week's own copy of the total that was stated for it.
+  typed_total: List<u8>,
   // The week's worked minutes, once every day is chosen.
   worked: Size?,
   // This is empty exactly when every day is chosen.
@@ -30,8 +35,15 @@ pub data Week {
 } where days.size == 7
 
 // Reads a week. Whatever was typed, it doesn't fail: what it can't settle comes back as questions.
+// The week borrows nothing, so the sheet's text can be freed or reused as soon as this returns.
 export fn read_week(sheet: Sheet, limits: Limits) -> Week {
   claim every index, day in result.days { Int(day.weekday) == (Int(sheet.first_day) + index) % 7 }
+
+  // **The words that are kept are the ones that the hours were read from.**
+  claim result.typed_total == sheet.total
+  claim every index, day in result.days {
+    day.typed_cell == sheet.entries[index].cell and day.typed_total == sheet.entries[index].total
+  }
 
   // **Nobody's hours are guessed,** and a reading that alone fits is always chosen.
   claim every index, day in result.days {
@@ -151,12 +163,14 @@ export fn read_week(sheet: Sheet, limits: Limits) -> Week {
   asked = questions_for(sheet, stated, decision)
   days = List.filled_by(7, day => Day {
     weekday: sheet.first_day.plus(day),
+    typed_cell: sheet.entries[day].cell,
+    typed_total: sheet.entries[day].total,
     candidates: decision.days[day].candidates,
     chosen: decision.days[day].chosen,
   })
 
   worked = total_worked(days)
-  Week { days, worked, questions: asked }
+  Week { days, typed_total: sheet.total, worked, questions: asked }
 }
 
 fn total_worked(days: [Day]) -> Size? {

@@ -63,7 +63,7 @@ static void expect_one_question(const char *cell, timecells_Topic topic) {
   timecells_Sheet sheet = sheet_with(cell);
   timecells_Week week = timecells_read_week(&sheet, &anything);
   EXPECT(week.questions.size == 1 && week.questions.data[0].topic == topic);
-  timecells_Text timesheet = timecells_write_timesheet(&sheet, &week);
+  timecells_Text timesheet = timecells_write_timesheet(&week);
   timecells_drop_Text(&timesheet);
   timecells_drop_Week(&week);
 }
@@ -88,16 +88,16 @@ static void test_a_buffer_is_reused_for_the_next_sheet(void) {
   timecells_Week first = timecells_read_week(&sheet, &by_day);
   strcpy(buffer, "9-1");
   timecells_Week second = timecells_read_week(&sheet, &by_day);
+  free(buffer);
 
-  timecells_Text timesheet = timecells_write_timesheet(&sheet, &first);
+  timecells_Text timesheet = timecells_write_timesheet(&first);
   EXPECT(has_text(timesheet, "Mon        8h  9:00am to 5:00pm\n               typed \"9-5\"\n"));
   timecells_drop_Text(&timesheet);
 
-  timesheet = timecells_write_timesheet(&sheet, &second);
+  timesheet = timecells_write_timesheet(&second);
   EXPECT(has_text(timesheet, "Mon        4h  9:00am to 1:00pm\n               typed \"9-1\"\n"));
   timecells_drop_Text(&timesheet);
 
-  free(buffer);
   timecells_drop_Week(&first);
   timecells_drop_Week(&second);
 }
@@ -118,7 +118,7 @@ static void test_a_reading_that_does_not_add_up_stops_the_call(void) {
   EXPECT(week.days.data[0].chosen.is_some);
   week.days.data[0].chosen.value.worked += 1;
   timecells_Heap heap = {0};
-  EXPECT(timecells_TRY(&heap, timecells_write_timesheet(&sheet, &week)) != timecells_RETURNED);
+  EXPECT(timecells_TRY(&heap, timecells_write_timesheet(&week)) != timecells_RETURNED);
   timecells_free_heap(&heap);
   timecells_drop_Week(&week);
 }

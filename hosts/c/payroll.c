@@ -86,7 +86,7 @@ static void print_minutes(const timecells_Day *day) {
 
 static int process(const timecells_Sheet *sheet) {
   timecells_Week week = timecells_read_week(sheet, &limits);
-  timecells_Text timesheet = timecells_write_timesheet(sheet, &week);
+  timecells_Text timesheet = timecells_write_timesheet(&week);
   fwrite(timesheet.data, 1, timesheet.size, stdout);
   timecells_drop_Text(&timesheet);
 
