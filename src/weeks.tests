@@ -201,3 +201,12 @@ test "a short time, one with its own mark, and a cell with no 24-hour time keep 
   expect asked(["2300-12"])
     == [`Mon several_readings: "2300-12" can be read in 2 ways. Which is right?`]
 }
+
+test "a cell that was cut short is asked about, and isn't paid" {
+  cell = each("9-1,", "9-1 /", "9-1, 2-5;", "10-6 nights,", "9-5 less 30,")
+  line = cell + each("", "\n")
+  expect asked([line]) == ["Mon unreadable_cell: \"{cell}\" stops short. What were the hours?"]
+  expect read_week(sheet_of([line]), office).worked is none
+}
+
+test "a comma can come before a break" { expect start_and_worked("9-5, less 30") == (9 * 60, 450) }
