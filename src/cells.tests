@@ -130,6 +130,22 @@ test "cells that have no times" {
   expect parse_cell(each("ditto", "\"", "same", "same as above", "as yesterday"), :friday) == :ditto
 }
 
+// Each sort of thing that a cell is made of.
+const parts: [Str; 11] = [
+  "9-1", "2pm-noon", "nights", "shift", "less 30", "lunch", "off", "as Mon", ",", "/", "&",
+]
+
+test "no cell can end in a sign that says there's more" {
+  ending = each(",", ";", "/", "&", "+", "and") + each("", ".", " \r\n")
+  var cells: List<Text> = [""]
+  for _ in 0..4 {
+    cells = cells.flat_map(cell => parts.map(part => "{cell}{part} "))
+    for cell in cells {
+      expect parse_cell(cell + ending, :friday) fails Unreadable { .. }
+    }
+  }
+}
+
 test "what isn't understood is refused, and never skipped" {
   for (typed, near) in [
     ("sick", "sick"),
