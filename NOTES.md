@@ -14,8 +14,6 @@
   no reading of the whole week fits, nothing is chosen for any day.
 - **Which side of midnight is a "less 30" on?** The cell doesn't say, so the library doesn't either.
   It comes off the shift's worked time, and the payroll job decides at which rate.
-- **Is `9-1,` a whole cell, or one that was cut short?** We take a closing `,`, `;` or `/` as
-  punctuation, and pay 9 to 1. It could get a question, as `9-1 &` does.
 - **Is `less.60` an hour, or 0.6 of one?** We take a stop before a digit as a decimal point, so it's
   36 minutes. It could get a question.
 
@@ -54,6 +52,7 @@
   cell of this week that's filled in.
 - Words such as `sick` and `holiday` get a question, since they may be paid.
 - An `and`, `&` or `+` has to be followed by another interval, so `9-5+` gets a question.
+- A cell that ends in `,`, `;` or `/` gets a question, since it may have been cut short.
 - A full stop is ignored straight after a word, or after the last number. Any other stop that isn't
   part of a number gets a question, as in `9am-1pm...` or a cell of just `.`.
 - A total that can't be read holds the week up, and isn't taken as no total.

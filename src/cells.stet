@@ -34,6 +34,9 @@ pub fn parse_cell(typed: [u8], today: Weekday) -> Cell fails Unreadable {
   var tokens = Tokens(typed)
   cell = read_cell(edit tokens, today)
   tokens.finish()
+
+  // "9-1," was cut short, and paying it would lose the afternoon.
+  if tokens.last() is some(word) and separators.has(word) { fail tokens.unreadable() }
   cell
 }
 

@@ -23,7 +23,7 @@ test parsed {
   "Day shift 7-3, minus 1h lunch" => "7:00?-3:00? days less [60]"
   "overnight shift 5-8"           => "5:00?-8:00? overnight"
   "10-6 less 45m, nights"         => "10:00?-6:00? nights less [45]"
-  "9-1 and 2-3 + 4-5; 6-7 / 8-9," => "9:00?-1:00? 2:00?-3:00? 4:00?-5:00? 6:00?-7:00? 8:00?-9:00?"
+  "9-1 and 2-3 + 4-5; 6-7 / 8-9"  => "9:00?-1:00? 2:00?-3:00? 4:00?-5:00? 6:00?-7:00? 8:00?-9:00?"
   "9a-5 P.M."                     => "9:00-17:00"
   "12am-12pm"                     => "0:00-12:00"
   "12 noon-midnight"              => "12:00-0:00"
@@ -153,6 +153,7 @@ test "what isn't understood is refused, and never skipped" {
     ("9-5, 6", "the end"),
     ("9-5+", "the end"),
     ("9-1 &", "the end"),
+    ("9-1 and 2-3 + 4-5; 6-7 / 8-9,", "the end"),
     ("9-1 and less 30", "less"),
     ("9-5 + nights", "nights"),
     ("9-5 30", "30"),

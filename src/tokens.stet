@@ -55,6 +55,8 @@ pub fn Tokens.is_done(self) -> Bool { @at >= @words.size }
 
 pub fn Tokens.peek(self) -> Text? { @words.get(@at) }
 
+pub fn Tokens.last(self) -> Text? { @words.last() }
+
 // Moves past the next word if `meaning` knows it, and returns what it means.
 pub fn Tokens.next_as<T: Owned>(edit self, meaning: fn(Str) -> T?) -> T? {
   found = try meaning(try @words.get(@at))
