@@ -210,3 +210,12 @@ test "a cell that was cut short is asked about, and isn't paid" {
 }
 
 test "a comma can come before a break" { expect start_and_worked("9-5, less 30") == (9 * 60, 450) }
+
+test "a stop between a word and a digit is asked about, and isn't a decimal point" {
+  expect topics([each("9-5 less.60", "9-5 minus.5", "9-5 less..60")])
+    == [(:monday, :unreadable_cell)]
+}
+
+test "a space shows whether a stop belongs to the word or to the number" {
+  expect start_and_worked(each("9-5 less .5", "9-5 less. 30")) == (9 * 60, 450)
+}
