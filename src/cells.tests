@@ -1,4 +1,6 @@
-import ./spellings { day_name, four_digit_spellings, marked_spellings, unmarked_spellings }
+import ./spellings {
+  break_spellings, day_name, four_digit_spellings, marked_spellings, unmarked_spellings,
+}
 
 // Shows a time that isn't marked with a ?, and a named day with a +.
 fn time_text(time: TypedTime) -> Text {
@@ -128,6 +130,16 @@ test "cells that have no times" {
   expect parse_cell(each("OFF", "rest", "-"), :friday) == :off
   expect parse_cell(each("same as Mon", "as monday"), :friday) == :same_as(:monday)
   expect parse_cell(each("ditto", "\"", "same", "same as above", "as yesterday"), :friday) == :ditto
+}
+
+test "a stop after a word never changes the break that follows it" {
+  word = each("less", "MINUS")
+  for minutes in 0..=120 {
+    for typed in break_spellings(minutes) {
+      expect parsed("9-5 {word}. {typed}") == parsed("9-5 {word} {typed}")
+      expect parse_cell("9-5 {word}.{typed}", :monday) fails Unreadable { .. }
+    }
+  }
 }
 
 // Each sort of thing that a cell is made of.

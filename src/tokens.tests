@@ -47,6 +47,13 @@ test "nothing is left out but spaces, and the stop that ends a word or a number"
   }
 }
 
+test "a stop that joins a word to a digit is never dropped, or made part of the number" {
+  for typed in short_texts() {
+    lone_stops = Tokens(typed).words.count(word => word == ".")
+    expect lone_stops >= typed.count("p.9") + typed.count("p..9")
+  }
+}
+
 test "space around a text never changes its words" {
   space = each(" ", "\r\n", "\u{a0}")
   for typed in short_texts() { expect words_of("{space}{typed}{space}") == words_of(typed) }
