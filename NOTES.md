@@ -14,8 +14,6 @@
   no reading of the whole week fits, nothing is chosen for any day.
 - **Which side of midnight is a "less 30" on?** The cell doesn't say, so the library doesn't either.
   It comes off the shift's worked time, and the payroll job decides at which rate.
-- **Is `less.60` an hour, or 0.6 of one?** We take a stop before a digit as a decimal point, so it's
-  36 minutes. It could get a question.
 
 ## Rules that must always hold
 1. **Nobody's hours are guessed.** A reading is chosen only when it alone satisfies the limits and
@@ -55,6 +53,8 @@
 - A cell that ends in `,`, `;` or `/` gets a question, since it may have been cut short.
 - A full stop is ignored straight after a word, or after the last number. Any other stop that isn't
   part of a number gets a question, as in `9am-1pm...` or a cell of just `.`.
+- A stop that joins a word to a digit gets a question, as in `less.60` or `less..60`, since it could
+  be punctuation or a decimal point. A space settles it, as in `less. 30` or `less .5`.
 - A total that can't be read holds the week up, and isn't taken as no total.
 - One day can be chosen while another still has several readings. The week's `worked` waits for all.
 - A repeat is never asked which hours it means, since its source settles that. It's asked about a

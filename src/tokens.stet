@@ -21,7 +21,7 @@ pub fn Tokens.new(typed: [u8]) -> Tokens {
       if before is 'a'..='z' or (before.is_digit() and last == at) { continue }
     }
 
-    kind = kind_of(char, is_before_digit)
+    kind = kind_of(char, previous, is_before_digit)
     if kind == :sign or (kind != :space and kind != previous) { words.push("") }
     if kind != :space and edit words.last() is some(word) { word.push_char(char) }
     previous = kind
@@ -42,10 +42,12 @@ fn plain_char(char: Char) -> Char {
 
 type Kind = space | letter | number | sign
 
-fn kind_of(char: Char, is_before_digit: Bool) -> Kind {
+fn kind_of(char: Char, previous: Kind, is_before_digit: Bool) -> Kind {
   match char {
     'a'..='z' => :letter
     '0'..='9' => :number
+    // The stop in "less.60" could be punctuation or a decimal point, so it's neither.
+    '.' if previous == :letter => :sign
     '.' | ':' if is_before_digit => :number
     else => if char.is_space() { :space } else { :sign }
   }

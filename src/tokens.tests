@@ -3,7 +3,8 @@ fn words_of(typed: [u8]) -> Text { Tokens(typed).words.join("|") }
 test words_of {
   "9-1, 2-530"              => "9|-|1|,|2|-|530"
   "  9:30AM to 5.15 p.m. "  => "9:30|am|to|5.15|pm"
-  "9\u{2013}5\u{a0}less.5h" => "9|-|5|less|.5|h"
+  "9\u{2013}5\u{a0}less.5h" => "9|-|5|less|.|5|h"
+  "less .5h"                => "less|.5|h"
   "Same as Tues."           => "same|as|tues"
   "9--5."                   => "9|-|-|5"
   "9: 30"                   => "9|:|30"
