@@ -127,6 +127,9 @@ static void test_a_megabyte_cell(void) {
   enum { SIZE = 1 << 20 };
   static char cell[SIZE + 1];
   for (int at = 0; at < SIZE; at += 4) memcpy(cell + at, "1-2,", 4);
+  expect_one_question(cell, timecells_Topic_unreadable_cell);
+
+  cell[SIZE - 1] = ' ';  // Without its last comma, it can be read.
   expect_one_question(cell, timecells_Topic_impossible_times);
 }
 
