@@ -29,3 +29,8 @@ diff hosts/c/unsettled.expected dist/printed.txt
 
 printf 'Mon: 9-5\nMon: 9-6\n' | run_payroll 2
 grep -q 'line 2 needs its own label' dist/printed.txt
+
+minutes_to_pay() { sed '1,/^Minutes to pay$/d' dist/printed.txt; }
+
+printf 'Mon: midnight-8\nSun: 10-6 nights\n' | run_payroll 0
+minutes_to_pay | diff hosts/c/next_week.expected -
