@@ -34,3 +34,18 @@ minutes_to_pay() { sed '1,/^Minutes to pay$/d' dist/printed.txt; }
 
 printf 'Mon: midnight-8\nSun: 10-6 nights\n' | run_payroll 0
 minutes_to_pay | diff hosts/c/next_week.expected -
+
+# A shift can reach two days past its cell's. Each day that it's paid on has a name of its own.
+expect_paid_on() {
+  printf '%s\n' "$1" | run_payroll 0
+  days=$(minutes_to_pay | sed 's/ [0-9].*//' | paste -s -d , -)
+  [ "$days" = "$2" ] || { echo "\"$1\" is paid on $days, not $2"; exit 1; }
+}
+
+set -- Mon Tue Wed Thu Fri Sat Sun 'next Mon' 'next Tue'
+while [ $# -ge 3 ]; do
+  expect_paid_on "$1: 4pm-midnight" "$1"
+  expect_paid_on "$1: 10pm-6am" "$1,$2"
+  expect_paid_on "$1: ${2#next } 11:30am-12:30am" "$2,$3"
+  shift
+done
