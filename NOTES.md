@@ -61,4 +61,5 @@
   total of its own, unless its source has the same one.
 - While no reading of the whole week fits, each day's readings are narrowed only by its own limits
   and total, and a clash between days may wait until the other questions are answered.
+- In the sample caller's minutes to pay, a day after the week's last has `next ` before its name.
 - Typed text is shown on one line, with control characters and bad UTF-8 replaced.

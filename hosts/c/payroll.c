@@ -70,14 +70,17 @@ static bool read_sheet(timecells_Sheet *sheet, char *lines[LABELS]) {
   }
 }
 
-static void print_minutes(const timecells_Day *day) {
+// `index` is the day's place in the week. A shift can run on into the next week.
+static void print_minutes(const timecells_Day *day, int index) {
   const timecells_Reading *reading = &day->chosen.value;
   for (size_t i = 0; i < reading->intervals.size; i++) {
     timecells_PieceList pieces = timecells_split_at_midnight(&reading->intervals.data[i]);
     for (size_t j = 0; j < pieces.size; j++) {
       int start = (int)pieces.data[j].start, end = (int)pieces.data[j].end;
-      printf("%s %02d:%02d-%02d:%02d %5d\n", labels[(day->weekday + pieces.data[j].day) % DAYS],
-             start / HOUR, start % HOUR, end / HOUR, end % HOUR, end - start);
+      int days_later = (int)pieces.data[j].day;
+      printf("%s%s %02d:%02d-%02d:%02d %5d\n", index + days_later >= DAYS ? "next " : "",
+             labels[(day->weekday + days_later) % DAYS], start / HOUR, start % HOUR, end / HOUR,
+             end % HOUR, end - start);
     }
     timecells_drop_PieceList(&pieces);
   }
@@ -93,7 +96,7 @@ static int process(const timecells_Sheet *sheet) {
   bool is_settled = week.worked.is_some;
   if (is_settled) {
     printf("\nMinutes to pay\n");
-    for (size_t i = 0; i < week.days.size; i++) print_minutes(&week.days.data[i]);
+    for (int i = 0; i < DAYS; i++) print_minutes(&week.days.data[i], i);
   }
   timecells_drop_Week(&week);
 
