@@ -1,19 +1,7 @@
 # Notes
 
 ## Open questions about the spec
-- **Should the limits on a shift's length settle it with no total to back them?** We assume so. But
-  a true shift that's outside them is then paid 12 hours long or short, with no question. Under the
-  README's limits, `9-930` is 12h30m, and `5-8 nights` is 3h. Asking instead would
-  hold up many ordinary cells that have no total, such as `9-1`.
-- **What about the nights when the clocks change?** A sheet has no dates, so minutes are counted on
-  the wall clock. A shift across a change is an hour out, and its true total gets a question.
-- **Does rest carry over from the week before?** Each week is read alone, so its first shift isn't
-  compared with the last shift of the week before. Sunday's `12-8 nights` and the next Monday's
-  `midnight-8` are the same hours, and both are paid.
-- **May some days be paid while the week doesn't add up?** We assume not. If a cell can't be read, or
-  no reading of the whole week fits, nothing is chosen for any day.
-- **Which side of midnight is a "less 30" on?** The cell doesn't say, so the library doesn't either.
-  It comes off the shift's worked time, and the payroll job decides at which rate.
+None.
 
 ## Rules that must always hold
 1. **Nobody's hours are guessed.** A reading is chosen only when it alone satisfies the limits and
@@ -32,6 +20,11 @@
 8. **The words shown beside my hours are the ones that those hours were read from.**
 
 ## Other rules that a user would notice
+- The limits on a shift's length settle it even with no total to back them.
+- Minutes are counted on the wall clock, also when the clocks change.
+- Each week is read alone.
+- No day is paid while a cell can't be read or the week doesn't add up.
+- A `less 30` belongs to the shift, and to neither side of midnight.
 - A cell is one shift. Its times are in the order typed and within 24 hours, and no interval is empty,
   so `9-9` is 12 or 24 hours.
 - A shift starts on its cell's day, so Monday's `midnight-8` is early on Monday. If it says `nights`,

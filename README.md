@@ -67,9 +67,7 @@ time is minutes from the midnight that begins its cell's day, so 6am the next mo
 A week has its own copy of what was typed, so the sheet's text can be freed or reused once it's read.
 
 The limits are all yours, with no defaults. They matter: `9-5` is eight hours by day or by night, so
-no total can settle it, and only `unmarked_start` or the rest between shifts can. Make them wide
-enough for every real shift, since one that's outside them can be read as 12 hours longer or shorter.
-With the limits above and no total, `9-930` is 12h30m, because half an hour is too short.
+no total can settle it, and only `unmarked_start` or the rest between shifts can.
 
 A limit that's negative, back to front or over 6,000,000 aborts the process, as running out of memory
 does, unless the call is inside `timecells_TRY`. hosts/c/api_test.c shows how.
@@ -96,6 +94,20 @@ A time with a leading zero or an hour over 12, and no am or pm of its own, is on
 So is each four-digit time in the same cell (`1030`, `10:30`, `12.30`), unless it has its own am, pm,
 noon or midnight. So `1000-2330` starts at 10am, and `1200-1800` at noon. The `12` in `2300-12` has no
 mark, and nor has either time in `1000-600`.
+
+## Where its rules stop
+- **The limits on a shift's length settle it without a total.** With the limits above, `7-730` is an
+  ordinary long day of 12h30m, because half an hour is too short. So make them wide enough for every
+  real shift, since one that's outside them can be read as 12 hours longer or shorter. A workplace
+  that has half-hour shifts lowers `worked.least`, and then gets a question.
+- **Minutes are counted on the wall clock,** also when the clocks change, since a sheet has no dates.
+  A shift across a change is an hour out, and its true total gets a question.
+- **Each week is read alone.** Rest doesn't carry over from the week before. Sunday's `12-8 nights`
+  and the next Monday's `midnight-8` are the same hours, and both are paid.
+- **No day is paid while a cell can't be read or the week doesn't add up.** Nothing is chosen for any
+  day until that's answered.
+- **A `less 30` belongs to the shift, and to neither side of midnight.** It comes off the shift's
+  worked time, and the payroll job decides at which rate.
 
 ## What's proved
 These hold for every sheet and all limits. They start from what each cell and each total was parsed

@@ -219,3 +219,17 @@ test "a stop between a word and a digit is asked about, and isn't a decimal poin
 test "a space shows whether a stop belongs to the word or to the number" {
   expect start_and_worked(each("9-5 less .5", "9-5 less. 30")) == (9 * 60, 450)
 }
+
+test "the limits settle a shift's length with no total, unless they allow both lengths" {
+  expect start_and_worked("7-730") == (7 * 60, 12 * 60 + 30)
+
+  shorter = Limits { ..office, worked: Bounds { least: 30, most: 13 * 60 } }
+  expect read_week(sheet_of(["7-730"]), shorter).questions.map(question => question.topic)
+    == [:several_readings]
+}
+
+test "no day is paid while a cell can't be read or the week doesn't add up" {
+  (tuesday, total) = each(("sick", ""), ("9-5 = 7", ""), ("9-5", "15"))
+  week = read_week(sheet_of(["9am-5pm", tuesday], total), office)
+  expect week.days.all(day => day.chosen is none)
+}
