@@ -82,6 +82,8 @@ pub fn length_text(minutes: Size) -> Text {
   claim length_in(result) == minutes
 
   proof number_reads_back(minutes / 60, 0)
+
+  // The minutes read back too, though they're padded to two digits.
   proof number_reads_back(minutes % 60, 2)
   if minutes < 60 { return "{minutes}m" }
   if minutes % 60 == 0 { "{minutes / 60}h" } else { "{minutes / 60}h{(minutes % 60).zero_pad(2)}m" }

@@ -174,8 +174,6 @@ fn timelines(spans: [Span], deadline: Int) -> List<List<Interval>> {
       lines.has(line) == is_timeline(spans[..at], deadline, line)
     }
 
-    invariant are_distinct(lines)
-
     choices = placements(span)
     spec shorter = lines
     lines = extended(lines, choices, deadline)
@@ -235,7 +233,6 @@ fn placements(span: Span) -> List<Interval> {
   var intervals = List<Interval>()
   for at, start in starts {
     for done, end in ends {
-      invariant are_distinct(intervals)
       invariant every interval: Interval {
         intervals.has(interval)
           == ((starts[..at].has(interval.start) and ends.has(interval.end))

@@ -126,6 +126,8 @@ pub fn solve(puzzle: Puzzle) -> Outcome {
 
     // And it keeps only the progress that can end in one.
     invariant can_all_finish(puzzle, day, live)
+
+    // So each choice that it has found possible is part of a solution.
     invariant every later in day..7 {
       every choice in possible[later] { is_in_a_solution(puzzle, later, choice) }
     }
