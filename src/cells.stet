@@ -36,7 +36,7 @@ pub fn parse_cell(typed: [u8], today: Weekday) -> Cell fails Unreadable {
   tokens.finish()
 
   // "9-1," was cut short, and paying it would lose the afternoon.
-  if tokens.last() is some(word) and separators.has(word) { fail tokens.unreadable() }
+  if tokens.ends_with(separators) { fail tokens.unreadable() }
   cell
 }
 

@@ -57,7 +57,9 @@ pub fn Tokens.is_done(self) -> Bool { @at >= @words.size }
 
 pub fn Tokens.peek(self) -> Text? { @words.get(@at) }
 
-pub fn Tokens.last(self) -> Text? { @words.last() }
+pub fn Tokens.ends_with(self, choices: [Str]) -> Bool {
+  @words.last() is some(word) and choices.has(word)
+}
 
 // Moves past the next word if `meaning` knows it, and returns what it means.
 pub fn Tokens.next_as<T: Owned>(edit self, meaning: fn(Str) -> T?) -> T? {
