@@ -93,7 +93,7 @@ Anything else gets a question. Capitals don't matter.
 A time with a leading zero or an hour over 12, and no am or pm of its own, is on the 24-hour clock.
 So is each four-digit time in the same cell (`1030`, `10:30`, `12.30`), unless it has its own am, pm,
 noon or midnight. So `1000-2330` starts at 10am, and `1200-1800` at noon. The `12` in `2300-12` has no
-mark, and nor has either time in `1000-600`.
+mark. Nor has either time in `1000-600` or `1200-1230`, where nothing shows the clock.
 
 ## Where its rules stop
 - **The limits on a shift's length settle it without a total.** With the limits above, `7-730` is an
@@ -135,8 +135,8 @@ as, taken alone. src/rules.stet says what it means for hours to fit a sheet, and
   hours could be meant by those words, read as src/wording.stet says. It's headed
   `READY FOR APPROVAL` exactly when there's no question.
 - **The words beside the hours are their own.** A week keeps each cell and total that it was read
-  from, byte for byte, and the line under a chosen day's row is made from that day's. How that line
-  quotes them is only tested.
+  from, byte for byte, and the line under a chosen day's row is made from that day's. What that line
+  shows of them is only tested.
 - Nothing that's typed can make the library panic, though it can run out of memory.
 
 ## What's only tested
