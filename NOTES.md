@@ -18,6 +18,10 @@ None.
 7. **What I typed on the 24-hour clock is never moved by twelve hours,** whatever the limits, the
    totals or `nights` would favor.
 8. **The words shown beside my hours are the ones that those hours were read from.**
+9. **My leave is never counted as time worked,** or as another kind of leave.
+10. **My leave is what I typed or what my usual day gives,** and is never changed to make a total
+    agree.
+11. **Every minute of leave that's paid is on the timesheet that I approve.**
 
 ## Other rules that a user would notice
 - The limits on a shift's length settle it even with no total to back them.
@@ -41,8 +45,26 @@ None.
 - A break has to leave some work.
 - A repeat has the same hours as its source, and not just the same text. It has to point back to a
   cell of this week that's filled in.
-- Words such as `sick` and `holiday` get a question, since they may be paid.
-- An `and`, `&` or `+` has to be followed by another interval, so `9-5+` gets a question.
+- A repeat has its source's leave too, to the minute. If that was worked out from a usual day (no
+  amount, `half day` or `rest of day`) and its own usual day differs, it gets a question. A repeat of
+  a repeat is compared with the day on which the leave was typed.
+- Leave is sick, holiday or bank holiday. Other words, such as `maternity`, get a question, since they
+  may be paid.
+- Leave is a whole number of minutes above 0, and is never rounded. A reading whose leave would be
+  anything else is no reading. If that leaves none, the question asks how long the leave was, unless
+  the cell's times are impossible anyway.
+- A length of leave needs its unit, so `holiday 0.5` and `sick 3:30` get a question.
+- A cell can have one leave, before or after its whole shift, and there it has to state its amount.
+  Just one of `,`, `and`, `&`, `+` and `then` goes between them, so `9-1, then sick 2h` gets a question.
+  `rest of day` is only for such a cell.
+- The `worked` limits apply to a day's work and leave together, also when it has only leave. No other
+  limit looks at leave, and it clashes with no shift.
+- Each total is met by the time worked, or by that plus all the leave that it covers. One total on a
+  sheet may count leave while another doesn't. Where there's leave, the question about a total gives
+  the figures with it and without.
+- Every length in the timesheet's column, or in brackets after a reading, is time worked. A reading's
+  leave is written last, and a settled week's goes on a line under its total.
+- An `and`, `&` or `+` has to be followed by another interval or by leave, so `9-5+` gets a question.
 - A cell that ends in `,`, `;` or `/` gets a question, since it may have been cut short.
 - A full stop is ignored straight after a word, or after the last number. Any other stop that isn't
   part of a number gets a question, as in `9am-1pm...` or a cell of just `.`.
@@ -55,4 +77,5 @@ None.
 - While no reading of the whole week fits, each day's readings are narrowed only by its own limits
   and total, and a clash between days may wait until the other questions are answered.
 - In the sample caller's minutes to pay, a day after the week's last has `next ` before its name.
+  A day's leave follows that day's other lines.
 - Typed text is shown on one line, with control characters and bad UTF-8 replaced.
