@@ -457,7 +457,7 @@ test "a week that has a reading is settled by typing explicit cells back into it
 
 const odd_lines: [Str; 16] = [
   "", "off", "9-5", "9-5", "7-8", "7-8 = 1", "10-6 nights", "ditto", "ditto", "ditto = 13",
-  "same as Mon", "as Wed = 8", "= 0", "9-5 = ?", "sick", "9am-5pm less 9h",
+  "same as Mon", "as Wed = 8", "= 0", "9-5 = ?", "maternity", "9am-5pm less 9h",
 ]
 
 test "a week is either settled or has a question" (seed: u32) {

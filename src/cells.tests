@@ -160,7 +160,7 @@ test "no cell can end in a sign that says there's more" {
 
 test "what isn't understood is refused, and never skipped" {
   for (typed, near) in [
-    ("sick", "sick"),
+    ("maternity", "maternity"),
     ("9", "the end"),
     ("9-5, 6", "the end"),
     ("9-5+", "the end"),

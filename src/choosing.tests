@@ -55,7 +55,7 @@ test "readings that differ only in the middle are still two readings" {
 
 test "nothing is chosen in a week that has no reading" {
   expect chosen(["9am-5pm", "9am-5pm"], each("15:59", "16:01", "lots")) == "? ?"
-  expect chosen(["9am-5pm", each("sick", "9-5 = 7", "9-5 = lots", "= 8", "as Fri")]) == "? ?"
+  expect chosen(["9am-5pm", each("maternity", "9-5 = 7", "9-5 = lots", "= 8", "as Fri")]) == "? ?"
   expect chosen(["10pm-7am", "6am-noon"], limits: anything) == "? ?"
 }
 

@@ -20,8 +20,8 @@ test "a repeat has to point back to a cell that's filled in" {
 }
 
 test "a fault stays with the text that has it" {
-  week = parse_sheet(sheet_of(["sick = 8", "9-5 = lots"], "forty"), office)
-  expect week.days[0].cell_fault == :unreadable(Unreadable { near: "sick" })
+  week = parse_sheet(sheet_of(["maternity = 8", "9-5 = lots"], "forty"), office)
+  expect week.days[0].cell_fault == :unreadable(Unreadable { near: "maternity" })
   expect week.days[1].total.fault == Unreadable { near: "lots" } and week.days[1].readings.size == 4
   expect week.total.fault == Unreadable { near: "forty" }
   expect week.days[2].readings == [day_off()]

@@ -40,7 +40,7 @@ test "a settled week shows each day beside what was typed" {
 }
 
 test "an unsettled week shows what each day could be, or why it can't" {
-  expect written(["7-8", "9am-5 = 7", "sick"]) == """
+  expect written(["7-8", "9am-5 = 7", "maternity"]) == """
     NOT READY FOR APPROVAL
 
     Mon         ?  typed "7-8"
@@ -49,7 +49,7 @@ test "an unsettled week shows what each day could be, or why it can't" {
     Tue         ?  typed "9am-5", total "7"
                    not 9:00am to 5:00pm (8h): the day's total differs
                    not 9:00am to Wed 5:00am (20h): too long from start to end
-    Wed         ?  typed "sick"
+    Wed         ?  typed "maternity"
     Thu         ?  blank
                    on hold: off (0m)
     Fri         ?  blank
@@ -64,7 +64,7 @@ test "an unsettled week shows what each day could be, or why it can't" {
     Questions
     Mon   "7-8" can be read in 2 ways. Which is right?
     Tue   "9am-5" comes to 8h, but its total says "7". Which is right?
-    Wed   "sick" can't be read at "sick". What were the hours?
+    Wed   "maternity" can't be read at "maternity". What were the hours?
 
     """
 }

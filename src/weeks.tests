@@ -33,7 +33,10 @@ test "a blank week is settled, with no hours" {
 
 test "each of a day's problems has its own question" {
   for (line, question) in [
-    ("sick", `unreadable_cell: "sick" can't be read at "sick". What were the hours?`),
+    (
+      "maternity",
+      `unreadable_cell: "maternity" can't be read at "maternity". What were the hours?`,
+    ),
     ("9-", `unreadable_cell: "9-" stops short. What were the hours?`),
     ("9-5 = 8ish", `unreadable_total: The total "8ish" can't be read at "ish". What should it be?`),
     (
@@ -75,7 +78,7 @@ fn topics(lines: [Str]) -> List<(Weekday?, Topic)> {
 }
 
 test "all the problems are asked about at once" {
-  expect topics(["sick", "7-8", "9-5 = 7"]) == [
+  expect topics(["maternity", "7-8", "9-5 = 7"]) == [
     (:monday, :unreadable_cell),
     (:tuesday, :several_readings),
     (:wednesday, :day_total_differs),
@@ -88,7 +91,7 @@ test "a shift that names some other day is asked about" {
 
 test "a repeated day is asked about only for a problem of its own" {
   expect topics(["7-8", "ditto"]) == [(:monday, :several_readings)]
-  expect topics(["sick", "ditto", "ditto"]) == [(:monday, :unreadable_cell)]
+  expect topics(["maternity", "ditto", "ditto"]) == [(:monday, :unreadable_cell)]
   expect topics(["9-5", "ditto = 7"]) == [(:tuesday, :day_total_differs)]
   expect topics(["7-8", "ditto = 7"])
     == [(:monday, :several_readings), (:tuesday, :day_total_differs)]
@@ -120,7 +123,7 @@ test "a full stop can end a cell or a total, even with a space after it" {
 }
 
 test "a repeat isn't asked which hours it means, just because the week has some other fault" {
-  expect topics(["7-8 = 13", "ditto", "sick"]) == [(:wednesday, :unreadable_cell)]
+  expect topics(["7-8 = 13", "ditto", "maternity"]) == [(:wednesday, :unreadable_cell)]
   expect topics(["7-8 = 5", "ditto"]) == [(:monday, :day_total_differs)]
 }
 
@@ -137,8 +140,8 @@ fn topics_on(weekday: Weekday, lines: [Str]) -> List<Topic> {
 const some_totals: [Str; 5] = ["", "1", "8", "13", "lots"]
 
 test "a repeat is asked what its total would be asked alone, unless its source has that total" {
-  cell = each("9-5", "7-8", "off", "6am-11pm", "9am-5pm less 9h", "sick")
-  other_day = each("", "sick", "9-5 = 7")
+  cell = each("9-5", "7-8", "off", "6am-11pm", "9am-5pm less 9h", "maternity")
+  other_day = each("", "maternity", "9-5 = 7")
   for source_total in some_totals {
     for total in some_totals {
       alone = topics_on(:monday, ["{cell} = {total}"])
@@ -229,7 +232,7 @@ test "the limits settle a shift's length with no total, unless they allow both l
 }
 
 test "no day is paid while a cell can't be read or the week doesn't add up" {
-  (tuesday, total) = each(("sick", ""), ("9-5 = 7", ""), ("9-5", "15"))
+  (tuesday, total) = each(("maternity", ""), ("9-5 = 7", ""), ("9-5", "15"))
   week = read_week(sheet_of(["9am-5pm", tuesday], total), office)
   expect week.days.all(day => day.chosen is none)
 }

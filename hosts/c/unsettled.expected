@@ -12,7 +12,7 @@ Mon         ?  typed "9-1, 2-530", total "8"
 Tue         ?  typed "7-8"
                could be 7:00am to 8:00am (1h)
                could be 7:00am to 8:00pm (13h)
-Wed         ?  typed "sick"
+Wed         ?  typed "maternity"
 Thu         ?  typed "10-6 nights less 30"
                on hold: 10:00pm to Fri 6:00am less 30m (7h30m)
 Fri         ?  blank
@@ -27,4 +27,4 @@ Week        ?
 Questions
 Mon   "9-1, 2-530" comes to 7h30m, but its total says "8". Which is right?
 Tue   "7-8" can be read in 2 ways. Which is right?
-Wed   "sick" can't be read at "sick". What were the hours?
+Wed   "maternity" can't be read at "maternity". What were the hours?
