@@ -8,6 +8,7 @@ must not panic
 
 import ./src/choosing
 import ./src/clock
+import ./src/leave
 import ./src/lengths
 import ./src/limits
 import ./src/questions
@@ -22,6 +23,7 @@ pub type DayIndex = clock.DayIndex
 pub type Time = clock.Time
 pub type Interval = clock.Interval
 pub type Piece = clock.Piece
+pub type LeaveKind = leave.LeaveKind
 pub type Entry = sheets.Entry
 pub type Sheet = sheets.Sheet
 pub type Bounds = limits.Bounds

@@ -41,6 +41,13 @@ pub fn read_length(edit tokens: Tokens, purpose: Purpose) -> List<Minutes> fails
   [count * 60 + minutes]
 }
 
+// Moves past the next length if it has its unit, and returns each thing that it can mean.
+pub fn read_length_with_unit(edit tokens: Tokens) -> List<Minutes>? {
+  is_in_minutes = tokens.has_second(minute_words) and parse_whole(try tokens.peek()) is not none
+  if not is_in_minutes and not tokens.has_second(hour_words) { return none }
+  read_length(edit tokens, :total) catch _ { none }
+}
+
 type MinutesPast = Int where 0 <= it < 60
 
 fn minutes_past_hour(word: Str) -> MinutesPast? { MinutesPast.of(try word.parse_digits(10)) }

@@ -56,3 +56,24 @@ pub fn total_spellings(minutes: Int) -> List<Text> {
 
 // A break is typed as a total is, except that even a small number can be minutes.
 pub fn break_spellings(minutes: Int) -> List<Text> { total_spellings(minutes) + ["{minutes}"] }
+
+// Ways to type a length of leave, which needs its unit.
+pub fn leave_length_spellings(minutes: Int) -> List<Text> {
+  hours = minutes / 60
+  past = (minutes % 60).zero_pad(2)
+  decimal = F64(minutes) / 60.0
+  var texts: List<Text> = ["{hours}h{past}", "{hours}h {past}m", "{minutes}m", "{minutes} mins"]
+  texts.extend(["{hours}:{past} hrs", "{hours}.{past} hrs", "{decimal.to_fixed(2)} hrs"])
+  if minutes % 6 == 0 { texts.push("{decimal.to_fixed(1)}h") }
+  if minutes % 60 == 0 { texts.push("{hours}h") }
+  texts
+}
+
+// The names of sickness, of holiday and of a bank holiday. A timesheet uses the first of each.
+pub fn leave_names() -> List<List<Text>> {
+  [
+    ["sick", "off sick"],
+    ["holiday", "hol", "hols", "annual leave", "A/L", "AL"],
+    ["bank holiday", "bank hol", "public holiday", "B/H", "BH"],
+  ]
+}

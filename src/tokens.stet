@@ -57,6 +57,11 @@ pub fn Tokens.is_done(self) -> Bool { @at >= @words.size }
 
 pub fn Tokens.peek(self) -> Text? { @words.get(@at) }
 
+// Whether the word after the next is one of `choices`.
+pub fn Tokens.has_second(self, choices: [Str]) -> Bool {
+  @words.get(@at + 1) is some(word) and choices.has(word)
+}
+
 pub fn Tokens.ends_with(self, choices: [Str]) -> Bool {
   @words.last() is some(word) and choices.has(word)
 }
@@ -73,6 +78,24 @@ pub fn Tokens.accept(edit self, choices: [Str]) -> Bool {
   is_next = @words.get(@at) is some(word) and choices.has(word)
   if is_next { @at += 1 }
   is_next
+}
+
+// Moves past the next words if they're those of `phrase`.
+pub fn Tokens.accept_phrase(edit self, phrase: [Str]) -> Bool {
+  for offset, expected in phrase {
+    if not (@words.get(@at + offset) is some(word) and word == expected) { return false }
+  }
+
+  @at += phrase.size
+  true
+}
+
+// Moves past what `reader` reads, unless it returns none.
+pub fn Tokens.attempt<T: Owned>(edit self, reader: fn(edit Tokens) -> T?) -> T? {
+  start = @at
+  found = reader(edit self)
+  if found is none { @at = start }
+  found
 }
 
 pub fn Tokens.unreadable(self) -> Unreadable { Unreadable { near: @peek() } }

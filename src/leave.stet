@@ -1,0 +1,54 @@
+// Sickness and holidays: how they're typed, and how many minutes that can mean.
+
+import ./lengths { Minutes, read_length_with_unit }
+import ./tokens { Tokens }
+
+// The payroll job decides what each kind pays.
+pub table LeaveKind | label: Str {
+  sick              | "sick"
+  holiday           | "holiday"
+  bank_holiday      | "bank holiday"
+}
+
+// A leave that doesn't state its amount is the usual day. A length has each thing that it can mean.
+pub type Amount = usual_day | half_day | rest_of_day | length(List<Minutes>)
+
+pub data TypedLeave { kind: LeaveKind, amount: Amount }
+
+// Moves past a kind of leave and any amount before or after it, if that's what comes next.
+pub fn read_leave(edit tokens: Tokens) -> TypedLeave? {
+  tokens.attempt((edit ahead) => {
+    before = read_amount(edit ahead)
+    kind = try read_kind(edit ahead)
+    TypedLeave { kind, amount: before else read_amount(edit ahead) else :usual_day }
+  })
+}
+
+fn read_kind(edit tokens: Tokens) -> LeaveKind? {
+  if tokens.accept(["sick"]) or tokens.accept_phrase(["off", "sick"]) { return :sick }
+  if tokens.accept(["holiday", "hol", "hols", "al"])
+      or tokens.accept_phrase(["annual", "leave"])
+      or tokens.accept_phrase(["a", "/", "l"]) {
+    return :holiday
+  }
+
+  if tokens.accept(["bh"])
+      or tokens.accept_phrase(["bank", "holiday"])
+      or tokens.accept_phrase(["bank", "hol"])
+      or tokens.accept_phrase(["public", "holiday"])
+      or tokens.accept_phrase(["b", "/", "h"]) {
+    return :bank_holiday
+  }
+
+  none
+}
+
+// A bare number isn't an amount, since "holiday 0.5" could be days or hours.
+fn read_amount(edit tokens: Tokens) -> Amount? {
+  if tokens.accept_phrase(["half", "day"]) or tokens.accept_phrase(["1", "/", "2", "day"]) {
+    return :half_day
+  }
+
+  if tokens.accept_phrase(["rest", "of", "day"]) { return :rest_of_day }
+  :length(try read_length_with_unit(edit tokens))
+}
