@@ -24,6 +24,7 @@ pub type Time = clock.Time
 pub type Interval = clock.Interval
 pub type Piece = clock.Piece
 pub type LeaveKind = leave.LeaveKind
+pub type Leave = leave.Leave
 pub type Entry = sheets.Entry
 pub type Sheet = sheets.Sheet
 pub type Bounds = limits.Bounds

@@ -1,10 +1,11 @@
 // Parses one cell into what it says, without deciding anything that it leaves open.
 
 import ./clock { DayIndex, Weekday, half_day, minutes_per_day }
+import ./leave { TypedLeave, read_leave }
 import ./lengths { Minutes, read_length }
 import ./tokens { Tokens, Unreadable, parse_number }
 
-pub type Cell = blank | off | same_as(Weekday) | ditto | shift(Shift)
+pub type Cell = blank | off | same_as(Weekday) | ditto | shift(Shift) | leave(TypedLeave)
 
 pub data Shift {
   spans: List<Span>,
@@ -42,6 +43,12 @@ pub fn parse_cell(typed: [u8], today: Weekday) -> Cell fails Unreadable {
 
 fn read_cell(edit tokens: Tokens, today: Weekday) -> Cell fails Unreadable {
   if tokens.is_done() { return :blank }
+  if read_leave(edit tokens) is some(leave) {
+    // With no hours, there's no rest of the day.
+    if leave.amount == :rest_of_day { fail tokens.unreadable() }
+    return :leave(leave)
+  }
+
   if tokens.accept(["off", "rest", "-"]) { return :off }
   if tokens.accept(["ditto", "\""]) { return :ditto }
 

@@ -222,11 +222,13 @@ fn slot_of(candidates: [Candidate], same_as: DayIndex?) -> Slot {
 fn outline_of(reading: Reading) -> Outline {
   claim never panics
 
-  if reading.intervals.is_empty() { return no_work }
+  leave = reading.leave_minutes()
+  if reading.intervals.is_empty() { return Outline { ..no_work, leave } }
   Outline {
     start: reading.intervals[0].start,
     end: reading.intervals[reading.intervals.size - 1].end,
     worked: reading.worked,
+    leave,
   }
 }
 

@@ -15,6 +15,43 @@ pub type Amount = usual_day | half_day | rest_of_day | length(List<Minutes>)
 
 pub data TypedLeave { kind: LeaveKind, amount: Amount }
 
+// Leave has no clock time.
+pub data Leave { kind: LeaveKind, minutes: Minutes } where minutes > 0
+
+// Whether `leave` is what was typed, on a day with this much work and this usual length.
+pub spec fn is_leave_of(typed: TypedLeave?, usual_day: Int, worked: Int, leave: Leave?) -> Bool {
+  stated = typed else return leave is none
+  leave is some(taken) and taken.kind == stated.kind and match stated.amount {
+    :usual_day => taken.minutes == usual_day
+    :half_day => 2 * taken.minutes == usual_day
+    :rest_of_day => worked + taken.minutes == usual_day
+    :length(lengths) => lengths.has(taken.minutes)
+  }
+}
+
+// Returns each leave that this can mean. That's none, if it isn't some whole minutes above 0.
+pub fn TypedLeave.meanings(self, usual_day: Minutes, worked: Minutes) -> List<Leave> {
+  claim every leave: Leave {
+    result.has(leave) == is_leave_of(self, usual_day, worked, leave)
+  }
+
+  claim result.all_distinct(leave => leave)
+
+  lengths: List<Minutes> = match @amount {
+    :usual_day => [usual_day]
+    :half_day => if usual_day % 2 == 0 { [usual_day / 2] } else { [] }
+    :rest_of_day => if worked <= usual_day { [usual_day - worked] } else { [] }
+    :length(typed) => typed
+  }
+
+  var leaves = List<Leave>()
+  for minutes in lengths {
+    if minutes > 0 { leaves.push_unique(Leave { kind: @kind, minutes }) }
+  }
+
+  leaves
+}
+
 // Moves past a kind of leave and any amount before or after it, if that's what comes next.
 pub fn read_leave(edit tokens: Tokens) -> TypedLeave? {
   tokens.attempt((edit ahead) => {

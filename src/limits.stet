@@ -1,6 +1,7 @@
 // Judges one day's reading by the shift limits and that day's stated total.
 
 import ./cells { Shift }
+import ./clock { Weekday }
 import ./lengths { Minutes }
 import ./readings { Reading }
 
@@ -21,13 +22,18 @@ pub data Limits {
   night_start: Bounds,
   // From a shift's first start to its last end, breaks included.
   longest_span: Minutes,
-  // The time worked in one shift.
+  // A day's time worked and its leave, together.
   worked: Bounds,
   // The length of a "less …", other than 0.
   deducted: Bounds,
   // From the end of one day's shift to the start of a later day's.
   shortest_rest: Minutes,
+  // The employee's usual minutes on each weekday, or 0 for none. Monday's are first, whichever day
+  // the sheet begins on.
+  usual_days: [Minutes; 7],
 }
+
+pub fn Limits.usual_day(self, weekday: Weekday) -> Minutes { @usual_days[Int(weekday)] }
 
 // What became of a reading. If it breaks several rules, this is the first of them.
 pub type Verdict =
@@ -54,15 +60,19 @@ pub fn start_bounds(shift: Shift, limits: Limits) -> Bounds? {
 
 pub spec fn obeys(reading: Reading, starts: Bounds?, totals: [Minutes], limits: Limits) -> Bool {
   if not totals.is_empty() and not totals.has(reading.worked) { return false }
+  with_leave = reading.worked + (reading.leave?.minutes else 0)
+  if with_leave > 0 and not (limits.worked.least <= with_leave <= limits.worked.most) {
+    return false
+  }
+
   first = reading.intervals.first() else return true
   (if starts is some(bounds) { bounds.least <= first.start <= bounds.most })
     and reading.intervals[reading.intervals.size - 1].end - first.start <= limits.longest_span
     and (reading.deducted == 0 or limits.deducted.least <= reading.deducted <= limits.deducted.most)
-    and limits.worked.least <= reading.worked <= limits.worked.most
 }
 
 // `totals` is what the day's stated total can mean, and is empty if there isn't one. The limits are
-// for shifts, so a day off only has to agree with its total.
+// for shifts and leave, so a day off only has to agree with its total.
 pub fn judge(reading: Reading, starts: Bounds?, totals: [Minutes], limits: Limits) -> Verdict {
   claim (result == :possible) == obeys(reading, starts, totals, limits)
 
@@ -74,9 +84,10 @@ pub fn judge(reading: Reading, starts: Bounds?, totals: [Minutes], limits: Limit
     if reading.deducted > 0 and not limits.deducted.allows(reading.deducted) {
       return :break_outside_limits
     }
-
-    if not limits.worked.allows(reading.worked) { return :worked_outside_limits }
   }
+
+  with_leave = reading.worked + reading.leave_minutes()
+  if with_leave > 0 and not limits.worked.allows(with_leave) { return :worked_outside_limits }
 
   if totals.is_empty() or totals.has(reading.worked) { :possible } else { :day_total_differs }
 }

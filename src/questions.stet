@@ -20,6 +20,8 @@ pub type Topic =
   | clashing_days
   | week_total_differs
   | several_readings
+  // The leave doesn't come to a whole number of minutes above 0.
+  | no_leave_length
 
 // `day` is none for a question about the week's total.
 pub data Question { day: Weekday?, topic: Topic, text: Text }
@@ -110,6 +112,12 @@ fn cell_question(
       return (
         :bad_reference,
         "{cell} doesn't point to an earlier day that's filled in. What were the hours?",
+      )
+    }
+    some(:no_leave_length) => {
+      return (
+        :no_leave_length,
+        "{cell} doesn't come to a whole number of minutes above 0. How long was the leave?",
       )
     }
     none => {}

@@ -4,9 +4,10 @@ part proofs/readings
 
 import ./cells { Shift, Span, TypedTime }
 import ./clock { Interval, Time, half_day, minutes_per_day }
+import ./leave { Leave, TypedLeave, is_leave_of }
 import ./lengths { Minutes }
 
-// One way to read a day's cell. A day off has no intervals.
+// One way to read a day's cell. A day off has no intervals, and nor has a day of only leave.
 pub data Reading {
   // In order, and all within 24 hours.
   intervals: List<Interval>,
@@ -17,10 +18,14 @@ pub data Reading {
   deducted: Minutes,
   // The minutes in the intervals, less `deducted`.
   worked: Minutes,
+  // This is never part of `worked`.
+  leave: Leave? = none,
 }
   where every i in 1..intervals.size { intervals[i - 1].end <= intervals[i].start },
     worked + deducted == intervals.sum(interval => interval.end - interval.start),
     intervals.is_empty() == (worked == 0)
+
+pub fn Reading.leave_minutes(self) -> Minutes { @leave?.minutes else 0 }
 
 // Whether `time` is what was typed, with only a missing am, pm or day filled in.
 pub spec fn agrees(typed: TypedTime, time: Int) -> Bool {
@@ -71,8 +76,25 @@ pub fn day_off() -> Reading {
   Reading { intervals: [], breaks: [], deducted: 0, worked: 0 }
 }
 
-// Returns every reading of a shift. Its times are taken in the order typed and within 24 hours, its
-// break has to leave some work, and if it says "overnight" it has to run past midnight.
+// Returns each of these readings with each leave that it can have.
+pub fn with_leave(hours: [Reading], typed: TypedLeave, usual_day: Minutes) -> List<Reading> {
+  proved require are_distinct(hours), every reading in hours { reading.leave is none }
+  claim every reading: Reading {
+    result.has(reading)
+      == (hours.has(Reading { ..reading, leave: none })
+        and is_leave_of(typed, usual_day, reading.worked, reading.leave))
+  }
+
+  claim are_distinct(result)
+
+  hours.flat_map(reading => {
+    typed.meanings(usual_day, reading.worked).map(leave => Reading { ..reading, leave })
+  })
+}
+
+// Returns every reading of a shift's hours, with no leave. Its times are taken in the order typed
+// and within 24 hours, its break has to leave some work, and if it says "overnight" it has to run
+// past midnight.
 pub fn plausible_readings(shift: Shift) -> List<Reading> {
   // **No time is changed.**
   claim every reading in result { is_reading_of(shift, reading.intervals, reading.deducted) }
@@ -89,7 +111,9 @@ pub fn plausible_readings(shift: Shift) -> List<Reading> {
   }
 
   // Together, and with the gaps as its breaks.
-  claim every reading: Reading { result.has(reading) == is_plausible(shift, reading) }
+  claim every reading: Reading {
+    result.has(reading) == (is_plausible(shift, reading) and reading.leave is none)
+  }
 
   // **No minute is lost.**
   claim every reading in result { accounts_for_each_minute(reading) } by {

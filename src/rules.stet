@@ -4,6 +4,7 @@
 import ./cells { Shift, parse_cell }
 import ./choosing { are_apart }
 import ./clock { DayIndex }
+import ./leave { TypedLeave, is_leave_of }
 import ./lengths { parse_total }
 import ./limits { Bounds, Limits, obeys }
 import ./readings { Reading, is_plausible }
@@ -46,13 +47,34 @@ pub spec fn fits_cell(sheet: Sheet, limits: Limits, day: DayIndex, readings: [Re
 
   reading = readings[day]
   parse_cell(sheet.entries[day].cell, sheet.first_day.plus(day)) returns cell and match cell {
-    :blank | :off => reading.intervals.is_empty() and reading.breaks.is_empty()
-    :shift(shift) =>
-      is_plausible(shift, reading) and obeys(reading, starts_for(shift, limits), [], limits)
+    :blank | :off =>
+      reading.intervals.is_empty() and reading.breaks.is_empty() and reading.leave is none
+    :shift(shift) => is_plausible(shift, reading)
+      and reading.leave is none
+      and obeys(reading, starts_for(shift, limits), [], limits)
+    :leave(leave) => reading.intervals.is_empty()
+      and reading.breaks.is_empty()
+      and has_leave_of(sheet, limits, day, leave, reading)
+      and obeys(reading, none, [], limits)
     :same_as(_) | :ditto => any source in 0..day {
       repeats(sheet, day, source) and readings[source] == reading
     }
   }
+}
+
+// Whether a reading on `day` has just the leave that was typed.
+pub spec fn has_leave_of(
+  sheet: Sheet,
+  limits: Limits,
+  day: DayIndex,
+  typed: TypedLeave?,
+  reading: Reading,
+) -> Bool {
+  is_leave_of(typed, usual_day_on(sheet, limits, day), reading.worked, reading.leave)
+}
+
+pub spec fn usual_day_on(sheet: Sheet, limits: Limits, day: DayIndex) -> Int {
+  limits.usual_days[(Int(sheet.first_day) + day) % 7]
 }
 
 // The limit on its start that a cell's words call for.
@@ -71,7 +93,7 @@ pub spec fn repeats(sheet: Sheet, day: DayIndex, source: DayIndex) -> Bool {
     and match cell {
       :same_as(named) => named == sheet.first_day.plus(source)
       :ditto => source == day - 1
-      :blank | :off | :shift(_) => false
+      :blank | :off | :shift(_) | :leave(_) => false
     }
 }
 

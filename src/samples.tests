@@ -1,8 +1,11 @@
 // Limits and sheets that several files of tests use.
 
 import ./clock { Weekday }
+import ./lengths { Minutes }
 import ./limits { Bounds, Limits }
 import ./sheets { Entry, Sheet }
+
+const usual_days: [Minutes; 7] = [450, 450, 450, 450, 450, 0, 0]
 
 // A cell with no marks is a shift that starts from 6am up to 6pm.
 pub const office = Limits {
@@ -13,6 +16,7 @@ pub const office = Limits {
   worked: Bounds { least: 60, most: 13 * 60 },
   deducted: Bounds { least: 5, most: 2 * 60 },
   shortest_rest: 8 * 60,
+  usual_days,
 }
 
 const any_minutes = Bounds { least: 0, most: 72 * 60 }
@@ -26,6 +30,7 @@ pub const anything = Limits {
   worked: any_minutes,
   deducted: any_minutes,
   shortest_rest: 0,
+  usual_days,
 }
 
 // Each line is a cell, with its total after an = if it has one. The rest of the week is blank.

@@ -9,8 +9,8 @@ part proofs/search
 import ./clock { DayIndex, Time, minutes_per_day }
 import ./lengths { Minutes }
 
-// All that the rest of the week can see of a reading. A day off has no worked time.
-pub data Outline { start: Time, end: Time, worked: Minutes } where start <= end
+// All that the rest of the week can see of a reading. A day with no shift has no worked time.
+pub data Outline { start: Time, end: Time, worked: Minutes, leave: Minutes = 0 } where start <= end
 
 pub const no_work = Outline { start: 0, end: 0, worked: 0 }
 

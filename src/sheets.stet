@@ -2,12 +2,14 @@
 
 import ./cells { parse_cell }
 import ./clock { DayIndex, Weekday }
+import ./leave { TypedLeave }
 import ./lengths { Minutes, parse_total }
 import ./limits { Bounds, Limits, start_bounds }
 import ./readings {
   Reading, accounts_for_each_minute, are_distinct, day_off, is_plausible, plausible_readings,
+  with_leave,
 }
-import ./rules { repeats, starts_for }
+import ./rules { has_leave_of, repeats, starts_for }
 import ./tokens { Unreadable }
 
 // One day's cell and stated total, as they were typed, in UTF-8. Either can be empty.
@@ -17,7 +19,7 @@ pub data Entry { cell: [u8], total: [u8] = [] }
 pub data Sheet { first_day: Weekday, entries: [Entry; 7], total: [u8] = [] }
 
 // Why a cell has no readings to judge.
-pub type CellFault = unreadable(Unreadable) | bad_reference
+pub type CellFault = unreadable(Unreadable) | bad_reference | no_leave_length
 
 // What a day's cell and total say.
 pub data Stated {
@@ -74,7 +76,13 @@ pub spec fn is_cell_of(sheet: Sheet, limits: Limits, day: DayIndex, stated: Stat
       match cell {
         :blank | :off => stated.readings == [day_off()]
         :shift(shift) => stated.starts == starts_for(shift, limits) and every reading: Reading {
-          stated.readings.has(reading) == is_plausible(shift, reading)
+          stated.readings.has(reading) == (is_plausible(shift, reading) and reading.leave is none)
+        }
+        :leave(leave) => every reading: Reading {
+          stated.readings.has(reading)
+            == (reading.intervals.is_empty()
+              and reading.breaks.is_empty()
+              and has_leave_of(sheet, limits, day, leave, reading))
         }
         :same_as(_) | :ditto => stated.same_as is not none or stated.cell_fault == :bad_reference
       }
@@ -128,6 +136,7 @@ fn parse_day(sheet: Sheet, day: DayIndex, earlier: [Stated], limits: Limits) -> 
     return Stated { cell_fault: :unreadable(fault) }
   }
 
+  usual_day = limits.usual_day(sheet.first_day.plus(day))
   match cell {
     :blank => Stated { readings: [day_off()], is_blank: true }
     :off => Stated { readings: [day_off()] }
@@ -135,8 +144,18 @@ fn parse_day(sheet: Sheet, day: DayIndex, earlier: [Stated], limits: Limits) -> 
       readings: plausible_readings(shift),
       starts: start_bounds(shift, limits),
     }
+    :leave(leave) => add_leave(Stated { readings: [day_off()] }, leave, usual_day)
     :same_as(weekday) => repeat_of(sheet.first_day.days_until(weekday), earlier)
     :ditto => repeat_of(day - 1, earlier)
+  }
+}
+
+fn add_leave(hours: Stated, leave: TypedLeave, usual_day: Minutes) -> Stated {
+  readings = with_leave(hours.readings, leave, usual_day)
+  Stated {
+    readings,
+    starts: hours.starts,
+    cell_fault: if readings.is_empty() { :no_leave_length } else { none },
   }
 }
 

@@ -3,19 +3,36 @@
 part proofs/timesheet
 
 import ./clock { Interval, Time, Weekday, half_day, minutes_per_day }
+import ./leave { Leave }
 import ./lengths { length_text }
 import ./limits { Verdict }
 import ./questions { quoted }
 import ./readings { Reading }
 import ./weeks { Day, Week }
 import ./wording {
-  has_line, row_of, row_start, says_interval, says_intervals, says_reading, time_in,
+  has_line, row_of, row_start, says_hours, says_interval, says_intervals, says_leave, says_reading,
+  time_in,
 }
 
-// Writes a reading as a cell for `today`, such as "10:00pm to Thu 6:00am less 30m". Typed back into
-// that day's cell, it has this reading and no other.
+// Writes a reading as a cell for `today`, such as "10:00pm to Thu 6:00am less 30m, holiday 4h".
+// Typed back into that day's cell, it has this reading and no other, whatever the usual day.
 export fn explicit_cell(reading: Reading, today: Weekday) -> Text {
   claim says_reading(result, today, reading)
+  claim has_nothing_to_trim(result)
+
+  leave = reading.leave else return hours_text(reading, today)
+  if reading.intervals.is_empty() { return leave_text(leave) }
+  "{hours_text(reading, today)}, {leave_text(leave)}"
+}
+
+fn leave_text(leave: Leave) -> Text {
+  claim says_leave(result, leave)
+
+  "{leave.kind.label} {length_text(leave.minutes)}"
+}
+
+fn hours_text(reading: Reading, today: Weekday) -> Text {
+  claim says_hours(result, today, reading)
   claim has_nothing_to_trim(result)
 
   if reading.intervals.is_empty() { return "off" }
@@ -129,7 +146,7 @@ fn day_text(day: Day) -> Text {
   for candidate in day.candidates {
     reading = candidate.reading
     cell = "{explicit_cell(reading, day.weekday)} ({length_text(reading.worked)})"
-    match objection(candidate.verdict) {
+    match objection(candidate.verdict, reading.leave is not none) {
       // A reading that's left alone is only waiting for another answer.
       none => text.add(note(if left == 1 { "on hold: {cell}" } else { "could be {cell}" }))
       some(why) => if left == 0 { text.add(note("not {cell}: {why}")) }
@@ -148,14 +165,15 @@ fn typed_text(day: Day) -> Text? {
   if day.typed_cell.trim().is_empty() { none } else { "typed {quoted(day.typed_cell)}" }
 }
 
-table objection(verdict: Verdict) -> Str? {
-  :possible              => none
-  :start_outside_limits  => "the start is outside the limits"
-  :span_too_long         => "too long from start to end"
-  :break_outside_limits  => "the break is outside the limits"
-  :worked_outside_limits => "the time worked is outside the limits"
-  :day_total_differs     => "the day's total differs"
-  :clashes_with_week     => "it doesn't fit the rest of the week"
+table objection(verdict: Verdict, has_leave: Bool) -> Str? {
+  :possible              | _     => none
+  :start_outside_limits  | _     => "the start is outside the limits"
+  :span_too_long         | _     => "too long from start to end"
+  :break_outside_limits  | _     => "the break is outside the limits"
+  :worked_outside_limits | false => "the time worked is outside the limits"
+  :worked_outside_limits | true  => "the work and leave together are outside the limits"
+  :day_total_differs     | _     => "the day's total differs"
+  :clashes_with_week     | _     => "it doesn't fit the rest of the week"
 }
 
 fn row(label: Str, worked: Size?, details: Str) -> Text {

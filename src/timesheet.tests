@@ -139,3 +139,10 @@ test "any shift reads back" (
 
   expect_to_read_back(times, less % present, today)
 }
+
+test "leave is written as its kind and its length, and isn't in the column of time worked" {
+  expect written(["half day B/H"]).contains("\nMon        0m  bank holiday 3h45m\n")
+  expect written(["sick 7.30 hrs"]).contains("  could be sick 7h18m (0m)\n")
+  expect written(["sick 14h"])
+    .contains("  not sick 14h (0m): the work and leave together are outside the limits\n")
+}

@@ -236,3 +236,76 @@ test "no day is paid while a cell can't be read or the week doesn't add up" {
   week = read_week(sheet_of(["9am-5pm", tuesday], total), office)
   expect week.days.all(day => day.chosen is none)
 }
+
+// The minutes worked on a chosen day, and its leave.
+fn paid_on(day: DayIndex, sheet: Sheet, rules: Limits = office) -> Text {
+  reading = read_week(sheet, rules).days[day].chosen else return "not chosen"
+  leave = reading.leave.map(taken => "{taken.minutes} {taken.kind.label}") else "no leave"
+  "{reading.worked} worked, {leave}"
+}
+
+fn paid(line: Str) -> Text { paid_on(0, sheet_of([line])) }
+
+test "a day of leave is its length, or the usual day, or half of that" {
+  expect paid("4h sick") == "0 worked, 240 sick"
+  expect paid("B/H") == "0 worked, 450 bank holiday"
+  expect paid("1/2 day holiday") == "0 worked, 225 holiday"
+  expect paid(each("off", "rest")) == "0 worked, no leave"
+  expect asked(["sick 7.30 hrs"])
+    == [`Mon several_readings: "sick 7.30 hrs" can be read in 2 ways. Which is right?`]
+}
+
+test "the limits on time worked apply to a day of leave" {
+  expect topics([each("sick 14h", "sick 781m", "sick 59m")]) == [(:monday, :outside_limits)]
+  expect topics([each("sick 13h", "sick 1h")]).is_empty()
+}
+
+test "leave that isn't a whole number of minutes above 0 is asked about" {
+  expect asked(["sick 0h"]) == [
+    `Mon no_leave_length: "sick 0h" doesn't come to a whole number of minutes above 0. How long was the leave?`,
+  ]
+
+  expect paid_on(5, sheet_of(["", "", "", "", "", "sick 4h"])) == "0 worked, 240 sick"
+  expect topics(["", "", "", "", "", each("sick", "half day sick")])
+    == [(:saturday, :no_leave_length)]
+
+  odd = Limits { ..office, usual_days: [445; 7] }
+  expect read_week(sheet_of(["half day holiday"]), odd).questions.map(question => question.topic)
+    == [:no_leave_length]
+}
+
+const short_friday = Limits { ..office, usual_days: [450, 450, 450, 450, 300, 0, 0] }
+
+test "the usual day is the weekday's, whichever day the week begins on" {
+  first_day = each(Weekday.all)
+  friday = first_day.days_until(:friday)
+  var lines: [Str; 7] = [""; 7]
+  lines[friday] = "holiday"
+  expect paid_on(friday, sheet_of(lines, first_day: first_day), short_friday)
+    == "0 worked, 300 holiday"
+}
+
+test "leave clashes with no shift, and doesn't stop two shifts from clashing" {
+  expect topics(["10-6 nights", "bank hol", "midnight-8"]).is_empty()
+  expect topics(["Tue 11am-11:30pm", "sick", "midnight-8"]) == [(:wednesday, :clashing_days)]
+}
+
+test "leave that could mean something else can't be read" {
+  cell = each(
+    "sick 9-1",
+    "9-1 sick",
+    "9-1, sick",
+    "9-5 bank holiday",
+    "holiday 0.5",
+    "sick 2",
+    "half day",
+    "sick rest of day",
+    "sick 2h, holiday 2h",
+    "9-11, sick 2h, 1-5",
+    "sick,",
+    "maternity",
+  )
+
+  expect topics([cell]) == [(:monday, :unreadable_cell)]
+  expect topics(["9-5", "same as Mon, sick 2h"]) == [(:tuesday, :unreadable_cell)]
+}

@@ -2,6 +2,7 @@
 // that write them. These only read, and use none of the code that writes or parses.
 
 import ./clock { Interval, Weekday }
+import ./leave { Leave }
 import ./readings { Reading }
 
 pub spec fn number_in(text: [u8]) -> Int? {
@@ -59,8 +60,8 @@ pub spec fn says_intervals(text: [u8], today: Weekday, intervals: [Interval]) ->
     and says_interval(text[at + 2..], today, last)
 }
 
-// Whether the text is a cell for `today` with this reading's intervals and break.
-pub spec fn says_reading(text: [u8], today: Weekday, reading: Reading) -> Bool {
+// Whether the text is just this reading's intervals and break.
+pub spec fn says_hours(text: [u8], today: Weekday, reading: Reading) -> Bool {
   if text == "off" { return reading.intervals.is_empty() }
   at = text.find('l')
     else return reading.deducted == 0 and says_intervals(text, today, reading.intervals)
@@ -69,9 +70,48 @@ pub spec fn says_reading(text: [u8], today: Weekday, reading: Reading) -> Bool {
     and length_in(text[at + 5..]) == reading.deducted
 }
 
-// No words can be taken for two different sets of hours.
+// Whether the text is just this leave, as in "sick 7h30m".
+pub spec fn says_leave(text: [u8], leave: Leave) -> Bool {
+  match leave.kind {
+    :sick => text.starts_with("sick ") and length_in(text[5..]) == leave.minutes
+    :holiday => text.starts_with("holiday ") and length_in(text[8..]) == leave.minutes
+    :bank_holiday => text.starts_with("bank holiday ") and length_in(text[13..]) == leave.minutes
+  }
+}
+
+// Each kind's name has one of these letters, and no hours have either.
+pub spec fn names_leave(text: [u8]) -> Bool { text.has('k') or text.has('y') }
+
+// Whether the text is a cell for `today` with this reading's hours, and then any leave that it has.
+pub spec fn says_reading(text: [u8], today: Weekday, reading: Reading) -> Bool {
+  if not names_leave(text) {
+    return reading.leave is none and says_hours(text, today, reading)
+  }
+
+  leave = reading.leave else return false
+  at = text.find_last(',') else return reading.intervals.is_empty() and says_leave(text, leave)
+  appears_at(text, ", ", at)
+    and says_hours(text[..at], today, reading)
+    and says_leave(text[at + 2..], leave)
+}
+
+// No words can be taken for two different sets of hours, or for two different leaves.
 pub proof fn has_one_meaning(text: [u8], today: Weekday, one: Reading, other: Reading) {
   require says_reading(text, today, one), says_reading(text, today, other)
+  claim one.intervals == other.intervals
+    and one.deducted == other.deducted
+    and one.worked == other.worked
+    and one.leave == other.leave
+
+  if not names_leave(text) {
+    same_hours(text, today, one, other)
+  } else if text.find_last(',') is some(at) {
+    same_hours(text[..at], today, one, other)
+  }
+}
+
+proof fn same_hours(text: [u8], today: Weekday, one: Reading, other: Reading) {
+  require says_hours(text, today, one), says_hours(text, today, other)
   claim one.intervals == other.intervals
     and one.deducted == other.deducted
     and one.worked == other.worked

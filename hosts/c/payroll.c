@@ -24,6 +24,7 @@ static const timecells_Limits limits = {
   .worked = {.least = 1 * HOUR, .most = 13 * HOUR},
   .deducted = {.least = 5, .most = 2 * HOUR},
   .shortest_rest = 8 * HOUR,
+  .usual_days = {{450, 450, 450, 450, 450, 0, 0}},  // 7h30m from Monday to Friday.
 };
 
 static timecells_Bytes between(const char *start, const char *end) {
