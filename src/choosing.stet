@@ -5,7 +5,10 @@ part proofs/choosing
 import ./clock { DayIndex }
 import ./limits { Bounds, Limits, Verdict, judge, obeys }
 import ./readings { Reading, are_distinct, day_off }
-import ./search { Outline, Puzzle, Slot, has_rested, is_in_a_solution, is_solution, no_work, solve }
+import ./search {
+  Outline, Puzzle, Slot, Tally, has_rested, is_in_a_solution, is_solution, makes_total, no_work,
+  solve,
+}
 import ./sheets { Stated, StatedWeek }
 
 pub data Candidate { reading: Reading, verdict: Verdict }
@@ -15,7 +18,7 @@ pub data Choice { candidates: List<Candidate>, chosen: Reading? }
 pub fn Choice.count_left(self) -> Int { @candidates.count(each => each.verdict == :possible) }
 
 // Why the week as a whole has no reading.
-pub type Obstacle = unreadable_total | stuck(DayIndex) | total_differs(List<Size>)
+pub type Obstacle = unreadable_total | stuck(DayIndex) | total_differs(Set<Tally>)
 
 pub data Decision { days: List<Choice>, obstacle: Obstacle? } where days.size == 7
 
@@ -30,8 +33,11 @@ pub spec fn satisfies(week: StatedWeek, limits: Limits, readings: [Reading]) -> 
           are_apart(readings[earlier], day - earlier, readings[day], limits.shortest_rest)
         }
     })
-    and (week.total.meanings.is_empty()
-      or any total in week.total.meanings { total == readings.sum(reading => reading.worked) })
+    and makes_total(
+      week.total.meanings,
+      readings.sum(reading => reading.worked),
+      readings.sum(reading => reading.leave?.minutes else 0),
+    )
 }
 
 pub spec fn has_readable_totals(week: StatedWeek) -> Bool {

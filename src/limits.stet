@@ -59,8 +59,12 @@ pub fn start_bounds(shift: Shift, limits: Limits) -> Bounds? {
 }
 
 pub spec fn obeys(reading: Reading, starts: Bounds?, totals: [Minutes], limits: Limits) -> Bool {
-  if not totals.is_empty() and not totals.has(reading.worked) { return false }
   with_leave = reading.worked + (reading.leave?.minutes else 0)
+  if not totals.is_empty()
+      and not (any total in totals { total == reading.worked or total == with_leave }) {
+    return false
+  }
+
   if with_leave > 0 and not (limits.worked.least <= with_leave <= limits.worked.most) {
     return false
   }
@@ -89,5 +93,14 @@ pub fn judge(reading: Reading, starts: Bounds?, totals: [Minutes], limits: Limit
   with_leave = reading.worked + reading.leave_minutes()
   if with_leave > 0 and not limits.worked.allows(with_leave) { return :worked_outside_limits }
 
-  if totals.is_empty() or totals.has(reading.worked) { :possible } else { :day_total_differs }
+  if agrees_with(totals, reading.worked, reading.leave_minutes()) {
+    :possible
+  } else {
+    :day_total_differs
+  }
+}
+
+// Some people count leave in a total, and some don't.
+pub fn agrees_with(totals: [Minutes], worked: Size, leave: Size) -> Bool {
+  totals.is_empty() or totals.any(total => total == worked or total == worked + leave)
 }

@@ -3,6 +3,7 @@
 import ./choosing { Choice, Decision, Obstacle, has_readable_totals }
 import ./clock { DayIndex, Weekday }
 import ./lengths { length_text }
+import ./search { Tally }
 import ./sheets { Sheet, Stated, StatedWeek }
 import ./tokens { Unreadable }
 
@@ -150,7 +151,11 @@ fn cell_question(
     return (:outside_limits, "{cell} has no reading within the shift limits. What were the hours?")
   }
 
-  lengths = alternatives(within_limits.map(each => each.reading.worked))
+  lengths = figures(within_limits.map(each => Tally {
+    worked: each.reading.worked,
+    leave: each.reading.leave_minutes(),
+  }))
+
   total = quoted(sheet.entries[day].total)
   (:day_total_differs, "{cell} comes to {lengths}, but its total says {total}. Which is right?")
 }
@@ -171,7 +176,7 @@ fn week_question(sheet: Sheet, obstacle: Obstacle, decision: Decision) -> Questi
       Question { day: sheet.first_day.plus(day), topic: :clashing_days, text }
     }
     :total_differs(others) => {
-      text = "The days come to {alternatives(others)}, but the total says {quoted(sheet.total)}. Which is right?"
+      text = "The days come to {figures(others.keys())}, but the total says {quoted(sheet.total)}. Which is right?"
       Question { day: none, topic: :week_total_differs, text }
     }
   }
@@ -180,6 +185,13 @@ fn week_question(sheet: Sheet, obstacle: Obstacle, decision: Decision) -> Questi
 fn unreadable_text(fault: Unreadable) -> Text {
   word = fault.near else return "stops short"
   "can't be read at {quoted(word)}"
+}
+
+// A total may have counted leave or not, so where there's some, this gives both.
+fn figures(tallies: [Tally]) -> Text {
+  worked = alternatives(tallies.map(tally => tally.worked))
+  if tallies.all(tally => tally.leave == 0) { return worked }
+  "{worked} without leave, and {alternatives(tallies.map(tally => tally.worked + tally.leave))} with it"
 }
 
 fn alternatives(lengths: [Size]) -> Text {

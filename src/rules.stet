@@ -19,12 +19,20 @@ pub spec fn fits_sheet(sheet: Sheet, limits: Limits, readings: [Reading]) -> Boo
   readings.size == 7
     and (every day in 0..7 {
       fits_cell(sheet, limits, day, readings)
-        and meets_total(sheet.entries[day].total, readings[day].worked)
+        and meets_total(
+          sheet.entries[day].total,
+          readings[day].worked,
+          readings[day].leave?.minutes else 0,
+        )
         and every earlier in 0..day {
           are_apart(readings[earlier], day - earlier, readings[day], limits.shortest_rest)
         }
     })
-    and meets_total(sheet.total, readings.sum(reading => reading.worked))
+    and meets_total(
+      sheet.total,
+      readings.sum(reading => reading.worked),
+      readings.sum(reading => reading.leave?.minutes else 0),
+    )
 }
 
 // Whether the sheet can be read with `reading` on `day`.
@@ -97,8 +105,10 @@ pub spec fn repeats(sheet: Sheet, day: DayIndex, source: DayIndex) -> Bool {
     }
 }
 
-// Anything meets a blank total, and nothing meets one that can't be read.
-pub spec fn meets_total(typed: [u8], worked: Int) -> Bool {
+// Anything meets a blank total, and nothing meets one that can't be read. `leave` is all the leave
+// that the total covers, which it may count or leave out.
+pub spec fn meets_total(typed: [u8], worked: Int, leave: Int) -> Bool {
   parse_total(typed) returns meanings
-    and (meanings.is_empty() or any meaning in meanings { meaning == worked })
+    and (meanings.is_empty()
+      or any meaning in meanings { meaning == worked or meaning == worked + leave })
 }

@@ -8,6 +8,7 @@ part proofs/search
 
 import ./clock { DayIndex, Time, minutes_per_day }
 import ./lengths { Minutes }
+import ./limits { agrees_with }
 
 // All that the rest of the week can see of a reading. A day with no shift has no worked time.
 pub data Outline { start: Time, end: Time, worked: Minutes, leave: Minutes = 0 } where start <= end
@@ -49,13 +50,23 @@ pub spec fn has_rested(puzzle: Puzzle, first: Outline, days_between: Int, second
 pub spec fn is_solution(puzzle: Puzzle, week: [Outline]) -> Bool {
   week.size == 7
     and fits(puzzle, week)
-    and (puzzle.totals.is_empty()
-      or any total in puzzle.totals { total == week.sum(outline => outline.worked) })
+    and makes_total(
+      puzzle.totals,
+      week.sum(outline => outline.worked),
+      week.sum(outline => outline.leave),
+    )
+}
+
+pub spec fn makes_total(totals: [Minutes], worked: Int, leave: Int) -> Bool {
+  totals.is_empty() or any total in totals { total == worked or total == worked + leave }
 }
 
 pub spec fn is_in_a_solution(puzzle: Puzzle, day: DayIndex, choice: Outline) -> Bool {
   any week: List<Outline> { is_solution(puzzle, week) and week[day] == choice }
 }
+
+// What some days come to.
+pub data Tally { worked: Size, leave: Size }
 
 pub type Outcome =
   // For each day, the choices that are part of some solution.
@@ -63,17 +74,18 @@ pub type Outcome =
   // None of this day's choices can follow the days before it.
   | stuck(DayIndex)
   // The days fit together, but only to make these other totals.
-  | total_differs(List<Size>)
+  | total_differs(Set<Tally>)
 
 data Progress {
   // When the next shift may start, from the beginning of the week.
   free_from: Int,
   worked: Size,
+  leave: Size,
   // The choice of each day that another day repeats. The others stay `no_work`.
   repeated: [Outline; 7],
 }
 
-const beginning = Progress { free_from: 0, worked: 0, repeated: [no_work; 7] }
+const beginning = Progress { free_from: 0, worked: 0, leave: 0, repeated: [no_work; 7] }
 
 pub fn solve(puzzle: Puzzle) -> Outcome {
   claim if result is :solved(_) {
@@ -106,12 +118,13 @@ pub fn solve(puzzle: Puzzle) -> Outcome {
     layers.push(next)
   }
 
-  var live = layers[7].filter(
-    end => puzzle.totals.is_empty() or puzzle.totals.any(total => total == end.worked)
-  )
+  var live = layers[7].filter(end => agrees_with(puzzle.totals, end.worked, end.leave))
   prove holds_solutions(puzzle, 7, live) by { ends(puzzle, layers[7], live) }
   if live.is_empty() {
-    return :total_differs(Set.of(layers[7].map(end => end.worked)).keys().sorted())
+    return :total_differs(Set.of(layers[7].map(end => Tally {
+      worked: end.worked,
+      leave: end.leave,
+    })))
   }
 
   var possible = List.filled(7, Set<Outline>())
@@ -189,6 +202,7 @@ fn step(puzzle: Puzzle, day: DayIndex, before: Progress, choice: Outline) -> Pro
   if puzzle.slots[day].same_as is some(source) and before.repeated[source] != choice { return none }
 
   var after = before
+  after.leave += choice.leave
   if choice.worked > 0 {
     midnight = day * minutes_per_day
     if midnight + choice.start < before.free_from { return none }

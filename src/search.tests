@@ -4,6 +4,16 @@ fn hours(start: Int, end: Int) -> Outline {
   Outline { start: start * 60, end: end * 60, worked: (end - start) * 60 }
 }
 
+fn leave_hours(count: Int) -> Outline { Outline { ..no_work, leave: count * 60 } }
+
+fn tally_of(week: [Outline]) -> Tally {
+  Tally { worked: week.sum(shift => shift.worked), leave: week.sum(shift => shift.leave) }
+}
+
+fn differs_with(totals: [Size]) -> Outcome {
+  :total_differs(Set.of(totals.map(worked => Tally { worked, leave: 0 })))
+}
+
 // The rest of the week is off.
 fn puzzle_of(first_slots: [Slot], rest_hours: Int = 0, totals: [Minutes] = []) -> Puzzle {
   slots = List.filled_by(7, day => first_slots.get(day) else Slot { choices: [no_work] })
@@ -21,7 +31,7 @@ test "the week's total settles a day only if one combination makes it" {
   twice = [short_or_long, short_or_long]
   expect possible_on(0, puzzle_of(twice, totals: [26 * 60])) == [hours(7, 20)]
   expect possible_on(0, puzzle_of(twice, totals: [14 * 60])) == short_or_long.choices
-  expect solve(puzzle_of(twice, totals: [15 * 60])) == :total_differs([120, 840, 1560])
+  expect solve(puzzle_of(twice, totals: [15 * 60])) == differs_with([120, 840, 1560])
 }
 
 test "a later shift can settle an earlier one, by the rest between them" {
@@ -42,7 +52,7 @@ test "shifts can't overlap, even across a day off" {
 
 test "a repeated day has the same choice as its source" {
   slots = [short_or_long, Slot { ..short_or_long, same_as: 0 }]
-  expect solve(puzzle_of(slots, totals: [14 * 60])) == :total_differs([120, 1560])
+  expect solve(puzzle_of(slots, totals: [14 * 60])) == differs_with([120, 1560])
   expect possible_on(0, puzzle_of([short_or_long, Slot { choices: [hours(7, 8)], same_as: 0 }]))
     == [hours(7, 8)]
 }
@@ -75,6 +85,9 @@ const sample_shifts = [
   hours(10, 18),
   hours(22, 30),
   hours(30, 52),
+  leave_hours(6),
+  leave_hours(12),
+  Outline { ..hours(7, 8), leave: 6 * 60 },
 ]
 
 fn random_puzzle(edit rng: random.Rng) -> Puzzle {
@@ -85,11 +98,12 @@ fn random_puzzle(edit rng: random.Rng) -> Puzzle {
       slots.push(Slot { choices: slots[source].choices, same_as: source })
     } else {
       count = 1 + rng.below(3)
-      slots.push(Slot { choices: List.filled_by(count, _ => sample_shifts[rng.below(6)]) })
+      slots.push(Slot { choices: List.filled_by(count, _ => sample_shifts[rng.below(9)]) })
     }
   }
 
-  total = slots.sum(slot => slot.choices[rng.below(slot.choices.size)].worked)
+  tally = tally_of(slots.map(slot => slot.choices[rng.below(slot.choices.size)]))
+  total = tally.worked + rng.below(2) * tally.leave
   puzzle_of(slots, rng.below(13), if rng.below(3) == 0 { [] } else { [total] })
 }
 
@@ -97,9 +111,11 @@ test "the search agrees with trying every combination" (seed: u32) {
   var rng = random.new(seed)
   puzzle = random_puzzle(edit rng)
   fitting = all_weeks(puzzle.slots).filter(week => fits_together(puzzle, week))
-  sums = fitting.map(week => week.sum(shift => shift.worked))
   solutions = fitting.filter(week => {
-    puzzle.totals.is_empty() or puzzle.totals[0] == week.sum(shift => shift.worked)
+    tally = tally_of(week)
+    puzzle.totals.is_empty()
+      or puzzle.totals[0] == tally.worked
+      or puzzle.totals[0] == tally.worked + tally.leave
   })
 
   match solve(puzzle) {
@@ -110,7 +126,7 @@ test "the search agrees with trying every combination" (seed: u32) {
       }
     }
     :total_differs(others) =>
-      expect solutions.is_empty() and Set.of(others.map(other => Int(other))) == Set.of(sums)
+      expect solutions.is_empty() and others == Set.of(fitting.map(week => tally_of(week)))
     :stuck(day) => {
       expect all_weeks(puzzle.slots[..day]).any(week => fits_together(puzzle, week))
       expect not all_weeks(puzzle.slots[..day + 1]).any(week => fits_together(puzzle, week))

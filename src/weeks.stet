@@ -76,12 +76,16 @@ export fn read_week(sheet: Sheet, limits: Limits) -> Week {
     }
   }
 
-  // What's paid is what each stated total says.
+  // What's paid is what each stated total says, with its leave or without.
   claim every index, day in result.days {
-    if day.chosen is some(reading) { meets_total(sheet.entries[index].total, reading.worked) }
+    if day.chosen is some(reading) {
+      meets_total(sheet.entries[index].total, reading.worked, reading.leave?.minutes else 0)
+    }
   }
 
-  claim if result.worked is some(total) { meets_total(sheet.total, total) }
+  claim if result.worked is some(total) {
+    meets_total(sheet.total, total, result.days.sum(day => day.chosen?.leave?.minutes else 0))
+  }
 
   // A shift's candidates are all its readings. If the week can be read, those left are those that
   // fit.

@@ -309,3 +309,32 @@ test "leave that could mean something else can't be read" {
   expect topics([cell]) == [(:monday, :unreadable_cell)]
   expect topics(["9-5", "same as Mon, sick 2h"]) == [(:tuesday, :unreadable_cell)]
 }
+
+test "a day's total can count its leave, or leave it out" {
+  expect paid(each("sick = 0", "sick = 7.5", "sick 7.30 hrs = 7.5")) == "0 worked, 450 sick"
+  expect topics(["sick 7.30 hrs = 0"]) == [(:monday, :several_readings)]
+  expect asked(["sick = 8"]) == [
+    `Mon day_total_differs: "sick" comes to 0m without leave, and 7h30m with it, but its total says "8". Which is right?`,
+  ]
+}
+
+test "a week's total settles a day, whether or not it counts leave" {
+  expect paid_on(0, sheet_of(["7-8", "sick"], "13")) == "780 worked, no leave"
+  expect paid_on(0, sheet_of(["7-8", "sick"], "8.5")) == "60 worked, no leave"
+  expect paid_on(0, sheet_of(["sick 7.30 hrs = 0"], "7.5")) == "0 worked, 450 sick"
+}
+
+test "a total that one reading meets with leave, and another without, settles nothing" {
+  lines = ["7-8", "sick 6h", "sick 6h"]
+  expect asked(lines, "13")
+    == [`Mon several_readings: "7-8" can be read in 2 ways. Which is right?`]
+  expect read_week(sheet_of(lines, "13"), office).days[1..].all(day => day.chosen is not none)
+}
+
+test "a week's total can't count just some of its leave" {
+  total = each("8.5", "3")
+  expect asked(["7-8", "sick", "hol 2h"], total) == [
+    `Mon several_readings: "7-8" can be read in 2 ways. Which is right?`,
+    "Week week_total_differs: The days come to 1h or 13h without leave, and 10h30m or 22h30m with it, but the total says \"{total}\". Which is right?",
+  ]
+}

@@ -67,6 +67,8 @@ proof fn same_rules(puzzle: Puzzle, readings: [Reading], outlines: [Outline]) {
   require readings.size == 7, outlines.size == 7
   require every day in 0..7 { outlines[day] == outline_of(readings[day]) }
   claim outlines.sum(outline => outline.worked) == readings.sum(reading => reading.worked)
+  claim outlines.sum(outline => outline.leave)
+    == readings.sum(reading => reading.leave?.minutes else 0)
   claim every day in 0..7 {
     every earlier in 0..day {
       are_apart(readings[earlier], day - earlier, readings[day], puzzle.shortest_rest)

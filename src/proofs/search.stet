@@ -7,18 +7,20 @@ spec fn is_allowed(puzzle: Puzzle, day: DayIndex, before: Progress, choice: Outl
     and (choice.worked == 0 or before.free_from <= day * 1440 + choice.start)
 }
 
-spec fn is_within_a_week(progress: Progress) -> Bool { progress.worked <= 7 * 6_000_000 }
+spec fn is_within_a_week(progress: Progress) -> Bool {
+  progress.worked <= 7 * 6_000_000 and progress.leave <= 7 * 6_000_000
+}
 
 spec fn is_repeated(puzzle: Puzzle, day: Int) -> Bool {
   any slot in puzzle.slots { slot.same_as is some(source) and source == day }
 }
 
 spec fn stepped(puzzle: Puzzle, day: DayIndex, before: Progress, choice: Outline) -> Progress {
+  // A spec needs a value for every Progress. No real one comes near these bounds.
   var after = before
+  after.leave = min(before.leave + choice.leave, 1 << 56)
   if choice.worked > 0 {
     after.free_from = day * 1440 + choice.end + puzzle.shortest_rest
-
-    // A spec needs a value for every Progress. No real one comes near this bound.
     after.worked = min(before.worked + choice.worked, 1 << 56)
   }
 
@@ -37,6 +39,8 @@ spec fn describes(puzzle: Puzzle, progress: Progress, week: [Outline]) -> Bool {
   week.size <= 7
     and progress.worked == week.sum(outline => outline.worked)
     and progress.worked <= week.size * 6_000_000
+    and progress.leave == week.sum(outline => outline.leave)
+    and progress.leave <= week.size * 6_000_000
     and (every day in 0..week.size {
       (if is_repeated(puzzle, day) { progress.repeated[day] == week[day] })
         and (if week[day].worked > 0 { free_after(puzzle, week, day) <= progress.free_from })
@@ -175,9 +179,7 @@ proof fn advances(puzzle: Puzzle, day: DayIndex, before: Set<Progress>, after: S
 proof fn ends(puzzle: Puzzle, last: Set<Progress>, live: Set<Progress>) {
   require holds_solutions(puzzle, 7, last)
   require every end in last {
-    if puzzle.totals.is_empty() or (any total in puzzle.totals { total == end.worked }) {
-      live.has(end)
-    }
+    if makes_total(puzzle.totals, end.worked, end.leave) { live.has(end) }
   }
 
   claim holds_solutions(puzzle, 7, live)
