@@ -23,6 +23,8 @@ pub type Topic =
   | several_readings
   // The leave doesn't come to a whole number of minutes above 0.
   | no_leave_length
+  // A repeat's leave was worked out from a usual day that differs from its own.
+  | usual_day_differs
 
 // `day` is none for a question about the week's total.
 pub data Question { day: Weekday?, topic: Topic, text: Text }
@@ -35,6 +37,9 @@ pub spec fn asks(questions: [Question], day: Weekday?, topic: Topic) -> Bool {
 pub spec fn asks_about_faults(questions: [Question], weekday: Weekday, day: Stated) -> Bool {
   (if day.cell_fault is some(:unreadable(_)) { asks(questions, weekday, :unreadable_cell) })
     and (if day.cell_fault is some(:bad_reference) { asks(questions, weekday, :bad_reference) })
+    and (if day.cell_fault is some(:usual_day_differs) {
+      asks(questions, weekday, :usual_day_differs)
+    })
     and (if day.total.fault is not none { asks(questions, weekday, :unreadable_total) })
 }
 
@@ -119,6 +124,12 @@ fn cell_question(
       return (
         :no_leave_length,
         "{cell} doesn't come to a whole number of minutes above 0. How long was the leave?",
+      )
+    }
+    some(:usual_day_differs) => {
+      return (
+        :usual_day_differs,
+        "{cell} repeats leave from a day whose usual length is different. How long was the leave?",
       )
     }
     none => {}

@@ -1,7 +1,7 @@
 // What it means for some hours to fit a sheet, for the claims of `read_week`. It starts from each
 // cell and total as it's parsed alone, and uses none of the code that puts the week together.
 
-import ./cells { Shift, parse_cell }
+import ./cells { Cell, Shift, parse_cell }
 import ./choosing { are_apart }
 import ./clock { DayIndex }
 import ./leave { TypedLeave, is_leave_of }
@@ -64,9 +64,8 @@ pub spec fn fits_cell(sheet: Sheet, limits: Limits, day: DayIndex, readings: [Re
       and reading.breaks.is_empty()
       and has_leave_of(sheet, limits, day, leave, reading)
       and obeys(reading, none, [], limits)
-    :same_as(_) | :ditto => any source in 0..day {
-      repeats(sheet, day, source) and readings[source] == reading
-    }
+    :same_as(_) | :ditto => not has_other_usual_day(sheet, limits, day)
+      and any source in 0..day { repeats(sheet, day, source) and readings[source] == reading }
   }
 }
 
@@ -83,6 +82,32 @@ pub spec fn has_leave_of(
 
 pub spec fn usual_day_on(sheet: Sheet, limits: Limits, day: DayIndex) -> Int {
   limits.usual_days[(Int(sheet.first_day) + day) % 7]
+}
+
+pub spec fn leave_in(cell: Cell) -> TypedLeave? {
+  match cell {
+    :leave(leave) => leave
+    :blank | :off | :shift(_) | :same_as(_) | :ditto => none
+  }
+}
+
+// The usual day from which the leave on `day` is worked out, if it's worked out from one. For a
+// repeat, that's its source's.
+pub spec fn usual_day_behind(sheet: Sheet, limits: Limits, day: DayIndex) -> Int? {
+  decreases day
+
+  if parse_cell(sheet.entries[day].cell, sheet.first_day.plus(day)) returns cell
+      and leave_in(cell) is some(leave) {
+    return if leave.amount is :length(_) { none } else { usual_day_on(sheet, limits, day) }
+  }
+
+  source = try range_list(0, day).find_where(earlier => repeats(sheet, day, earlier))
+  usual_day_behind(sheet, limits, source)
+}
+
+pub spec fn has_other_usual_day(sheet: Sheet, limits: Limits, day: DayIndex) -> Bool {
+  usual_day_behind(sheet, limits, day) is some(minutes)
+    and minutes != usual_day_on(sheet, limits, day)
 }
 
 // The limit on its start that a cell's words call for.

@@ -9,7 +9,7 @@ import ./readings {
   Reading, accounts_for_each_minute, are_distinct, day_off, is_plausible, plausible_readings,
   with_leave,
 }
-import ./rules { has_leave_of, repeats, starts_for }
+import ./rules { has_leave_of, has_other_usual_day, repeats, starts_for, usual_day_behind }
 import ./tokens { Unreadable }
 
 // One day's cell and stated total, as they were typed, in UTF-8. Either can be empty.
@@ -19,13 +19,15 @@ pub data Entry { cell: [u8], total: [u8] = [] }
 pub data Sheet { first_day: Weekday, entries: [Entry; 7], total: [u8] = [] }
 
 // Why a cell has no readings to judge.
-pub type CellFault = unreadable(Unreadable) | bad_reference | no_leave_length
+pub type CellFault = unreadable(Unreadable) | bad_reference | no_leave_length | usual_day_differs
 
 // What a day's cell and total say.
 pub data Stated {
   readings: List<Reading> = [],
   starts: Bounds? = none,
   same_as: DayIndex? = none,
+  // The usual day that the leave was worked out from, if it was.
+  usual_day: Minutes? = none,
   is_blank: Bool = false,
   cell_fault: CellFault? = none,
   total: Total = Total {},
@@ -68,7 +70,11 @@ pub spec fn is_total_of(typed: [u8], total: Total) -> Bool {
 
 // A repeat's readings and starts are its source's, which StatedWeek sees to.
 pub spec fn is_cell_of(sheet: Sheet, limits: Limits, day: DayIndex, stated: Stated) -> Bool {
-  (every source in 0..7 { (stated.same_as == source) == repeats(sheet, day, source) })
+  (every source in 0..7 {
+    (stated.same_as == source)
+      == (repeats(sheet, day, source) and not has_other_usual_day(sheet, limits, day))
+  })
+    and stated.usual_day == usual_day_behind(sheet, limits, day)
     and stated.is_blank
       == (parse_cell(sheet.entries[day].cell, sheet.first_day.plus(day)) returns :blank)
     and (if stated.cell_fault is not none { stated.readings.is_empty() })
@@ -84,7 +90,11 @@ pub spec fn is_cell_of(sheet: Sheet, limits: Limits, day: DayIndex, stated: Stat
               and reading.breaks.is_empty()
               and has_leave_of(sheet, limits, day, leave, reading))
         }
-        :same_as(_) | :ditto => stated.same_as is not none or stated.cell_fault == :bad_reference
+        :same_as(_) | :ditto => if has_other_usual_day(sheet, limits, day) {
+          stated.cell_fault == :usual_day_differs
+        } else {
+          stated.same_as is not none or stated.cell_fault == :bad_reference
+        }
       }
     } else {
       stated.cell_fault is some(:unreadable(_))
@@ -145,8 +155,8 @@ fn parse_day(sheet: Sheet, day: DayIndex, earlier: [Stated], limits: Limits) -> 
       starts: start_bounds(shift, limits),
     }
     :leave(leave) => add_leave(Stated { readings: [day_off()] }, leave, usual_day)
-    :same_as(weekday) => repeat_of(sheet.first_day.days_until(weekday), earlier)
-    :ditto => repeat_of(day - 1, earlier)
+    :same_as(weekday) => repeat_of(sheet.first_day.days_until(weekday), earlier, usual_day)
+    :ditto => repeat_of(day - 1, earlier, usual_day)
   }
 }
 
@@ -155,15 +165,27 @@ fn add_leave(hours: Stated, leave: TypedLeave, usual_day: Minutes) -> Stated {
   Stated {
     readings,
     starts: hours.starts,
+    usual_day: if leave.amount is :length(_) { none } else { usual_day },
     cell_fault: if readings.is_empty() { :no_leave_length } else { none },
   }
 }
 
 // Monday's "same as Fri" may mean last week's Friday, and a ditto under a blank cell may mean the
 // last day worked. So both are asked about.
-fn repeat_of(source: Int, earlier: [Stated]) -> Stated {
+fn repeat_of(source: Int, earlier: [Stated], usual_day: Minutes) -> Stated {
   day = DayIndex.of(source) else return Stated { cell_fault: :bad_reference }
   if day >= earlier.size or earlier[day].is_blank { return Stated { cell_fault: :bad_reference } }
 
-  Stated { readings: earlier[day].readings, starts: earlier[day].starts, same_as: day }
+  // Under "sick", a ditto on a shorter day could mean the same minutes, or that day's own.
+  repeated = earlier[day]
+  if repeated.usual_day is some(minutes) and minutes != usual_day {
+    return Stated { usual_day: minutes, cell_fault: :usual_day_differs }
+  }
+
+  Stated {
+    readings: repeated.readings,
+    starts: repeated.starts,
+    same_as: day,
+    usual_day: repeated.usual_day,
+  }
 }

@@ -338,3 +338,31 @@ test "a week's total can't count just some of its leave" {
     "Week week_total_differs: The days come to 1h or 13h without leave, and 10h30m or 22h30m with it, but the total says \"{total}\". Which is right?",
   ]
 }
+
+test "a repeat has its source's leave, to the minute" {
+  expect paid_on(1, sheet_of(["sick", "ditto"])) == "0 worked, 450 sick"
+  expect paid_on(4, sheet_of(["", "", "", "sick 4h", "ditto"]), short_friday)
+    == "0 worked, 240 sick"
+  expect paid_on(0, sheet_of(["hol 7.30 hrs", "ditto = 7.3"])) == "0 worked, 438 holiday"
+  expect topics(["hol 7.30 hrs = 7.5", "ditto = 7.3"]) == [(:tuesday, :clashing_days)]
+  expect topics(["sick 0h", "ditto"]) == [(:monday, :no_leave_length)]
+}
+
+test "leave from one usual day isn't repeated on a day with another" {
+  lines = ["", "", "", each("sick", "half day sick"), "ditto"]
+  expect read_week(sheet_of(lines), short_friday).questions == [
+    Question {
+      day: :friday,
+      topic: :usual_day_differs,
+      text: `"ditto" repeats leave from a day whose usual length is different. How long was the leave?`,
+    },
+  ]
+}
+
+test "a repeat of a repeat is compared with the day on which the leave was typed" {
+  expect topics(["", "", "", "sick", "ditto", "ditto", "ditto"])
+    == [(:saturday, :usual_day_differs), (:sunday, :usual_day_differs)]
+
+  sheet = sheet_of(["sick", "ditto", "", "same as Sat"], first_day: :friday)
+  expect read_week(sheet, office).questions.map(question => question.day) == [some(:saturday)]
+}
