@@ -12,6 +12,8 @@ pub data Shift {
   kind: ShiftKind,
   // What a "less …" can mean. Without one, this is just 0.
   deductions: List<Minutes>,
+  // Leave for another part of the day.
+  leave: TypedLeave? = none,
 } where spans.size > 0, every i in 0..deductions.size { not deductions[..i].has(deductions[i]) }
 
 // An overnight shift is a night shift that runs past the midnight which ends its cell's day.
@@ -44,6 +46,10 @@ pub fn parse_cell(typed: [u8], today: Weekday) -> Cell fails Unreadable {
 fn read_cell(edit tokens: Tokens, today: Weekday) -> Cell fails Unreadable {
   if tokens.is_done() { return :blank }
   if read_leave(edit tokens) is some(leave) {
+    if leave.amount != :usual_day and tokens.accept(leave_separators) {
+      return :shift(read_shift(edit tokens, today, leave))
+    }
+
     // With no hours, there's no rest of the day.
     if leave.amount == :rest_of_day { fail tokens.unreadable() }
     return :leave(leave)
@@ -58,7 +64,18 @@ fn read_cell(edit tokens: Tokens, today: Weekday) -> Cell fails Unreadable {
     return :same_as(tokens.next_as(parse_weekday) else fail tokens.unreadable())
   }
 
-  if says_same { :ditto } else { :shift(read_shift(edit tokens, today)) }
+  if says_same { return :ditto }
+  leave = tokens.cut_ending(leave_separators, read_closing_leave)
+  :shift(read_shift(edit tokens, today, leave))
+}
+
+const leave_separators: [Str; 5] = [",", "and", "&", "+", "then"]
+
+// Beside hours, a leave has to state its amount. In "9-1, sick", those might be the hours missed.
+fn read_closing_leave(edit tokens: Tokens) -> TypedLeave? fails Unreadable {
+  leave = try read_leave(edit tokens)
+  if leave.amount == :usual_day { fail tokens.unreadable() }
+  leave
 }
 
 const separators: [Str; 3] = [",", ";", "/"]
@@ -67,7 +84,8 @@ const separators: [Str; 3] = [",", ";", "/"]
 const joining_words: [Str; 3] = ["&", "+", "and"]
 
 // The intervals have to come before the break. In "9-5 less 30 lunch 12-1", the "12-1" isn't work.
-fn read_shift(edit tokens: Tokens, today: Weekday) -> Shift fails Unreadable {
+fn read_shift(edit tokens: Tokens, today: Weekday, take leave: TypedLeave?) -> Shift
+    fails Unreadable {
   var kind = read_kind(edit tokens, :unstated)
   var spans: List<RawSpan> = [read_span(edit tokens, today)]
   loop {
@@ -87,7 +105,7 @@ fn read_shift(edit tokens: Tokens, today: Weekday) -> Shift fails Unreadable {
     _ = tokens.accept([","])
   }
 
-  Shift { spans: on_one_clock(spans), kind: read_kind(edit tokens, kind), deductions }
+  Shift { spans: on_one_clock(spans), kind: read_kind(edit tokens, kind), deductions, leave }
 }
 
 // Reads "days", "nights" or "overnight", unless the cell has already said which.

@@ -15,7 +15,8 @@ fn parsed(typed: Str) -> Text {
   spans = shift.spans.map(span => "{time_text(span.from)}-{time_text(span.to)}").join(" ")
   kind = if shift.kind == :unstated { "" } else { " {shift.kind.name}" }
   less = if shift.deductions == [0] { "" } else { " less {shift.deductions}" }
-  "{spans}{kind}{less}"
+  leave = shift.leave.map(typed_leave => " + {typed_leave.kind.label} {typed_leave.amount}") else ""
+  "{spans}{kind}{less}{leave}"
 }
 
 test parsed {
@@ -186,6 +187,59 @@ test "what isn't understood is refused, and never skipped" {
     ("off 9-5", "9"),
     ("same as Mon less 30", "less"),
     ("same as last week", "last"),
+  ] {
+    expect parsed(typed) == "unreadable at {near}"
+  }
+}
+
+const whole_shifts: [Str; 7] = [
+  "9-1",
+  "9-1, 2-3 and 4-5",
+  "1000-1300",
+  "nights, 10-2",
+  "10-2 night shift",
+  "9-1 less 1h",
+  "9-1, less 30 lunch, days",
+]
+
+test "a leave before or after a whole shift changes nothing else in the cell" {
+  (leave, meant) = each(
+    ("sick 2h", "sick length([120])"),
+    ("0130 mins B/H", "bank holiday length([130])"),
+    ("1/2 day A/L", "holiday half_day"),
+    ("rest of day off sick", "sick rest_of_day"),
+  )
+
+  for shift in whole_shifts {
+    for between in [",", " and", " &", "+", " then"] {
+      expect parsed("{shift}{between} {leave}") == "{parsed(shift)} + {meant}"
+      expect parsed("{leave}{between} {shift}") == "{parsed(shift)} + {meant}"
+    }
+
+    for between in ["", ";", " /", ",,", ", and", ", then"] {
+      expect parse_cell("{shift}{between} {leave}", :monday) fails Unreadable { .. }
+      expect parse_cell("{leave}{between} {shift}", :monday) fails Unreadable { .. }
+    }
+  }
+}
+
+test "a leave that's out of place, or lacks its amount, is refused" {
+  for (typed, near) in [
+    ("sick, 9-1", ","),
+    ("9-1, sick", "the end"),
+    ("9-1, sick 2", "2"),
+    ("9-1, sick 2h nights", "nights"),
+    ("9-1, sick 2h, less 30", "sick"),
+    ("sick 2h, 9-1, hol 2h", "hol"),
+    ("sick 2h, 9-1,", "the end"),
+    ("sick 2h then", "the end"),
+    ("sick 2h, ditto", "ditto"),
+    ("off, sick 2h", ","),
+    (", sick 2h", "the end"),
+    ("9-1 then 2-5", "then"),
+    ("9-1, half day", "half"),
+    ("9-1, 4h", "h"),
+    ("rest of day", "of"),
   ] {
     expect parsed(typed) == "unreadable at {near}"
   }

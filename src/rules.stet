@@ -58,7 +58,7 @@ pub spec fn fits_cell(sheet: Sheet, limits: Limits, day: DayIndex, readings: [Re
     :blank | :off =>
       reading.intervals.is_empty() and reading.breaks.is_empty() and reading.leave is none
     :shift(shift) => is_plausible(shift, reading)
-      and reading.leave is none
+      and has_leave_of(sheet, limits, day, shift.leave, reading)
       and obeys(reading, starts_for(shift, limits), [], limits)
     :leave(leave) => reading.intervals.is_empty()
       and reading.breaks.is_empty()
@@ -87,7 +87,8 @@ pub spec fn usual_day_on(sheet: Sheet, limits: Limits, day: DayIndex) -> Int {
 pub spec fn leave_in(cell: Cell) -> TypedLeave? {
   match cell {
     :leave(leave) => leave
-    :blank | :off | :shift(_) | :same_as(_) | :ditto => none
+    :shift(shift) => shift.leave
+    :blank | :off | :same_as(_) | :ditto => none
   }
 }
 

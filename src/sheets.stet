@@ -82,7 +82,9 @@ pub spec fn is_cell_of(sheet: Sheet, limits: Limits, day: DayIndex, stated: Stat
       match cell {
         :blank | :off => stated.readings == [day_off()]
         :shift(shift) => stated.starts == starts_for(shift, limits) and every reading: Reading {
-          stated.readings.has(reading) == (is_plausible(shift, reading) and reading.leave is none)
+          stated.readings.has(reading)
+            == (is_plausible(shift, reading)
+              and has_leave_of(sheet, limits, day, shift.leave, reading))
         }
         :leave(leave) => every reading: Reading {
           stated.readings.has(reading)
@@ -150,9 +152,9 @@ fn parse_day(sheet: Sheet, day: DayIndex, earlier: [Stated], limits: Limits) -> 
   match cell {
     :blank => Stated { readings: [day_off()], is_blank: true }
     :off => Stated { readings: [day_off()] }
-    :shift(shift) => Stated {
-      readings: plausible_readings(shift),
-      starts: start_bounds(shift, limits),
+    :shift(shift) => {
+      hours = Stated { readings: plausible_readings(shift), starts: start_bounds(shift, limits) }
+      if shift.leave is some(leave) { add_leave(hours, leave, usual_day) } else { hours }
     }
     :leave(leave) => add_leave(Stated { readings: [day_off()] }, leave, usual_day)
     :same_as(weekday) => repeat_of(sheet.first_day.days_until(weekday), earlier, usual_day)
@@ -162,11 +164,14 @@ fn parse_day(sheet: Sheet, day: DayIndex, earlier: [Stated], limits: Limits) -> 
 
 fn add_leave(hours: Stated, leave: TypedLeave, usual_day: Minutes) -> Stated {
   readings = with_leave(hours.readings, leave, usual_day)
+
+  // Times that are impossible anyway get their own question.
+  has_no_length = readings.is_empty() and not hours.readings.is_empty()
   Stated {
     readings,
     starts: hours.starts,
     usual_day: if leave.amount is :length(_) { none } else { usual_day },
-    cell_fault: if readings.is_empty() { :no_leave_length } else { none },
+    cell_fault: if has_no_length { :no_leave_length } else { none },
   }
 }
 

@@ -1,5 +1,7 @@
 import ./approver { Hours, hours_in }
 import ./clock { Interval }
+import ./leave { LeaveKind }
+import ./limits { Limits }
 import ./samples { anything, office, sheet_of }
 import ./weeks { read_week }
 
@@ -145,4 +147,20 @@ test "leave is written as its kind and its length, and isn't in the column of ti
   expect written(["sick 7.30 hrs"]).contains("  could be sick 7h18m (0m)\n")
   expect written(["sick 14h"])
     .contains("  not sick 14h (0m): the work and leave together are outside the limits\n")
+}
+
+test "a part day's leave is written last" {
+  expect written([each("10-2 nights less 30 + 4h holiday", "4h holiday, 10-2 nights less 30")])
+    .contains("\nMon     3h30m  10:00pm to Tue 2:00am less 30m, holiday 4h\n")
+}
+
+test "every leave reads back, alone or after hours, whatever the usual day" {
+  hours = each("off", "9am-1pm", "Tue 1am-2am, 3am-4am less 45m")
+  limits = Limits { ..anything, usual_days: [each(0, 445); 7] }
+  without = read_week(sheet_of([hours]), limits).days[0].chosen else panic("{hours} wasn't chosen")
+  for minutes in 1..=1440 {
+    reading = Reading { ..without, leave: Leave { kind: LeaveKind.all[minutes % 3], minutes } }
+    day = read_week(sheet_of([explicit_cell(reading, :monday)]), limits).days[0]
+    expect day.candidates.size == 1 and day.chosen == reading
+  }
 }

@@ -98,6 +98,21 @@ pub fn Tokens.attempt<T: Owned>(edit self, reader: fn(edit Tokens) -> T?) -> T? 
   found
 }
 
+// If `reader` reads something from the words after the last of `choices`, this returns it, and cuts
+// the text off before that choice.
+pub fn Tokens.cut_ending<T: Owned>(
+  edit self,
+  choices: [Str],
+  reader: fn(edit Tokens) -> T? fails Unreadable,
+) -> T? fails Unreadable {
+  last = try @words.find_last_where(word => choices.has(word))
+  var ending = Tokens { words: copy @words[last + 1..] }
+  found = try reader(edit ending)
+  ending.finish()
+  @words.truncate(last)
+  found
+}
+
 pub fn Tokens.unreadable(self) -> Unreadable { Unreadable { near: @peek() } }
 
 // Fails if anything is left, since a word that's ignored could have changed the meaning.

@@ -9,7 +9,7 @@ import ./lengths { parse_total }
 import ./limits { Limits, obeys }
 import ./questions { Question, asks, questions_for }
 import ./readings { Reading, accounts_for_each_minute, is_plausible, is_reading_of }
-import ./rules { alone_fits, can_fit, fits_cell, fits_sheet, meets_total, repeats }
+import ./rules { alone_fits, can_fit, fits_cell, fits_sheet, has_leave_of, meets_total, repeats }
 import ./sheets { Sheet, StatedWeek, Total, is_cell_of, is_parse_of, is_total_of, parse_sheet }
 
 pub data Day {
@@ -92,7 +92,9 @@ export fn read_week(sheet: Sheet, limits: Limits) -> Week {
   claim every index, day in result.days {
     if parse_cell(sheet.entries[index].cell, day.weekday) returns :shift(shift) {
       every reading: Reading {
-        (any each in day.candidates { each.reading == reading }) == is_plausible(shift, reading)
+        (any each in day.candidates { each.reading == reading })
+          == (is_plausible(shift, reading)
+            and has_leave_of(sheet, limits, index, shift.leave, reading))
       }
     }
   }

@@ -366,3 +366,31 @@ test "a repeat of a repeat is compared with the day on which the leave was typed
   sheet = sheet_of(["sick", "ditto", "", "same as Sat"], first_day: :friday)
   expect read_week(sheet, office).questions.map(question => question.day) == [some(:saturday)]
 }
+
+test "a part day has its work and its leave, and the limits count both" {
+  expect paid("9-930 then sick rest of day") == "30 worked, 420 sick"
+  expect start_and_worked("9-930 then sick rest of day") == (9 * 60, 30)
+  expect paid("7-8, sick rest of day") == "60 worked, 390 sick"
+  expect paid("half day holiday, 1-5") == "240 worked, 225 holiday"
+  expect start_and_worked("half day holiday, 1-5") == (13 * 60, 240)
+  expect paid("10-2 nights less 30 + 4h holiday") == "210 worked, 240 holiday"
+  expect topics(["9-5, sick 7h30m"]) == [(:monday, :outside_limits)]
+}
+
+test "a day with no rest left is asked how long the leave was, unless its times are impossible" {
+  expect topics([each("9-5, sick rest of day", "9-430, sick rest of day", "9-1, sick 0h")])
+    == [(:monday, :no_leave_length)]
+  expect topics([each("9am-5pm less 9h, sick 2h", "Wed 9-1, sick rest of day")])
+    == [(:monday, :impossible_times)]
+}
+
+test "a part day's total is its work, or its work and leave, but never its leave alone" {
+  expect paid(each("9-1, sick 2h = 4", "9-1, sick 2h = 6")) == "240 worked, 120 sick"
+  expect topics(["9-1, sick 2h = 2"]) == [(:monday, :day_total_differs)]
+}
+
+test "the rest of a day is repeated only where the usual day is the same" {
+  cell = "9-1, sick rest of day"
+  expect paid_on(4, sheet_of(["", "", "", cell, "ditto"])) == "240 worked, 210 sick"
+  expect topics(["", "", "", "", cell, "ditto"]) == [(:saturday, :usual_day_differs)]
+}
