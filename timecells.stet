@@ -35,4 +35,5 @@ pub type Candidate = choosing.Candidate
 pub type Topic = questions.Topic
 pub type Question = questions.Question
 pub type Day = weeks.Day
+pub type LeaveTotals = weeks.LeaveTotals
 pub type Week = weeks.Week

@@ -3,12 +3,12 @@
 part proofs/timesheet
 
 import ./clock { Interval, Time, Weekday, half_day, minutes_per_day }
-import ./leave { Leave }
+import ./leave { LeaveKind }
 import ./lengths { length_text }
 import ./limits { Verdict }
 import ./questions { quoted }
 import ./readings { Reading }
-import ./weeks { Day, Week }
+import ./weeks { Day, LeaveTotals, Week }
 import ./wording {
   has_line, row_of, row_start, says_hours, says_interval, says_intervals, says_leave, says_reading,
   time_in,
@@ -21,14 +21,14 @@ export fn explicit_cell(reading: Reading, today: Weekday) -> Text {
   claim has_nothing_to_trim(result)
 
   leave = reading.leave else return hours_text(reading, today)
-  if reading.intervals.is_empty() { return leave_text(leave) }
-  "{hours_text(reading, today)}, {leave_text(leave)}"
+  if reading.intervals.is_empty() { return leave_text(leave.kind, leave.minutes) }
+  "{hours_text(reading, today)}, {leave_text(leave.kind, leave.minutes)}"
 }
 
-fn leave_text(leave: Leave) -> Text {
-  claim says_leave(result, leave)
+fn leave_text(kind: LeaveKind, minutes: Size) -> Text {
+  claim says_leave(result, kind, minutes)
 
-  "{leave.kind.label} {length_text(leave.minutes)}"
+  "{kind.label} {length_text(minutes)}"
 }
 
 fn hours_text(reading: Reading, today: Weekday) -> Text {
@@ -114,6 +114,7 @@ export fn write_timesheet(week: Week) -> Text {
   total = week.typed_total
   echo = if total.trim().is_empty() { "" } else { "typed total {quoted(total)}" }
   text.add(row("Week", week.worked, echo))
+  if week.leave is some(totals) and totals_text(totals) is some(words) { text.add(note(words)) }
 
   if not week.questions.is_empty() { text.add("\nQuestions\n") }
   for question in week.questions {
@@ -121,6 +122,18 @@ export fn write_timesheet(week: Week) -> Text {
   }
 
   text
+}
+
+// Returns none if the week has no leave.
+fn totals_text(totals: LeaveTotals) -> Text? {
+  kinds = [
+    (LeaveKind.sick, totals.sick),
+    (LeaveKind.holiday, totals.holiday),
+    (LeaveKind.bank_holiday, totals.bank_holiday),
+  ]
+  texts =
+    kinds.filter(((_, minutes)) => minutes > 0).map(((kind, minutes)) => leave_text(kind, minutes))
+  if texts.is_empty() { none } else { "plus {texts.join(", ")}" }
 }
 
 fn day_text(day: Day) -> Text {

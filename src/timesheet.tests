@@ -1,6 +1,6 @@
 import ./approver { Hours, hours_in }
 import ./clock { Interval }
-import ./leave { LeaveKind }
+import ./leave { Leave, LeaveKind }
 import ./limits { Limits }
 import ./samples { anything, office, sheet_of }
 import ./weeks { read_week }
@@ -163,4 +163,33 @@ test "every leave reads back, alone or after hours, whatever the usual day" {
     day = read_week(sheet_of([explicit_cell(reading, :monday)]), limits).days[0]
     expect day.candidates.size == 1 and day.chosen == reading
   }
+}
+
+test "a settled week's leave goes under its total" {
+  expect written(["9-5 less 30", "Sick", "ditto", "A/L", "9-1, half day hol"], "37.75") == """
+    READY FOR APPROVAL
+
+    Mon     7h30m  9:00am to 5:00pm less 30m
+                   typed "9-5 less 30"
+    Tue        0m  sick 7h30m
+                   typed "Sick"
+    Wed        0m  sick 7h30m
+                   typed "ditto"
+    Thu        0m  holiday 7h30m
+                   typed "A/L"
+    Fri        4h  9:00am to 1:00pm, holiday 3h45m
+                   typed "9-1, half day hol"
+    Sat        0m  off
+    Sun        0m  off
+
+    Week   11h30m  typed total "37.75"
+                   plus sick 15h, holiday 11h15m
+
+    """
+}
+
+test "the kinds under the total are always in one order, and wait until the week is settled" {
+  expect written(["BH", "hol 2h", "sick 1h"])
+    .ends_with("\nWeek       0m\n               plus sick 1h, holiday 2h, bank holiday 7h30m\n")
+  expect not written(["sick", "7-8"]).contains("plus")
 }

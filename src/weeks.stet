@@ -5,6 +5,7 @@ part proofs/weeks
 import ./cells { parse_cell }
 import ./choosing { Candidate, alone_satisfies, can_satisfy, decide, is_allowed, satisfies }
 import ./clock { DayIndex, Weekday }
+import ./leave { LeaveKind }
 import ./lengths { parse_total }
 import ./limits { Limits, obeys }
 import ./questions { Question, asks, questions_for }
@@ -23,6 +24,9 @@ pub data Day {
   chosen: Reading?,
 }
 
+// A week's minutes of each kind of leave.
+pub data LeaveTotals { sick: Size, holiday: Size, bank_holiday: Size }
+
 pub data Week {
   // In the sheet's order.
   days: List<Day>,
@@ -30,6 +34,8 @@ pub data Week {
   typed_total: List<u8>,
   // The week's worked minutes, once every day is chosen.
   worked: Size?,
+  // The week's leave, once every day is chosen. None of it is in `worked`.
+  leave: LeaveTotals?,
   // This is empty exactly when every day is chosen.
   questions: List<Question>,
 } where days.size == 7
@@ -117,6 +123,10 @@ export fn read_week(sheet: Sheet, limits: Limits) -> Week {
     total == result.days.sum(day => day.chosen?.worked else 0)
   }
 
+  // **Leave is never counted as another kind.**
+  claim (result.leave is not none) == (result.worked is not none)
+  claim if result.leave is some(totals) { are_totals_of(result.days, totals) }
+
   // **No minute is paid twice.**
   claim every later in 0..7 {
     every earlier in 0..later {
@@ -176,7 +186,8 @@ export fn read_week(sheet: Sheet, limits: Limits) -> Week {
   })
 
   worked = total_worked(days)
-  Week { days, typed_total: sheet.total, worked, questions: asked }
+  leave = total_leave(days)
+  Week { days, typed_total: sheet.total, worked, leave, questions: asked }
 }
 
 fn total_worked(days: [Day]) -> Size? {
@@ -187,4 +198,32 @@ fn total_worked(days: [Day]) -> Size? {
   var total: Size = 0
   for day in days { total += (try day.chosen).worked }
   total
+}
+
+spec fn minutes_of(kind: LeaveKind, day: Day) -> Int {
+  if day.chosen?.leave is some(leave) and leave.kind == kind { leave.minutes } else { 0 }
+}
+
+spec fn are_totals_of(days: [Day], totals: LeaveTotals) -> Bool {
+  totals.sick == days.sum(day => minutes_of(:sick, day))
+    and totals.holiday == days.sum(day => minutes_of(:holiday, day))
+    and totals.bank_holiday == days.sum(day => minutes_of(:bank_holiday, day))
+}
+
+fn total_leave(days: [Day]) -> LeaveTotals? {
+  require days.size == 7
+  claim (result is not none) == days.all(day => day.chosen is not none)
+  claim if result is some(sums) { are_totals_of(days, sums) }
+
+  var totals = LeaveTotals { sick: 0, holiday: 0, bank_holiday: 0 }
+  for day in days {
+    leave = (try day.chosen).leave else continue
+    match leave.kind {
+      :sick => totals.sick += leave.minutes
+      :holiday => totals.holiday += leave.minutes
+      :bank_holiday => totals.bank_holiday += leave.minutes
+    }
+  }
+
+  totals
 }

@@ -394,3 +394,22 @@ test "the rest of a day is repeated only where the usual day is the same" {
   expect paid_on(4, sheet_of(["", "", "", cell, "ditto"])) == "240 worked, 210 sick"
   expect topics(["", "", "", "", cell, "ditto"]) == [(:saturday, :usual_day_differs)]
 }
+
+const week_with_leave: [Str; 5] = ["9-5 less 30", "Sick", "ditto", "A/L", "9-1, half day hol"]
+
+test "a settled week gives its minutes of each kind, apart from its time worked" {
+  week = read_week(sheet_of(week_with_leave, each("37.75", "11.5", "")), office)
+  expect week.questions.is_empty() and week.worked == 690
+  expect week.leave == LeaveTotals { sick: 900, holiday: 675, bank_holiday: 0 }
+  expect read_week(sheet_of(["9-5"]), office).leave
+    == LeaveTotals { sick: 0, holiday: 0, bank_holiday: 0 }
+}
+
+test "a week whose total is wrong either way gives no leave, and is asked with both figures" {
+  total = each("37.5", "26.5")
+  week = read_week(sheet_of(week_with_leave, total), office)
+  expect week.leave is none and week.days.all(day => day.chosen is none)
+  expect asked(week_with_leave, total) == [
+    "Week week_total_differs: The days come to 11h30m without leave, and 37h45m with it, but the total says \"{total}\". Which is right?",
+  ]
+}

@@ -2,7 +2,7 @@
 // that write them. These only read, and use none of the code that writes or parses.
 
 import ./clock { Interval, Weekday }
-import ./leave { Leave }
+import ./leave { LeaveKind }
 import ./readings { Reading }
 
 pub spec fn number_in(text: [u8]) -> Int? {
@@ -71,11 +71,11 @@ pub spec fn says_hours(text: [u8], today: Weekday, reading: Reading) -> Bool {
 }
 
 // Whether the text is just this leave, as in "sick 7h30m".
-pub spec fn says_leave(text: [u8], leave: Leave) -> Bool {
-  match leave.kind {
-    :sick => text.starts_with("sick ") and length_in(text[5..]) == leave.minutes
-    :holiday => text.starts_with("holiday ") and length_in(text[8..]) == leave.minutes
-    :bank_holiday => text.starts_with("bank holiday ") and length_in(text[13..]) == leave.minutes
+pub spec fn says_leave(text: [u8], kind: LeaveKind, minutes: Int) -> Bool {
+  match kind {
+    :sick => text.starts_with("sick ") and length_in(text[5..]) == minutes
+    :holiday => text.starts_with("holiday ") and length_in(text[8..]) == minutes
+    :bank_holiday => text.starts_with("bank holiday ") and length_in(text[13..]) == minutes
   }
 }
 
@@ -89,10 +89,11 @@ pub spec fn says_reading(text: [u8], today: Weekday, reading: Reading) -> Bool {
   }
 
   leave = reading.leave else return false
-  at = text.find_last(',') else return reading.intervals.is_empty() and says_leave(text, leave)
+  at = text.find_last(',')
+    else return reading.intervals.is_empty() and says_leave(text, leave.kind, leave.minutes)
   appears_at(text, ", ", at)
     and says_hours(text[..at], today, reading)
-    and says_leave(text[at + 2..], leave)
+    and says_leave(text[at + 2..], leave.kind, leave.minutes)
 }
 
 // No words can be taken for two different sets of hours, or for two different leaves.
