@@ -35,6 +35,17 @@ minutes_to_pay() { sed '1,/^Minutes to pay$/d' dist/printed.txt; }
 printf 'Mon: midnight-8\nSun: 10-6 nights\n' | run_payroll 0
 minutes_to_pay | diff hosts/c/next_week.expected -
 
+run_payroll 0 <<END
+Mon: 10-6 nights
+Tue: bank hol
+Wed: 4h holiday + 10-2 nights less 30
+Fri: half day sick
+END
+minutes_to_pay | diff hosts/c/leave.expected -
+
+printf 'Sat: sick\n' | run_payroll 1
+grep -q 'How long was the leave?' dist/printed.txt
+
 # A shift can reach two days past its cell's. Each day that it's paid on has a name of its own.
 expect_paid_on() {
   printf '%s\n' "$1" | run_payroll 0

@@ -59,6 +59,22 @@ static void test_a_question_is_answered_with_an_explicit_cell(void) {
   timecells_drop_Week(&week);
 }
 
+static void test_leave_comes_back_apart_from_time_worked(void) {
+  timecells_Limits limits = anything;
+  limits.usual_days.data[timecells_Weekday_friday] = 5 * HOUR;
+  timecells_Sheet sheet = sheet_with("9am-1pm, sick 2h");
+  sheet.entries.data[5].cell = bytes("holiday");  // The sheet begins on Sunday.
+  timecells_Week week = timecells_read_week(&sheet, &limits);
+  EXPECT(week.worked.is_some && week.worked.value == 4 * HOUR && week.leave.is_some);
+  EXPECT(week.leave.value.sick == 2 * HOUR && week.leave.value.holiday == 5 * HOUR);
+  EXPECT(week.leave.value.bank_holiday == 0 && !week.days.data[1].chosen.value.leave.is_some);
+
+  const timecells_Reading *friday = &week.days.data[5].chosen.value;
+  EXPECT(friday->worked == 0 && friday->leave.is_some && friday->leave.value.minutes == 5 * HOUR);
+  EXPECT(friday->leave.value.kind == timecells_LeaveKind_holiday);
+  timecells_drop_Week(&week);
+}
+
 static void expect_one_question(const char *cell, timecells_Topic topic) {
   timecells_Sheet sheet = sheet_with(cell);
   timecells_Week week = timecells_read_week(&sheet, &anything);
@@ -176,6 +192,7 @@ static void test_the_widest_search(void) {
 
 int main(void) {
   test_a_question_is_answered_with_an_explicit_cell();
+  test_leave_comes_back_apart_from_time_worked();
   expect_one_question("9\x96" "5", timecells_Topic_unreadable_cell);  // A dash in Windows-1252.
   test_a_buffer_is_reused_for_the_next_sheet();
   test_bad_limits_stop_the_call();

@@ -14,6 +14,11 @@ enum { HOUR = 60, DAYS = 7, LABELS = DAYS + 1 };
 enum { SETTLED, HAS_QUESTIONS, FAILED };
 
 static const char *const labels[LABELS] = {"Mon", "Tue", "Wed", "Thu", "Fri", "Sat", "Sun", "Week"};
+static const char *const leave_names[] = {
+  [timecells_LeaveKind_sick] = "sick",
+  [timecells_LeaveKind_holiday] = "holiday",
+  [timecells_LeaveKind_bank_holiday] = "bank holiday",
+};
 
 // A real job would take these from the employee's file.
 static const timecells_Limits limits = {
@@ -86,6 +91,10 @@ static void print_minutes(const timecells_Day *day, int index) {
     timecells_drop_PieceList(&pieces);
   }
   if (reading->deducted) printf("%-15s %5d\n", "    break", -(int)reading->deducted);
+  if (reading->leave.is_some) {
+    const timecells_Leave *leave = &reading->leave.value;
+    printf("%s %-12s %4d\n", labels[day->weekday], leave_names[leave->kind], (int)leave->minutes);
+  }
 }
 
 static int process(const timecells_Sheet *sheet) {
