@@ -2,23 +2,25 @@
 // and compares what comes back with a slow model that calls nothing of the library's.
 
 import random
-import ./src/approver { Hours, hours_in, minutes_in, rows_in }
+import ./src/approver { Hours, Taken, hours_in, leave_in, minutes_in, rows_in }
 import ./src/samples { anything, office, sheet_of }
 import ./src/spellings {
-  break_spellings, day_name, four_digit_spellings, marked_spellings, total_spellings,
-  unmarked_spellings,
+  break_spellings, day_name, four_digit_spellings, leave_length_spellings, leave_names,
+  marked_spellings, total_spellings, unmarked_spellings,
 }
 import ./src/timesheet { explicit_cell, write_timesheet }
 import ./src/weeks { read_week }
 
 // `times` has each start and end, in minutes from the day's midnight. It's empty on a day off.
-data Worked { times: List<Int> = [], deducted: Int = 0 }
+data Worked { times: List<Int> = [], deducted: Int = 0, leave: Taken? = none }
 
 fn Worked.minutes(self) -> Int {
   var total = -@deducted
   for i in 0..@times.size by 2 { total += @times[i + 1] - @times[i] }
   total
 }
+
+fn Worked.with_leave(self) -> Int { @minutes() + (@leave?.minutes else 0) }
 
 // Some hours, and the words that were typed for them. `weekday` counts from a Monday.
 data TypedShift {
@@ -27,6 +29,10 @@ data TypedShift {
   times: List<Text> = [],
   kind: Text = "",
   less: Text = "",
+  // The leave's amount, and all that was typed for the leave before the hours or after them.
+  amount: Text = "",
+  before: Text = "",
+  after: Text = "",
 }
 
 data TrueDay { shift: TypedShift, repeats: Int? = none, total: Text = "" }
@@ -98,6 +104,29 @@ fn random_shift(edit rng: random.Rng, weekday: Int) -> TypedShift {
   shift
 }
 
+// Adds leave to a shift or to a day off, unless the amount that it picks comes to nothing.
+fn add_random_leave(edit rng: random.Rng, edit shift: TypedShift, rules: Limits) {
+  usual = rules.usual_days[shift.weekday % 7]
+  has_hours = not shift.times.is_empty()
+  length = pick(edit rng, [18, 30, 120, 225, 360, 438, 450, 720])
+  (amount, minutes): (Text, Int) = match rng.below(4) {
+    0 => (pick(edit rng, ["half day", "1/2 day"]), usual / 2)
+    1 if has_hours => ("rest of day", usual - shift.worked.minutes())
+    1 => ("", usual)
+    else => (pick(edit rng, leave_length_spellings(length)), length)
+  }
+
+  if minutes <= 0 { return }
+  kind = rng.below(3)
+  shift.worked.leave = Taken { kind, minutes }
+  shift.amount = amount
+
+  name = pick(edit rng, leave_names()[kind])
+  words = pick(edit rng, ["{name} {amount}", "{amount} {name}"])
+  between = if has_hours { pick(edit rng, [", ", " and ", " & ", " + ", " then "]) } else { "" }
+  if rng.below(2) == 0 { shift.before = words + between } else { shift.after = between + words }
+}
+
 fn random_rules(edit rng: random.Rng) -> Limits {
   Limits {
     ..office,
@@ -106,11 +135,22 @@ fn random_rules(edit rng: random.Rng) -> Limits {
     worked: Bounds { least: 10, most: 16 * 60 },
     deducted: Bounds { least: pick(edit rng, [1, 1, 5]), most: 2 * 60 },
     shortest_rest: rng.below(9) * 60,
+    usual_days: [
+      450,
+      450,
+      450,
+      450,
+      pick(edit rng, [450, 300, 445]),
+      pick(edit rng, [450, 0]),
+      450,
+    ],
   }
 }
 
 fn random_week(edit rng: random.Rng) -> TrueWeek {
   first_day = rng.below(7)
+  rules = random_rules(edit rng)
+  has_leave = rng.below(2) == 0
   var days = List<TrueDay>()
   for day in 0..7 {
     source = rng.below(7)
@@ -122,21 +162,25 @@ fn random_week(edit rng: random.Rng) -> TrueWeek {
       TrueDay { shift: TypedShift { weekday: first_day + day } }
     }
 
+    if has_leave and next.repeats is none and rng.below(2) == 0 {
+      add_random_leave(edit rng, edit next.shift, rules)
+    }
+
     if rng.below(4) == 0 {
-      next.total = pick(edit rng, total_spellings(next.shift.worked.minutes()))
+      next.total = pick(edit rng, total_spellings(pick(edit rng, totals_of([next.shift.worked]))))
     }
 
     days.push(next)
   }
 
-  true_total = days.sum(day => day.shift.worked.minutes())
+  true_total = pick(edit rng, totals_of(days.map(day => day.shift.worked)))
   total: Text = match rng.below(6) {
     0 | 1 => ""
     2 => pick(edit rng, total_spellings(true_total + pick(edit rng, [1, 12, 720, 720])))
     else => pick(edit rng, total_spellings(true_total))
   }
 
-  TrueWeek { first_day, days, total, rules: random_rules(edit rng) }
+  TrueWeek { first_day, days, total, rules }
 }
 
 fn TrueWeek.lines(self) -> List<Text> {
@@ -150,7 +194,8 @@ fn TrueWeek.lines(self) -> List<Text> {
 
     cell.add(" {day.shift.kind}")
     if not day.shift.less.is_empty() { cell.add(" less {day.shift.less}") }
-    if day.shift.times.is_empty() { cell = "off" }
+    cell = day.shift.before + cell + day.shift.after
+    if cell.is_blank() { cell = "off" }
     if day.repeats is some(source) {
       is_ditto = source == index - 1 and index % 2 == 0
       cell = if is_ditto { "ditto" } else { "same as {day_name(@first_day + source)}" }
@@ -189,8 +234,13 @@ fn uses_24_hour_clock(shift: TypedShift) -> Bool {
   false
 }
 
-fn could_be_total(typed: Str, minutes: Int) -> Bool {
-  typed.is_empty() or total_spellings(minutes).has(typed)
+// What someone might give as the total of these days.
+fn totals_of(days: [Worked]) -> List<Int> {
+  [days.sum(day => day.minutes()), days.sum(day => day.with_leave())]
+}
+
+fn could_be_total(typed: Str, totals: [Int]) -> Bool {
+  typed.is_empty() or totals.any(minutes => total_spellings(minutes).has(typed))
 }
 
 fn can_start_at(shift: TypedShift, start: Int, rules: Limits) -> Bool {
@@ -214,9 +264,8 @@ fn can_start_at(shift: TypedShift, start: Int, rules: Limits) -> Bool {
   rules.unmarked_start.least <= start <= rules.unmarked_start.most
 }
 
-// All the hours that could have been typed in this way, and that the day's own limits allow.
-fn lookalikes(day: TrueDay, rules: Limits) -> List<Worked> {
-  shift = day.shift
+// All the hours that could have been typed in this way, and that the limits on a shift allow.
+fn hours_like(shift: TypedShift, rules: Limits) -> List<Worked> {
   if shift.times.is_empty() { return [shift.worked] }
 
   var lines: List<List<Int>> = [[]]
@@ -242,15 +291,47 @@ fn lookalikes(day: TrueDay, rules: Limits) -> List<Worked> {
     can_start_at(shift, worked.times[0], rules)
       and (shift.kind != "overnight" or worked.times[shift.times.size - 1] > 24 * 60)
       and worked.times[shift.times.size - 1] - worked.times[0] <= rules.longest_span
-      and rules.worked.least <= worked.minutes() <= rules.worked.most
-      and could_be_total(day.total, worked.minutes())
+      and worked.minutes() > 0
+  })
+}
+
+// Adds each leave that could have been typed in this way. `weekday` is the day's own, which for a
+// repeat isn't the one that the shift was typed on.
+fn leave_like(shift: TypedShift, hours: [Worked], weekday: Int, rules: Limits) -> List<Worked> {
+  taken = shift.worked.leave else return hours
+  usual = rules.usual_days[shift.weekday % 7]
+  is_length = shift.amount is not "" | "half day" | "1/2 day" | "rest of day"
+  if not is_length and rules.usual_days[weekday % 7] != usual { return [] }
+
+  // Two lengths that look alike have the same hours.
+  lengths = List
+    .filled_by(60, past => taken.minutes / 60 * 60 + past)
+    .filter(minutes => is_length and leave_length_spellings(minutes).has(shift.amount))
+  hours.flat_map(worked => {
+    List
+      .filled_by(1440, minutes => minutes + 1)
+      .filter(minutes => match shift.amount {
+        "" => minutes == usual
+        "half day" | "1/2 day" => minutes + minutes == usual
+        "rest of day" => worked.minutes() + minutes == usual
+        else => lengths.has(minutes)
+      })
+      .map(minutes => Worked { ..worked, leave: Taken { ..taken, minutes } })
+  })
+}
+
+// All that could have been typed in this way, and that the day's own limits and total allow.
+fn lookalikes(day: TrueDay, weekday: Int, rules: Limits) -> List<Worked> {
+  leave_like(day.shift, hours_like(day.shift, rules), weekday, rules).filter(worked => {
+    (worked == Worked {} or rules.worked.least <= worked.with_leave() <= rules.worked.most)
+      and could_be_total(day.total, totals_of([worked]))
   })
 }
 
 fn solutions(truth: TrueWeek) -> List<List<Worked>> {
   var found: List<List<Worked>> = [[]]
   for index, day in truth.days {
-    choices = lookalikes(day, truth.rules)
+    choices = lookalikes(day, truth.first_day + index, truth.rules)
     found = found.flat_map(week => choices.map(choice => week + [choice])).filter(week => {
       if day.repeats is some(source) and week[source] != week[index] { return false }
       start = week[index].times.first() else return true
@@ -263,15 +344,26 @@ fn solutions(truth: TrueWeek) -> List<List<Worked>> {
     })
   }
 
-  sums = Set.of(found.map(week => week.sum(worked => worked.minutes())))
+  sums = Set.of(found.map(week => totals_of(week)))
   agreeing = sums.filter(sum => could_be_total(truth.total, sum))
-  found.filter(week => agreeing.has(week.sum(worked => worked.minutes())))
+  found.filter(week => agreeing.has(totals_of(week)))
 }
 
 fn worked_of(reading: Reading) -> Worked {
   var times = List<Int>()
   for interval in reading.intervals { times.extend([interval.start, interval.end]) }
-  Worked { times, deducted: reading.deducted }
+  leave = reading.leave.map(taken => Taken { kind: Int(taken.kind), minutes: taken.minutes })
+  Worked { times, deducted: reading.deducted, leave }
+}
+
+// The minutes of sickness, of holiday and of bank holiday.
+fn leave_by_kind(days: [Worked]) -> List<Int> {
+  var totals = List.filled(3, 0)
+  for day in days {
+    if day.leave is some(taken) { totals[taken.kind] += taken.minutes }
+  }
+
+  totals
 }
 
 fn compare_with_model(truth: TrueWeek) {
@@ -309,11 +401,15 @@ fn compare_with_model(truth: TrueWeek) {
   expect week.questions.is_empty() == (fitting.size == 1)
   expect week.worked.map(minutes => Int(minutes))
     == if fitting.size == 1 { fitting[0].sum(worked => worked.minutes()) } else { none }
+  expect (week.leave is not none) == (fitting.size == 1)
+  if week.leave is some(totals) {
+    expect leave_by_kind(fitting[0]) == [Int(totals.sick), totals.holiday, totals.bank_holiday]
+  }
 }
 
 test "a day is chosen exactly when all the weeks that fit agree on it" (seed: u32) {
   var rng = random.new(seed)
-  for _ in 0..5 { compare_with_model(random_week(edit rng)) }
+  for _ in 0..10 { compare_with_model(random_week(edit rng)) }
 }
 
 // Few of the made-up shifts are over 12 hours, or are called something that they can't be.
@@ -334,9 +430,15 @@ test "each kind of shift leaves just the hours that it describes" {
 // A generator that made only impossible weeks would leave the test above with nothing to compare.
 test "the made-up weeks are often settled, often open, and often impossible" {
   var rng = random.new(1)
-  var counts = [0; 3]
-  for _ in 0..200 { counts[min(solutions(random_week(edit rng)).size, 2)] += 1 }
-  expect counts.all(count => count >= 30)
+  var without_leave = [0; 3], with_leave = [0; 3]
+  for _ in 0..400 {
+    truth = random_week(edit rng)
+    has_leave = truth.days.any(day => day.shift.worked.leave is not none)
+    edit counts = if has_leave { with_leave } else { without_leave }
+    counts[min(solutions(truth).size, 2)] += 1
+  }
+
+  expect without_leave.all(count => count >= 30) and with_leave.all(count => count >= 30)
 }
 
 test "what was typed on the 24-hour clock is never moved by twelve hours" (seed: u32) {
@@ -362,7 +464,8 @@ test "what was typed on the 24-hour clock is never moved by twelve hours" (seed:
 }
 
 fn hours_of(reading: Reading) -> Hours {
-  Hours { times: worked_of(reading).times, deducted: reading.deducted }
+  worked = worked_of(reading)
+  Hours { times: worked.times, deducted: worked.deducted, leave: worked.leave }
 }
 
 fn compare_with_timesheet(truth: TrueWeek) {
@@ -393,13 +496,26 @@ fn compare_with_timesheet(truth: TrueWeek) {
     expect offered == left.map(each => (hours_of(each.reading), Int(each.reading.worked)))
   }
 
+  // A settled week's last line has all the leave that its days have.
+  paid = leave_by_kind(week.days.filter_map(day => day.chosen.map(reading => worked_of(reading))))
+  kinds = List
+    .filled_by(3, kind => Taken { kind, minutes: paid[kind] })
+    .filter(taken => taken.minutes > 0)
+  if week.worked is none or kinds.is_empty() {
+    expect rows[7].notes.is_empty()
+  } else {
+    expect rows[7].notes.size == 1 and rows[7].notes[0].starts_with("plus ")
+    expect rows[7].notes[0][5..].split_text(", ").map(text => leave_in(text))
+      == kinds.map(taken => some(taken))
+  }
+
   for question in week.questions { expect timesheet.contains("  {question.text}\n") }
   expect timesheet.starts_with("READY") == (week.worked is not none)
 }
 
 test "the timesheet's rows say just what was chosen" (seed: u32) {
   var rng = random.new(seed)
-  for _ in 0..5 { compare_with_timesheet(random_week(edit rng)) }
+  for _ in 0..10 { compare_with_timesheet(random_week(edit rng)) }
 }
 
 // What a timesheet should show of one of `TrueWeek.lines`.
@@ -455,15 +571,33 @@ test "a week that has a reading is settled by typing explicit cells back into it
   }
 }
 
-const odd_lines: [Str; 16] = [
-  "", "off", "9-5", "9-5", "7-8", "7-8 = 1", "10-6 nights", "ditto", "ditto", "ditto = 13",
-  "same as Mon", "as Wed = 8", "= 0", "9-5 = ?", "maternity", "9am-5pm less 9h",
+const odd_lines: [Str; 20] = [
+  "",
+  "off",
+  "9-5",
+  "9-5",
+  "7-8",
+  "7-8 = 1",
+  "10-6 nights",
+  "ditto",
+  "ditto",
+  "ditto = 13",
+  "same as Mon",
+  "as Wed = 8",
+  "= 0",
+  "9-5 = ?",
+  "maternity",
+  "9am-5pm less 9h",
+  "sick",
+  "hol 7.30 hrs",
+  "BH 0h",
+  "7-8, sick rest of day",
 ]
 
 test "a week is either settled or has a question" (seed: u32) {
   var rng = random.new(seed)
   for count in 0..=7 {
-    lines = List.filled_by(count, _ => odd_lines[rng.below(16)])
+    lines = List.filled_by(count, _ => odd_lines[rng.below(20)])
     sheet = sheet_of(lines, ["", "", "", "8", "26", "?"][rng.below(6)])
     week = read_week(sheet, office)
     is_settled = week.days.all(day => day.chosen is not none)

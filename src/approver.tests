@@ -1,10 +1,13 @@
 // Reads a timesheet as the person who approves it would. It calls none of the library's parsers,
 // and panics at anything that isn't spelled out in full.
 
-import ./spellings { day_name }
+import ./spellings { day_name, leave_names }
+
+// `kind` is a place in `leave_names`.
+pub data Taken { kind: Int, minutes: Int }
 
 // `times` has each start and end, in minutes from the midnight that begins the row's day.
-pub data Hours { times: List<Int> = [], deducted: Int = 0 }
+pub data Hours { times: List<Int> = [], deducted: Int = 0, leave: Taken? = none }
 
 // A day's row, or the week's. `worked` is none for a "?", and `notes` are the lines under it.
 pub data Row { label: Text, worked: Int?, details: Text, notes: List<Text> = [] }
@@ -35,8 +38,24 @@ fn minute_of_day_in(text: Str) -> Int {
   number_in(hour) % 12 * 60 + number_in(rest[..2]) + if rest[2..] == "pm" { 720 } else { 0 }
 }
 
+// Reads "sick 7h30m".
+pub fn leave_in(text: Str) -> Taken? {
+  (name, length) = text.cut_last(' ')
+  kind = try leave_names().find_where(names => names[0] == name)
+  Taken { kind, minutes: minutes_in(try length) }
+}
+
 // `weekday` counts from a Monday.
 pub fn hours_in(cell: Str, weekday: Int) -> Hours {
+  if leave_in(cell) is some(leave) { return Hours { leave } }
+  if cell.cut_last(',') is (before, some(last)) and leave_in(last.trim()) is some(leave) {
+    return Hours { ..work_in(before, weekday), leave }
+  }
+
+  work_in(cell, weekday)
+}
+
+fn work_in(cell: Str, weekday: Int) -> Hours {
   var hours = Hours {}
   if cell == "off" { return hours }
 
