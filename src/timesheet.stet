@@ -60,8 +60,8 @@ fn time_text(time: Time, today: Weekday) -> Text {
 
 // Writes the timesheet, in UTF-8, for a week that `read_week` returned.
 export fn write_timesheet(week: Week) -> Text {
-  // **What I approve is what's paid.** What the words mean is claimed by the functions that write
-  // them.
+  // **What I approve is what's paid,** leave included. What the words mean is claimed by the
+  // functions that write them.
   claim every day in week.days {
     if day.chosen is some(reading) {
       cell = explicit_cell(reading, day.weekday)

@@ -10,7 +10,10 @@ import ./lengths { parse_total }
 import ./limits { Limits, obeys }
 import ./questions { Question, asks, questions_for }
 import ./readings { Reading, accounts_for_each_minute, is_plausible, is_reading_of }
-import ./rules { alone_fits, can_fit, fits_cell, fits_sheet, has_leave_of, meets_total, repeats }
+import ./rules {
+  alone_fits, can_fit, fits_cell, fits_sheet, has_leave_of, leave_in, meets_total, repeats,
+  usual_day_behind,
+}
 import ./sheets { Sheet, StatedWeek, Total, is_cell_of, is_parse_of, is_total_of, parse_sheet }
 
 pub data Day {
@@ -73,10 +76,32 @@ export fn read_week(sheet: Sheet, limits: Limits) -> Week {
     }
   }
 
-  // No hours are made up for a day off, or for a cell that can't be read.
+  // **My leave is what I typed or what my usual day gives,** and a cell with none gets none.
+  claim every index, day in result.days {
+    if day.chosen is some(reading)
+        and parse_cell(sheet.entries[index].cell, day.weekday) returns cell {
+      cell is :same_as(_) | :ditto or has_leave_of(sheet, limits, index, leave_in(cell), reading)
+    }
+  }
+
+  // One day's usual length is never paid on a day that has another.
+  claim every index, day in result.days {
+    if day.chosen is some(reading) and usual_day_behind(sheet, limits, index) is some(minutes) {
+      minutes == limits.usual_days[Int(day.weekday)]
+    }
+  }
+
+  // No day is paid for more than the limits allow, however it's split between work and leave.
+  claim every day in result.days {
+    if day.chosen is some(reading) {
+      reading.worked + (reading.leave?.minutes else 0) <= limits.worked.most
+    }
+  }
+
+  // No hours are made up for a day off or of leave, or for a cell that can't be read.
   claim every index, day in result.days {
     if parse_cell(sheet.entries[index].cell, day.weekday) returns cell {
-      if cell is :blank | :off { (day.chosen?.worked else 0) == 0 }
+      if cell is :blank | :off | :leave(_) { (day.chosen?.worked else 0) == 0 }
     } else {
       day.candidates.is_empty() and result.days.all(each => each.chosen is none)
     }
