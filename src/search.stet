@@ -81,11 +81,12 @@ data Progress {
   free_from: Int,
   worked: Size,
   leave: Size,
-  // The choice of each day that another day repeats. The others stay `no_work`.
-  repeated: [Outline; 7],
+  // The choice of each day that another day repeats. The others stay `no_work`, and nothing can
+  // repeat the last.
+  repeated: [Outline; 6],
 }
 
-const beginning = Progress { free_from: 0, worked: 0, leave: 0, repeated: [no_work; 7] }
+const beginning = Progress { free_from: 0, worked: 0, leave: 0, repeated: [no_work; 6] }
 
 pub fn solve(puzzle: Puzzle) -> Outcome {
   claim if result is :solved(_) {
