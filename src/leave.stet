@@ -45,7 +45,13 @@ pub fn TypedLeave.meanings(self, usual_day: Minutes, worked: Minutes) -> List<Le
   }
 
   var leaves = List<Leave>()
-  for minutes in lengths {
+  for at, minutes in lengths {
+    invariant every leave: Leave {
+      leaves.has(leave) == (leave.kind == @kind and lengths[..at].has(leave.minutes))
+    }
+
+    invariant leaves.all_distinct(leave => leave)
+
     if minutes > 0 { leaves.push_unique(Leave { kind: @kind, minutes }) }
   }
 

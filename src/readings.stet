@@ -87,9 +87,34 @@ pub fn with_leave(hours: [Reading], typed: TypedLeave, usual_day: Minutes) -> Li
 
   claim are_distinct(result)
 
-  hours.flat_map(reading => {
-    typed.meanings(usual_day, reading.worked).map(leave => Reading { ..reading, leave })
-  })
+  var readings = List<Reading>()
+  for at, each in hours {
+    invariant every reading: Reading {
+      readings.has(reading)
+        == (hours[..at].has(Reading { ..reading, leave: none })
+          and is_leave_of(typed, usual_day, reading.worked, reading.leave))
+    }
+
+    invariant are_distinct(readings)
+
+    readings.append(with_each_leave(each, typed.meanings(usual_day, each.worked)))
+  }
+
+  readings
+}
+
+fn with_each_leave(hours: Reading, leaves: [Leave]) -> List<Reading> {
+  proved require hours.leave is none, are_distinct(leaves)
+  claim every reading: Reading {
+    result.has(reading)
+      == (Reading { ..reading, leave: none } == hours
+        and reading.leave is some(leave)
+        and leaves.has(leave))
+  }
+
+  claim are_distinct(result)
+
+  leaves.map(leave => Reading { ..hours, leave })
 }
 
 // Returns every reading of a shift's hours, with no leave. Its times are taken in the order typed
@@ -133,7 +158,7 @@ pub fn plausible_readings(shift: Shift) -> List<Reading> {
     invariant every line in lines[..at] { is_listed(line, shift.deductions, readings) }
     invariant are_distinct(readings)
     invariant every reading in readings {
-      lines[..at].has(reading.intervals) and is_plausible(shift, reading)
+      lines[..at].has(reading.intervals) and is_plausible(shift, reading) and reading.leave is none
     }
 
     readings.append(with_deductions(intervals, shift.deductions))
@@ -149,7 +174,10 @@ fn with_deductions(intervals: [Interval], deductions: [Minutes]) -> List<Reading
     reading.intervals == intervals and reading.worked > 0 and deductions.has(reading.deducted)
   }
 
-  claim every reading in result { reading.breaks == gaps_in(intervals) }
+  claim every reading in result {
+    reading.breaks == gaps_in(intervals) and reading.leave is none
+  }
+
   claim if are_distinct(deductions) { are_distinct(result) }
 
   var readings = List<Reading>()
@@ -162,6 +190,7 @@ fn with_deductions(intervals: [Interval], deductions: [Minutes]) -> List<Reading
         and reading.worked > 0
         and deductions[..at].has(reading.deducted)
         and reading.breaks == gaps_in(intervals)
+        and reading.leave is none
     }
 
     invariant if are_distinct(deductions) { are_distinct(readings) }

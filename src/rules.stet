@@ -97,13 +97,21 @@ pub spec fn leave_in(cell: Cell) -> TypedLeave? {
 pub spec fn usual_day_behind(sheet: Sheet, limits: Limits, day: DayIndex) -> Int? {
   decreases day
 
-  if parse_cell(sheet.entries[day].cell, sheet.first_day.plus(day)) returns cell
-      and leave_in(cell) is some(leave) {
-    return if leave.amount is :length(_) { none } else { usual_day_on(sheet, limits, day) }
+  if parse_cell(sheet.entries[day].cell, sheet.first_day.plus(day)) returns cell {
+    if leave_in(cell) is some(leave) {
+      return if leave.amount is :length(_) { none } else { usual_day_on(sheet, limits, day) }
+    }
+
+    source = match cell {
+      :same_as(named) => (Int(named) + 7 - Int(sheet.first_day)) % 7
+      :ditto => day - 1
+      :blank | :off | :shift(_) | :leave(_) => return none
+    }
+
+    if 0 <= source < day { return usual_day_behind(sheet, limits, source) }
   }
 
-  source = try range_list(0, day).find_where(earlier => repeats(sheet, day, earlier))
-  usual_day_behind(sheet, limits, source)
+  none
 }
 
 pub spec fn has_other_usual_day(sheet: Sheet, limits: Limits, day: DayIndex) -> Bool {

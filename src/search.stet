@@ -65,8 +65,10 @@ pub spec fn is_in_a_solution(puzzle: Puzzle, day: DayIndex, choice: Outline) -> 
   any week: List<Outline> { is_solution(puzzle, week) and week[day] == choice }
 }
 
+pub type WeekMinutes = Int where 0 <= it <= 7 * 6_000_000
+
 // What some days come to.
-pub data Tally { worked: Size, leave: Size }
+pub data Tally { worked: WeekMinutes, leave: WeekMinutes }
 
 pub type Outcome =
   // For each day, the choices that are part of some solution.

@@ -163,6 +163,9 @@ fn parse_day(sheet: Sheet, day: DayIndex, earlier: [Stated], limits: Limits) -> 
 }
 
 fn add_leave(hours: Stated, leave: TypedLeave, usual_day: Minutes) -> Stated {
+  proved require are_distinct(hours.readings),
+    every reading in hours.readings { reading.leave is none }
+
   readings = with_leave(hours.readings, leave, usual_day)
 
   // Times that are impossible anyway get their own question.

@@ -10,8 +10,8 @@ import ./questions { quoted }
 import ./readings { Reading }
 import ./weeks { Day, LeaveTotals, Week }
 import ./wording {
-  has_line, row_of, row_start, says_hours, says_interval, says_intervals, says_leave, says_reading,
-  time_in,
+  has_line, names_leave, row_of, row_start, says_hours, says_interval, says_intervals, says_leave,
+  says_reading, time_in,
 }
 
 // Writes a reading as a cell for `today`, such as "10:00pm to Thu 6:00am less 30m, holiday 4h".
@@ -27,13 +27,14 @@ export fn explicit_cell(reading: Reading, today: Weekday) -> Text {
 
 fn leave_text(kind: LeaveKind, minutes: Size) -> Text {
   claim says_leave(result, kind, minutes)
+  claim names_leave(result) and not result.has(',') and has_nothing_to_trim(result)
 
   "{kind.label} {length_text(minutes)}"
 }
 
 fn hours_text(reading: Reading, today: Weekday) -> Text {
   claim says_hours(result, today, reading)
-  claim has_nothing_to_trim(result)
+  claim not names_leave(result) and has_nothing_to_trim(result)
 
   if reading.intervals.is_empty() { return "off" }
 

@@ -11,9 +11,10 @@ import ./limits { Limits, obeys }
 import ./questions { Question, asks, questions_for }
 import ./readings { Reading, accounts_for_each_minute, is_plausible, is_reading_of }
 import ./rules {
-  alone_fits, can_fit, fits_cell, fits_sheet, has_leave_of, leave_in, meets_total, repeats,
-  usual_day_behind,
+  alone_fits, can_fit, fits_cell, fits_sheet, has_leave_of, has_other_usual_day, leave_in,
+  meets_total, repeats, usual_day_behind,
 }
+import ./search { makes_total }
 import ./sheets { Sheet, StatedWeek, Total, is_cell_of, is_parse_of, is_total_of, parse_sheet }
 
 pub data Day {
@@ -86,7 +87,7 @@ export fn read_week(sheet: Sheet, limits: Limits) -> Week {
 
   // One day's usual length is never paid on a day that has another.
   claim every index, day in result.days {
-    if day.chosen is some(reading) and usual_day_behind(sheet, limits, index) is some(minutes) {
+    if day.chosen is not none and usual_day_behind(sheet, limits, index) is some(minutes) {
       minutes == limits.usual_days[Int(day.weekday)]
     }
   }
@@ -181,6 +182,12 @@ export fn read_week(sheet: Sheet, limits: Limits) -> Week {
       or asks(result.questions, day.weekday, :unreadable_total)
   }
 
+  claim every index, day in result.days {
+    if has_other_usual_day(sheet, limits, index) {
+      asks(result.questions, day.weekday, :usual_day_differs)
+    }
+  }
+
   claim parse_total(sheet.total) succeeds or asks(result.questions, none, :unreadable_total)
 
   stated = parse_sheet(sheet, limits)
@@ -212,6 +219,20 @@ export fn read_week(sheet: Sheet, limits: Limits) -> Week {
 
   worked = total_worked(days)
   leave = total_leave(days)
+  proof makes_week_total(limits, stated, days)
+  prove every day in 0..7 {
+    every reading: Reading {
+      (days[day].chosen == reading) == alone_satisfies(stated, limits, day, reading)
+    }
+  }
+
+  proof repeats_agree(sheet, limits, stated, days)
+  prove every day in 0..7 {
+    every source in 0..day {
+      if repeats(sheet, day, source) { days[day].chosen == days[source].chosen }
+    }
+  }
+
   Week { days, typed_total: sheet.total, worked, leave, questions: asked }
 }
 

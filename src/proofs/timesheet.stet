@@ -2,9 +2,9 @@
 
 part of timesheet
 
-// Whether the text is free of the marks that a cell is cut at.
+// Whether the text is free of the marks that a cell is cut at, and of those that name leave.
 spec fn is_plain(text: [u8]) -> Bool {
-  every byte in text { byte != ',' and byte != 'l' }
+  every byte in text { byte != ',' and byte != 'l' and byte != 'k' and byte != 'y' }
 }
 
 spec fn is_time_text(text: [u8], today: Weekday, time: Int) -> Bool {
@@ -27,6 +27,7 @@ proof fn joins_intervals(texts: [[u8]], today: Weekday, intervals: [Interval]) {
   require every i, text in texts { is_interval_text(text, today, intervals[i]) }
   claim says_intervals(texts.join(", "), today, intervals)
   claim not texts.join(", ").has('l') and texts.join(", ").ends_with("m")
+  claim not names_leave(texts.join(", "))
   decreases texts.size
 
   last = texts.size - 1

@@ -71,3 +71,47 @@ proof fn same_weeks(sheet: Sheet, limits: Limits, week: StatedWeek) {
     same_week(sheet, limits, week, readings)
   }
 }
+
+// If each day is the only one that fits, then together they're the week that fits.
+proof fn makes_week_total(limits: Limits, week: StatedWeek, days: [Day]) {
+  require days.size == 7
+  require every day in 0..7 {
+    if days[day].chosen is some(reading) { alone_satisfies(week, limits, day, reading) }
+  }
+
+  claim if days.all(day => day.chosen is not none) {
+    makes_total(
+      week.total.meanings,
+      days.sum(day => day.chosen?.worked else 0),
+      days.sum(day => day.chosen?.leave?.minutes else 0),
+    )
+  }
+}
+
+// A repeat that can't have its source's leave has no readings, and then nothing is chosen at all.
+proof fn repeats_agree(sheet: Sheet, limits: Limits, week: StatedWeek, days: [Day]) {
+  require days.size == 7, is_parse_of(sheet, limits, week)
+  require every day in 0..7 {
+    every reading: Reading {
+      (days[day].chosen == reading) == alone_satisfies(week, limits, day, reading)
+    }
+  }
+
+  claim every day in 0..7 {
+    every source in 0..day {
+      if repeats(sheet, day, source) { days[day].chosen == days[source].chosen }
+    }
+  } by {
+    if repeats(sheet, day, source) {
+      prove week.days[day].same_as == source or week.days[day].readings.is_empty()
+      same_choice(week, limits, day, source)
+    }
+  }
+}
+
+proof fn same_choice(week: StatedWeek, limits: Limits, day: DayIndex, source: DayIndex) {
+  require week.days[day].same_as == source or week.days[day].readings.is_empty()
+  claim every reading: Reading {
+    alone_satisfies(week, limits, day, reading) == alone_satisfies(week, limits, source, reading)
+  }
+}
