@@ -50,8 +50,6 @@ pub fn TypedLeave.meanings(self, usual_day: Minutes, worked: Minutes) -> List<Le
       leaves.has(leave) == (leave.kind == @kind and lengths[..at].has(leave.minutes))
     }
 
-    invariant leaves.all_distinct(leave => leave)
-
     if minutes > 0 { leaves.push_unique(Leave { kind: @kind, minutes }) }
   }
 

@@ -88,15 +88,7 @@ pub fn with_leave(hours: [Reading], typed: TypedLeave, usual_day: Minutes) -> Li
   claim are_distinct(result)
 
   var readings = List<Reading>()
-  for at, each in hours {
-    invariant every reading: Reading {
-      readings.has(reading)
-        == (hours[..at].has(Reading { ..reading, leave: none })
-          and is_leave_of(typed, usual_day, reading.worked, reading.leave))
-    }
-
-    invariant are_distinct(readings)
-
+  for each in hours {
     readings.append(with_each_leave(each, typed.meanings(usual_day, each.worked)))
   }
 

@@ -102,10 +102,7 @@ proof fn repeats_agree(sheet: Sheet, limits: Limits, week: StatedWeek, days: [Da
       if repeats(sheet, day, source) { days[day].chosen == days[source].chosen }
     }
   } by {
-    if repeats(sheet, day, source) {
-      prove week.days[day].same_as == source or week.days[day].readings.is_empty()
-      same_choice(week, limits, day, source)
-    }
+    if repeats(sheet, day, source) { same_choice(week, limits, day, source) }
   }
 }
 
