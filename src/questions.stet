@@ -123,7 +123,7 @@ fn cell_question(
     some(:no_leave_length) => {
       return (
         :no_leave_length,
-        "{cell} doesn't come to a whole number of minutes above 0. How long was the leave?",
+        "{cell} has leave that doesn't come to a whole number of minutes above 0. How long was the leave?",
       )
     }
     some(:usual_day_differs) => {

@@ -262,7 +262,7 @@ test "the limits on time worked apply to a day of leave" {
 
 test "leave that isn't a whole number of minutes above 0 is asked about" {
   expect asked(["sick 0h"]) == [
-    `Mon no_leave_length: "sick 0h" doesn't come to a whole number of minutes above 0. How long was the leave?`,
+    `Mon no_leave_length: "sick 0h" has leave that doesn't come to a whole number of minutes above 0. How long was the leave?`,
   ]
 
   expect paid_on(5, sheet_of(["", "", "", "", "", "sick 4h"])) == "0 worked, 240 sick"
