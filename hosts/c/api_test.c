@@ -147,6 +147,9 @@ static void test_a_megabyte_cell(void) {
 
   cell[SIZE - 1] = ' ';  // Without its last comma, it can be read.
   expect_one_question(cell, timecells_Topic_impossible_times);
+
+  strcpy(cell + SIZE - 9, ", sick 2h");
+  expect_one_question(cell, timecells_Topic_impossible_times);
 }
 
 // 720 intervals of a minute give the most readings that a cell can have, since any of its times can
@@ -169,15 +172,30 @@ static void test_the_most_readings(void) {
   timecells_Heap heap = {.limit = 16 << 20};
   EXPECT(timecells_TRY(&heap, timecells_read_week(&sheet, &anything)) != timecells_RETURNED);
   timecells_free_heap(&heap);
+
+  // A length of leave can have two meanings, which doubles them.
+  strcat(cell, ", sick 1.30h");
+  sheet = sheet_with(cell);
+  week = timecells_read_week(&sheet, &anything);
+  EXPECT(week.days.data[0].candidates.size == 3 * 1440 * 2 * 2 && week.questions.size == 1);
+  timecells_drop_Week(&week);
 }
 
-// Each day has 18 outlines or more, which is over 600 million combinations.
-static void test_the_widest_search(void) {
-  const char *cells[7] = {
+// Each day has 18 outlines or more, which is over 600 million combinations. Leave with two
+// meanings doubles each day's.
+static void test_the_widest_search(bool has_leave) {
+  const char *shifts[7] = {
     "1-2 3-4 nights less 101",  "1-2 3-5 nights less 102", "1-2 3-6 nights less 1.30",
     "1-2 3-7 nights less 2",    "1-2 3-8 nights less 3",   "1-2 3-9 nights less 4",
     "1-2 3-10 nights less 5",
   };
+  const char *leaves[7] = {"1.58", "1.50", "1.45", "1.30", "1.20", "1.10", "1.05"};
+  char cells[7][64];
+  for (int day = 0; day < 7; day++) {
+    int size = sprintf(cells[day], "%s", shifts[day]);
+    if (has_leave) sprintf(cells[day] + size, ", sick %sh", leaves[day]);
+  }
+
   const char *repeats[3] = {"same as Sun", "same as Mon", "same as Tue"};
   for (int repeated = 0; repeated <= 3; repeated++) {
     timecells_Sheet sheet = sheet_with("");
@@ -199,5 +217,6 @@ int main(void) {
   test_a_reading_that_does_not_add_up_stops_the_call();
   test_a_megabyte_cell();
   test_the_most_readings();
-  test_the_widest_search();
+  test_the_widest_search(false);
+  test_the_widest_search(true);
 }
