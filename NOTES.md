@@ -42,7 +42,7 @@ None.
   decimal. A total of `8` or `45` is only hours, but `045` or `0045` can be minutes too.
 - Two decimal places stand for the one whole minute that rounds to them, so `7.33` can be 7h20m.
   There's no other tolerance.
-- A break has to leave some work.
+- A break has to leave some work, also on a day that has leave.
 - A repeat has the same hours as its source, and not just the same text. It has to point back to a
   cell of this week that's filled in.
 - A repeat has its source's leave too, to the minute. If that was worked out from a usual day (no

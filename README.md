@@ -1,9 +1,9 @@
 # timecells
 A library, called from C, that reads a week of handtyped timesheet cells such as `9-1, 2-530`,
-`10-6 nights less 30` and `same as Mon`. It lists each cell's plausible readings, narrows them by
-your shift limits and any stated totals, and chooses one only when it alone is left. It returns
-worked intervals, breaks and questions, and writes an explicit timesheet for approval. Pay rates and
-employee files stay with the caller.
+`10-6 nights less 30`, `same as Mon` and `sick`. It lists each cell's plausible readings, narrows them
+by your shift limits and any stated totals, and chooses one only when it alone is left. It returns
+worked intervals, breaks, leave and questions, and writes an explicit timesheet for approval. Pay
+rates and employee files stay with the caller.
 
 ## Try it
 hosts/c/payroll.c is a small caller, which reads one week from standard input.
@@ -41,6 +41,7 @@ int main(void) {
     .worked = {.least = 60, .most = 13 * 60},
     .deducted = {.least = 5, .most = 120},
     .shortest_rest = 8 * 60,
+    .usual_days = {{450, 450, 450, 450, 450, 0, 0}},  // Always from Monday. 0 is no usual day.
   };
   timecells_Sheet sheet = {.first_day = timecells_Weekday_monday};  // The other cells are blank.
   sheet.entries.data[0].cell = (timecells_Bytes){(const uint8_t *)"9-1, 2-530", 10};
@@ -57,24 +58,27 @@ int main(void) {
 
 | Function | What it gives |
 |-|-|
-| `timecells_read_week` | Each day's `candidates` with their verdicts, its `chosen` reading, the week's `worked` minutes, and the `questions` |
+| `timecells_read_week` | Each day's `candidates` with their verdicts, its `chosen` reading, the week's `worked` minutes and its `leave` of each kind, and the `questions` |
 | `timecells_write_timesheet` | The timesheet for approval, from the week alone |
 | `timecells_explicit_cell` | One reading as a cell. To answer a question, put this in the cell and read the week again |
 | `timecells_split_at_midnight` | An interval's part on each calendar day |
 
 dist/c/timecells.h describes each struct. Free each result with its `timecells_drop_…` function. A
 time is minutes from the midnight that begins its cell's day, so 6am the next morning is 1800.
+A reading's `leave` has a kind and minutes, and is never part of its `worked`.
 A week has its own copy of what was typed, so the sheet's text can be freed or reused once it's read.
 
 The limits are all yours, with no defaults. They matter: `9-5` is eight hours by day or by night, so
-no total can settle it, and only `unmarked_start` or the rest between shifts can.
+no total can settle it, and only `unmarked_start` or the rest between shifts can. The `worked`
+limits are for a day's work and leave together.
 
 A limit that's negative, back to front or over 6,000,000 aborts the process, as running out of memory
 does, unless the call is inside `timecells_TRY`. hosts/c/api_test.c shows how.
 
 An ordinary week takes about 20 microseconds to read and write. Every reading is listed, so a cell's
 cost grows with the square of its intervals. The worst that we could make, with 720 intervals on each
-day and no limits, took 10 seconds and 2 GB. To cap that, set the `limit` of `timecells_TRY`'s heap.
+day and no limits, took 10 seconds and 2 GB, or twice that with leave that has two meanings. To cap
+that, set the `limit` of `timecells_TRY`'s heap.
 
 ## What can be typed
 Anything else gets a question. Capitals don't matter.
@@ -88,7 +92,12 @@ Anything else gets a question. Capitals don't matter.
 | One unpaid break, after them | `less 30`, `minus 1h lunch`, `less 0.5` |
 | A repeat | `same as Mon`, `same`, `ditto`, `"` |
 | A day off | nothing, `off`, `rest`, `-` |
-| A total, of time worked after breaks | `8`, `7.5`, `7:30`, `7h30`, `450m`, or nothing or `-` for none |
+| Sickness | `sick`, `off sick` |
+| Holiday | `holiday`, `hol`, `hols`, `annual leave`, `A/L`, `AL` |
+| A bank holiday | `bank holiday`, `bank hol`, `public holiday`, `B/H`, `BH` |
+| An amount, before or after the kind of leave | nothing for the usual day, `half day`, `1/2 day`, `4h`, `3.5 hrs`, `3h45`, `90m` |
+| A part day, whose leave needs an amount | `9-1, half day hol`, `2h sick + 11-5`, `9-930 then sick rest of day` |
+| A total, of time worked after breaks, with all its leave or none | `8`, `7.5`, `7:30`, `7h30`, `450m`, or nothing or `-` for none |
 
 A time with a leading zero or an hour over 12, and no am or pm of its own, is on the 24-hour clock.
 So is each four-digit time in the same cell (`1030`, `10:30`, `12.30`), unless it has its own am, pm,
@@ -108,6 +117,8 @@ mark. Nor has either time in `1000-600` or `1200-1230`, where nothing shows the 
   day until that's answered.
 - **A `less 30` belongs to the shift, and to neither side of midnight.** It comes off the shift's
   worked time, and the payroll job decides at which rate.
+- **Leave has no clock time.** Monday's `10-6 nights` and Tuesday's `bank hol` are both paid in full.
+  So is `9-5, sick 2h`, since only the `worked` limits cap a day, and the usual day doesn't.
 
 ## What's proved
 These hold for every sheet and all limits. They start from what each cell and each total was parsed
@@ -115,14 +126,21 @@ as, taken alone. src/rules.stet says what it means for hours to fit a sheet, and
 `read_week` and the other exports.
 - **Nobody's hours are guessed.** A reading is chosen exactly when the whole week can fit the sheet,
   and every way of doing so has that reading on that day. Fitting covers each day's total and the
-  week's, the start limit that a cell's words call for, the other limits, and the day that a repeat
-  points to. Nothing fits a cell or a total that can't be read.
+  week's, each with all its leave or none, the start limit that a cell's words call for, the other
+  limits, and the day that a repeat points to. Nothing fits a cell or a total that can't be read.
 - **No time is changed.** A shift's `candidates` are all the ways of placing its times in order
   within 24 hours, from a start on its day (NOTES.md has the exceptions), with a break that leaves
-  some work, and running past midnight if it says `overnight`. A chosen one has the cell's own times
-  and break, with only a missing am, pm or day filled in. A repeat has the very hours of the day that
-  it names, and a day off has none. If the week can be read, the candidates marked `possible` are
-  just those that fit it.
+  some work, and running past midnight if it says `overnight`, each with every leave that the cell
+  can then mean. A chosen one has the cell's own times and break, with only a missing am, pm or day
+  filled in. A repeat has the very hours and leave of the day that it names, and a day off has none.
+  If the week can be read, the candidates marked `possible` are just those that fit it.
+- **Leave is what was typed, or what the usual day gives.** A chosen reading has its cell's kind of
+  leave, and exactly a typed length, the usual day, half of it, or what its work leaves of it. A cell
+  with no leave gets none. Leave from one usual day is never repeated on a day that has another, and
+  that repeat has a question.
+- **Leave is never counted as work, or as another kind.** A day of only leave has no time worked, and
+  a settled week's minutes of each kind are the sum of its days' of that kind. No day's work and leave
+  come to more than `worked.most`.
 - **No minute is lost.** A reading's worked time is its intervals less its stated break, its `breaks`
   are the gaps between them, and the week's time is the sum of its days. Cutting an interval at
   midnight loses, adds and moves no minute.
@@ -131,8 +149,8 @@ as, taken alone. src/rules.stet says what it means for hours to fit a sheet, and
 - **An unsettled week has a question,** and a settled one has none. Each cell or total that can't be
   read, and each repeat that points nowhere, has a question of its own.
 - **What's approved is what's paid.** The timesheet has a row for each chosen day, with that
-  reading's times, break and worked time, and a settled week's has a row with its total. No other
-  hours could be meant by those words, read as src/wording.stet says. It's headed
+  reading's times, break, leave and worked time, and a settled week's has a row with its time worked.
+  No other hours or leave could be meant by those words, read as src/wording.stet says. It's headed
   `READY FOR APPROVAL` exactly when there's no question.
 - **The words beside the hours are their own.** A week keeps each cell and total that it was read
   from, byte for byte, and the line under a chosen day's row is made from that day's. What that line
@@ -140,19 +158,20 @@ as, taken alone. src/rules.stet says what it means for hours to fit a sheet, and
 - Nothing that's typed can make the library panic, though it can run out of memory.
 
 ## What's only tested
-- Parsing one cell or one total, including which of its times are on the 24-hour clock, and that a
-  word which isn't understood is never skipped. Every minute of the day and every length up to 30
-  hours is tried in its usual spellings. Whole weeks are made up, typed carelessly, and compared with
-  a slow model that tries every combination.
+- Parsing one cell or one total, including which of its times are on the 24-hour clock, which
+  kind and amount of leave its words name, and that a word which isn't understood is never skipped.
+  Every minute of the day and every length up to 30 hours is tried in its usual spellings. Whole weeks
+  are made up, typed carelessly, and compared with a slow model that tries every combination.
 - That the library reads an explicit cell back as the same single reading. That's tried for every
-  start and every break, and for made-up shifts.
+  start, every break and every length of leave up to a day, and for made-up shifts.
 - The rest of the timesheet: the days' names, the order of its rows, that it has no others, what it
-  shows of a day that isn't chosen, the week's typed total and the list of questions.
-- The reason given for ruling a candidate out, the `candidates` of a repeat or a day off, which
-  other questions are asked, and their wording.
+  shows of a day that isn't chosen, the week's typed total, the line of leave under it, and the list
+  of questions.
+- The reason given for ruling a candidate out, the `candidates` of a repeat, a day off or a day of
+  only leave, which other questions are asked, and their wording.
 - The C caller, and so the minutes that it passes on to be paid.
 
 ## What's checked on each call
 Values that come from C are checked against their types, such as limits that are back to front, or a
 reading whose minutes don't add up. If C edits a week before it calls `timecells_write_timesheet`,
-nothing checks that its typed text, total and questions still match its days.
+nothing checks that its typed text, totals and questions still match its days.
