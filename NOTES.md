@@ -9,7 +9,7 @@ None.
 2. **My times are never changed,** not even to make a total agree. Only a missing am, pm or day is
    filled in.
 3. **I lose no minute,** at midnight or anywhere else. Worked time is the intervals less the stated
-   break, in whole minutes.
+   break or the usual lunch, in whole minutes.
 4. **No minute is paid twice.** A week's chosen intervals never overlap.
 5. **Nothing that I wrote is silently dropped.** A week is either settled or has a question, and
    what can't be understood is asked about.
@@ -22,6 +22,9 @@ None.
 10. **My leave is what I typed or what my usual day gives,** and is never changed to make a total
     agree.
 11. **Every minute of leave that's paid is on the timesheet that I approve.**
+12. **The usual lunch never comes off on top of a break that I typed,** whether as a `less`, as
+    `no lunch` or as a gap between intervals.
+13. **The usual lunch is never taken off, or left on, to make a total agree.**
 
 ## Other rules that a user would notice
 - The limits on a shift's length settle it even with no total to back them.
@@ -43,6 +46,16 @@ None.
 - Two decimal places stand for the one whole minute that rounds to them, so `7.33` can be 7h20m.
   There's no other tolerance.
 - A break has to leave some work, also on a day that has leave.
+- The usual lunch comes off each reading whose cell states no break, whose intervals have no gap, and
+  whose intervals come to more than the caller's length. Leave doesn't count toward that. So of one
+  cell's readings, some may have it and others not.
+- It's then just like a typed `less`. So it has to be within the `deducted` limits and leave some
+  work, or that reading is ruled out. The shift is never paid in full instead.
+- A cell that states a break has that break alone, even if it's shorter than the usual lunch.
+- `no lunch` and `no break` mean `less 0`, and go wherever a `less` can. Other wordings, such as
+  `no dinner` or `no lunch break`, get a question.
+- A shift that was worked through its usual lunch is written with `less 0m`, so that the lunch stays
+  on if those words are typed back. Where no usual lunch would come off, a break of 0 isn't written.
 - A repeat has the same hours as its source, and not just the same text. It has to point back to a
   cell of this week that's filled in.
 - A repeat has its source's leave too, to the minute. If that was worked out from a usual day (no
@@ -78,4 +91,6 @@ None.
   and total, and a clash between days may wait until the other questions are answered.
 - In the sample caller's minutes to pay, a day after the week's last has `next ` before its name.
   A day's leave follows that day's other lines.
+- The sample caller has no usual lunch unless it's run with `--lunch`, which gives 30 minutes for
+  shifts over 6 hours. Any other argument gets a message and exit status 2.
 - Typed text is shown on one line, with control characters and bad UTF-8 replaced.
