@@ -99,13 +99,25 @@ fn read_shift(edit tokens: Tokens, today: Weekday, take leave: TypedLeave?) -> S
 
   kind = read_kind(edit tokens, kind)
   var deductions: List<Minutes> = [0]
-  if tokens.accept(["less", "minus"]) {
-    deductions = read_length(edit tokens, :break_length)
-    _ = tokens.accept(["break", "lunch", "dinner", "tea", "meal"])
+  if read_break(edit tokens) is some(meanings) {
+    deductions = meanings
     _ = tokens.accept([","])
   }
 
   Shift { spans: on_one_clock(spans), kind: read_kind(edit tokens, kind), deductions, leave }
+}
+
+// Moves past a stated break, if that's what comes next, and returns each thing that it can mean.
+fn read_break(edit tokens: Tokens) -> List<Minutes>? fails Unreadable {
+  claim if succeeds and result is some(meanings) {
+    meanings.size > 0 and meanings.all_distinct(minutes => minutes)
+  }
+
+  if tokens.accept_phrase(["no", "lunch"]) or tokens.accept_phrase(["no", "break"]) { return [0] }
+  if not tokens.accept(["less", "minus"]) { return none }
+  meanings = read_length(edit tokens, :break_length)
+  _ = tokens.accept(["break", "lunch", "dinner", "tea", "meal"])
+  meanings
 }
 
 // Reads "days", "nights" or "overnight", unless the cell has already said which.

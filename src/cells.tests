@@ -144,9 +144,25 @@ test "a stop after a word never changes the break that follows it" {
 }
 
 // Each sort of thing that a cell is made of.
-const parts: [Str; 11] = [
-  "9-1", "2pm-noon", "nights", "shift", "less 30", "lunch", "off", "as Mon", ",", "/", "&",
+const parts: [Str; 12] = [
+  "9-1", "2pm-noon", "nights", "shift", "less 30", "no break", "lunch", "off", "as Mon", ",", "/",
+  "&",
 ]
+
+test "no lunch and no break mean less 0, wherever that can go and nowhere else" {
+  words = each("no lunch", "No Break")
+  pieces: [Str; 10] = ["", "9-1", "nights", "less 30", "off", "as Mon", "sick 2h", ",", "/", "&"]
+  around = pieces.flat_map(first => pieces.map(second => "{first} {second}"))
+  for before in around {
+    for after in around {
+      expect cell_in("{before} {words} {after}") == cell_in("{before} less 0h0m {after}")
+    }
+  }
+}
+
+fn cell_in(typed: Str) -> Cell? {
+  parse_cell(typed, :friday) catch _ { none }
+}
 
 test "no cell can end in a sign that says there's more" {
   ending = each(",", ";", "/", "&", "+", "and") + each("", ".", " \r\n")
@@ -182,6 +198,14 @@ test "what isn't understood is refused, and never skipped" {
     ("9-5 less 12-1", "-"),
     ("9-5 less 30 lunch 12-1", "12"),
     ("9-5 less 30 less 15", "less"),
+    ("no lunch", "no"),
+    ("9-1 no", "no"),
+    ("9-1 no dinner", "no"),
+    ("9-1 no lunch break", "break"),
+    ("9-1 no lunch less 30", "less"),
+    ("9-1 less 30 no lunch", "no"),
+    ("sick no lunch", "no"),
+    ("same as Mon no lunch", "no"),
     ("days 9-5 nights", "nights"),
     ("nights", "the end"),
     ("off 9-5", "9"),
@@ -192,13 +216,14 @@ test "what isn't understood is refused, and never skipped" {
   }
 }
 
-const whole_shifts: [Str; 7] = [
+const whole_shifts: [Str; 8] = [
   "9-1",
   "9-1, 2-3 and 4-5",
   "1000-1300",
   "nights, 10-2",
   "10-2 night shift",
   "9-1 less 1h",
+  "9-1, no lunch",
   "9-1, less 30 lunch, days",
 ]
 

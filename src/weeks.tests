@@ -413,3 +413,8 @@ test "a week whose total is wrong either way gives no leave, and is asked with b
     "Week week_total_differs: The days come to 11h30m without leave, and 37h45m with it, but the total says \"{total}\". Which is right?",
   ]
 }
+
+test "no lunch and no break are read at a workplace with no usual lunch" {
+  expect paid(each("9-5 no lunch", "9-5, no break", "10-6 no lunch, nights"))
+    == "480 worked, no leave"
+}
