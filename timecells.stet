@@ -11,6 +11,7 @@ import ./src/clock
 import ./src/leave
 import ./src/lengths
 import ./src/limits
+import ./src/lunch
 import ./src/questions
 import ./src/readings
 import ./src/sheets
@@ -28,6 +29,7 @@ pub type Leave = leave.Leave
 pub type Entry = sheets.Entry
 pub type Sheet = sheets.Sheet
 pub type Bounds = limits.Bounds
+pub type UsualLunch = lunch.UsualLunch
 pub type Limits = limits.Limits
 pub type Verdict = limits.Verdict
 pub type Reading = readings.Reading

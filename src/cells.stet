@@ -10,7 +10,7 @@ pub type Cell = blank | off | same_as(Weekday) | ditto | shift(Shift) | leave(Ty
 pub data Shift {
   spans: List<Span>,
   kind: ShiftKind,
-  // What a "less …" can mean. Without one, this is just 0.
+  // What a "less …" can mean. This is empty if the cell states no break.
   deductions: List<Minutes>,
   // Leave for another part of the day.
   leave: TypedLeave? = none,
@@ -98,23 +98,17 @@ fn read_shift(edit tokens: Tokens, today: Weekday, take leave: TypedLeave?) -> S
   }
 
   kind = read_kind(edit tokens, kind)
-  var deductions: List<Minutes> = [0]
-  if read_break(edit tokens) is some(meanings) {
-    deductions = meanings
-    _ = tokens.accept([","])
-  }
-
+  deductions = read_break(edit tokens)
+  if not deductions.is_empty() { _ = tokens.accept([","]) }
   Shift { spans: on_one_clock(spans), kind: read_kind(edit tokens, kind), deductions, leave }
 }
 
-// Moves past a stated break, if that's what comes next, and returns each thing that it can mean.
-fn read_break(edit tokens: Tokens) -> List<Minutes>? fails Unreadable {
-  claim if succeeds and result is some(meanings) {
-    meanings.size > 0 and meanings.all_distinct(minutes => minutes)
-  }
+// Returns each thing that a stated break can mean, or nothing if no break comes next.
+fn read_break(edit tokens: Tokens) -> List<Minutes> fails Unreadable {
+  claim if succeeds { result.all_distinct(minutes => minutes) }
 
   if tokens.accept_phrase(["no", "lunch"]) or tokens.accept_phrase(["no", "break"]) { return [0] }
-  if not tokens.accept(["less", "minus"]) { return none }
+  if not tokens.accept(["less", "minus"]) { return [] }
   meanings = read_length(edit tokens, :break_length)
   _ = tokens.accept(["break", "lunch", "dinner", "tea", "meal"])
   meanings

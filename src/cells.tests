@@ -14,7 +14,7 @@ fn parsed(typed: Str) -> Text {
   :shift(shift) = cell else return "{cell}"
   spans = shift.spans.map(span => "{time_text(span.from)}-{time_text(span.to)}").join(" ")
   kind = if shift.kind == :unstated { "" } else { " {shift.kind.name}" }
-  less = if shift.deductions == [0] { "" } else { " less {shift.deductions}" }
+  less = if shift.deductions.is_empty() { "" } else { " less {shift.deductions}" }
   leave = shift.leave.map(typed_leave => " + {typed_leave.kind.label} {typed_leave.amount}") else ""
   "{spans}{kind}{less}{leave}"
 }
@@ -26,6 +26,7 @@ test parsed {
   "Day shift 7-3, minus 1h lunch" => "7:00?-3:00? days less [60]"
   "overnight shift 5-8"           => "5:00?-8:00? overnight"
   "10-6 less 45m, nights"         => "10:00?-6:00? nights less [45]"
+  "10-6 no lunch, nights"         => "10:00?-6:00? nights less [0]"
   "9-1 and 2-3 + 4-5; 6-7 / 8-9"  => "9:00?-1:00? 2:00?-3:00? 4:00?-5:00? 6:00?-7:00? 8:00?-9:00?"
   "9a-5 P.M."                     => "9:00-17:00"
   "12am-12pm"                     => "0:00-12:00"

@@ -3,6 +3,7 @@
 import ./cells { Shift }
 import ./clock { Weekday }
 import ./lengths { Minutes }
+import ./lunch { UsualLunch }
 import ./readings { Reading }
 
 // A range of minutes, which includes both ends.
@@ -24,13 +25,15 @@ pub data Limits {
   longest_span: Minutes,
   // A day's time worked and its leave, together.
   worked: Bounds,
-  // The length of a "less …", other than 0.
+  // The length of a "less …" or of the usual lunch, other than 0.
   deducted: Bounds,
   // From the end of one day's shift to the start of a later day's.
   shortest_rest: Minutes,
   // The employee's usual minutes on each weekday, or 0 for none. Monday's are first, whichever day
   // the sheet begins on.
   usual_days: [Minutes; 7],
+  // This comes off a long shift that has no gap, unless its cell states a break.
+  usual_lunch: UsualLunch,
 }
 
 pub fn Limits.usual_day(self, weekday: Weekday) -> Minutes { @usual_days[Int(weekday)] }

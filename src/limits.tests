@@ -5,7 +5,8 @@ import ./samples { office }
 fn verdicts(typed: Str, totals: [Minutes] = []) -> List<Verdict> {
   :shift(shift) = parse_cell(typed, :monday) else panic("not a shift")
   starts = start_bounds(shift, office)
-  plausible_readings(shift).map(reading => judge(reading, starts, totals, office))
+  plausible_readings(shift, office.usual_lunch)
+    .map(reading => judge(reading, starts, totals, office))
 }
 
 test "a cell's words say when it may start" {

@@ -6,6 +6,7 @@ import ./cells { Shift, Span, TypedTime }
 import ./clock { Interval, Time, half_day, minutes_per_day }
 import ./leave { Leave, TypedLeave, is_leave_of }
 import ./lengths { Minutes }
+import ./lunch { UsualLunch, lunch_in }
 
 // One way to read a day's cell. A day off has no intervals, and nor has a day of only leave.
 pub data Reading {
@@ -13,8 +14,8 @@ pub data Reading {
   intervals: List<Interval>,
   // The gaps between the intervals.
   breaks: List<Interval>,
-  // The minutes of a "less …". They fall somewhere in the intervals, but the cell doesn't say
-  // where.
+  // The minutes of a "less …", or of the usual lunch. They fall somewhere in the intervals, but the
+  // cell doesn't say where.
   deducted: Minutes,
   // The minutes in the intervals, less `deducted`.
   worked: Minutes,
@@ -44,11 +45,20 @@ pub spec fn is_timeline(spans: [Span], deadline: Int, line: [Interval]) -> Bool 
   }
 }
 
-pub spec fn is_reading_of(shift: Shift, intervals: [Interval], deducted: Int) -> Bool {
+pub spec fn is_reading_of(
+  shift: Shift,
+  lunch: UsualLunch,
+  intervals: [Interval],
+  deducted: Int,
+) -> Bool {
   can_start_next_day = shift.kind is :nights | :overnight or shift.spans[0].from.day is not none
   is_timeline(shift.spans, if can_start_next_day { 36 * 60 } else { 24 * 60 }, intervals)
     and (if shift.kind == :overnight { intervals[intervals.size - 1].end > 1440 })
-    and (any typed in shift.deductions { typed == deducted })
+    and (if shift.deductions.is_empty() {
+      deducted == lunch_in(intervals, lunch)
+    } else {
+      any typed in shift.deductions { typed == deducted }
+    })
     and deducted < intervals.sum(interval => interval.end - interval.start)
 }
 
@@ -62,8 +72,8 @@ pub spec fn gaps_in(intervals: [Interval]) -> List<Interval> {
   if start < end { earlier + [Interval { start, end }] } else { earlier }
 }
 
-pub spec fn is_plausible(shift: Shift, reading: Reading) -> Bool {
-  is_reading_of(shift, reading.intervals, reading.deducted)
+pub spec fn is_plausible(shift: Shift, lunch: UsualLunch, reading: Reading) -> Bool {
+  is_reading_of(shift, lunch, reading.intervals, reading.deducted)
     and reading.breaks == gaps_in(reading.intervals)
 }
 
@@ -111,15 +121,17 @@ fn with_each_leave(hours: Reading, leaves: [Leave]) -> List<Reading> {
 
 // Returns every reading of a shift's hours, with no leave. Its times are taken in the order typed
 // and within 24 hours, its break has to leave some work, and if it says "overnight" it has to run
-// past midnight.
-pub fn plausible_readings(shift: Shift) -> List<Reading> {
+// past midnight. If it states no break, each reading has any usual lunch that's due in it.
+pub fn plausible_readings(shift: Shift, lunch: UsualLunch) -> List<Reading> {
   // **No time is changed.**
-  claim every reading in result { is_reading_of(shift, reading.intervals, reading.deducted) }
+  claim every reading in result {
+    is_reading_of(shift, lunch, reading.intervals, reading.deducted)
+  }
 
   // **No reading is missed.**
   claim every intervals: List<Interval> {
-    every deducted in shift.deductions {
-      if is_reading_of(shift, intervals, deducted) {
+    every deducted: Minutes {
+      if is_reading_of(shift, lunch, intervals, deducted) {
         any reading in result {
           reading.intervals == intervals and reading.deducted == deducted
         }
@@ -129,7 +141,7 @@ pub fn plausible_readings(shift: Shift) -> List<Reading> {
 
   // Together, and with the gaps as its breaks.
   claim every reading: Reading {
-    result.has(reading) == (is_plausible(shift, reading) and reading.leave is none)
+    result.has(reading) == (is_plausible(shift, lunch, reading) and reading.leave is none)
   }
 
   // **No minute is lost.**
@@ -147,13 +159,22 @@ pub fn plausible_readings(shift: Shift) -> List<Reading> {
   }
 
   for at, intervals in lines {
-    invariant every line in lines[..at] { is_listed(line, shift.deductions, readings) }
-    invariant are_distinct(readings)
-    invariant every reading in readings {
-      lines[..at].has(reading.intervals) and is_plausible(shift, reading) and reading.leave is none
+    invariant every line in lines[..at] {
+      is_listed(line, deductions_for(shift, lunch, line), readings)
     }
 
-    readings.append(with_deductions(intervals, shift.deductions))
+    invariant are_distinct(readings)
+    invariant every reading in readings {
+      lines[..at].has(reading.intervals)
+        and is_plausible(shift, lunch, reading)
+        and reading.leave is none
+    }
+
+    if shift.deductions.is_empty() {
+      readings.append(with_deductions(intervals, [lunch.due_in(intervals)]))
+    } else {
+      readings.append(with_deductions(intervals, shift.deductions))
+    }
   }
 
   readings

@@ -1,8 +1,9 @@
 import ./cells { parse_cell }
+import ./samples { no_usual_lunch }
 
 fn readings_of(typed: Str) -> List<Reading> {
   :shift(shift) = parse_cell(typed, :monday) else panic("not a shift")
-  plausible_readings(shift)
+  plausible_readings(shift, no_usual_lunch)
 }
 
 // Counts hours on past 24, so that 30 is 6am the next day.
@@ -85,12 +86,12 @@ fn Sample.time(self) -> TypedTime {
 
 test "the readings are those that trying everything finds" (samples: Samples, is_nights: Bool) {
   spans = samples.map(((from, to)) => Span { from: from.time(), to: to.time() })
-  shift = Shift { spans, kind: if is_nights { :nights } else { :unstated }, deductions: [0] }
+  shift = Shift { spans, kind: if is_nights { :nights } else { :unstated }, deductions: [] }
   var times = List<TypedTime>()
   for span in spans { times.extend([span.from, span.to]) }
 
   var found = List<List<Int>>()
-  for reading in plausible_readings(shift) {
+  for reading in plausible_readings(shift, no_usual_lunch) {
     var line = List<Int>()
     for interval in reading.intervals { line.extend([interval.start, interval.end]) }
     found.push(line)

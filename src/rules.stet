@@ -57,7 +57,7 @@ pub spec fn fits_cell(sheet: Sheet, limits: Limits, day: DayIndex, readings: [Re
   parse_cell(sheet.entries[day].cell, sheet.first_day.plus(day)) returns cell and match cell {
     :blank | :off =>
       reading.intervals.is_empty() and reading.breaks.is_empty() and reading.leave is none
-    :shift(shift) => is_plausible(shift, reading)
+    :shift(shift) => is_plausible(shift, limits.usual_lunch, reading)
       and has_leave_of(sheet, limits, day, shift.leave, reading)
       and obeys(reading, starts_for(shift, limits), [], limits)
     :leave(leave) => reading.intervals.is_empty()

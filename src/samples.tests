@@ -3,9 +3,12 @@
 import ./clock { Weekday }
 import ./lengths { Minutes }
 import ./limits { Bounds, Limits }
+import ./lunch { UsualLunch }
 import ./sheets { Entry, Sheet }
 
 const usual_days: [Minutes; 7] = [450, 450, 450, 450, 450, 0, 0]
+pub const no_usual_lunch = UsualLunch { minutes: 0, for_shifts_over: 0 }
+pub const half_hour_lunch = UsualLunch { minutes: 30, for_shifts_over: 6 * 60 }
 
 // A cell with no marks is a shift that starts from 6am up to 6pm.
 pub const office = Limits {
@@ -17,7 +20,10 @@ pub const office = Limits {
   deducted: Bounds { least: 5, most: 2 * 60 },
   shortest_rest: 8 * 60,
   usual_days,
+  usual_lunch: no_usual_lunch,
 }
+
+pub const office_with_lunch = Limits { ..office, usual_lunch: half_hour_lunch }
 
 const any_minutes = Bounds { least: 0, most: 72 * 60 }
 
@@ -31,6 +37,7 @@ pub const anything = Limits {
   deducted: any_minutes,
   shortest_rest: 0,
   usual_days,
+  usual_lunch: no_usual_lunch,
 }
 
 // Each line is a cell, with its total after an = if it has one. The rest of the week is blank.

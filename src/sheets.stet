@@ -83,7 +83,7 @@ pub spec fn is_cell_of(sheet: Sheet, limits: Limits, day: DayIndex, stated: Stat
         :blank | :off => stated.readings == [day_off()]
         :shift(shift) => stated.starts == starts_for(shift, limits) and every reading: Reading {
           stated.readings.has(reading)
-            == (is_plausible(shift, reading)
+            == (is_plausible(shift, limits.usual_lunch, reading)
               and has_leave_of(sheet, limits, day, shift.leave, reading))
         }
         :leave(leave) => every reading: Reading {
@@ -153,7 +153,11 @@ fn parse_day(sheet: Sheet, day: DayIndex, earlier: [Stated], limits: Limits) -> 
     :blank => Stated { readings: [day_off()], is_blank: true }
     :off => Stated { readings: [day_off()] }
     :shift(shift) => {
-      hours = Stated { readings: plausible_readings(shift), starts: start_bounds(shift, limits) }
+      hours = Stated {
+        readings: plausible_readings(shift, limits.usual_lunch),
+        starts: start_bounds(shift, limits),
+      }
+
       if shift.leave is some(leave) { add_leave(hours, leave, usual_day) } else { hours }
     }
     :leave(leave) => add_leave(Stated { readings: [day_off()] }, leave, usual_day)

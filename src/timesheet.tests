@@ -2,11 +2,11 @@ import ./approver { Hours, hours_in }
 import ./clock { Interval }
 import ./leave { Leave, LeaveKind }
 import ./limits { Limits }
-import ./samples { anything, office, sheet_of }
+import ./samples { anything, office, office_with_lunch, sheet_of }
 import ./weeks { read_week }
 
-fn written(lines: [Str], total: Str = "") -> Text {
-  write_timesheet(read_week(sheet_of(lines, total), office))
+fn written(lines: [Str], total: Str = "", limits: Limits = office) -> Text {
+  write_timesheet(read_week(sheet_of(lines, total), limits))
 }
 
 test "a settled week shows each day beside what was typed" {
@@ -192,4 +192,9 @@ test "the kinds under the total are always in one order, and wait until the week
   expect written(["BH", "hol 2h", "sick 1h"])
     .ends_with("\nWeek       0m\n               plus sick 1h, holiday 2h, bank holiday 7h30m\n")
   expect not written(["sick", "7-8"]).contains("plus")
+}
+
+test "the usual lunch is written as a typed break is" {
+  expect written(["9-5", "9-5", "9-5", "9-5", "9-5"], each("37.5", ""), office_with_lunch)
+    .contains("\nMon     7h30m  9:00am to 5:00pm less 30m\n               typed \"9-5\"\n")
 }

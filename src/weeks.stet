@@ -66,7 +66,7 @@ export fn read_week(sheet: Sheet, limits: Limits) -> Week {
   claim every index, day in result.days {
     if day.chosen is some(reading)
         and parse_cell(sheet.entries[index].cell, day.weekday) returns :shift(shift) {
-      is_reading_of(shift, reading.intervals, reading.deducted)
+      is_reading_of(shift, limits.usual_lunch, reading.intervals, reading.deducted)
     }
   }
 
@@ -125,7 +125,7 @@ export fn read_week(sheet: Sheet, limits: Limits) -> Week {
     if parse_cell(sheet.entries[index].cell, day.weekday) returns :shift(shift) {
       every reading: Reading {
         (any each in day.candidates { each.reading == reading })
-          == (is_plausible(shift, reading)
+          == (is_plausible(shift, limits.usual_lunch, reading)
             and has_leave_of(sheet, limits, index, shift.leave, reading))
       }
     }

@@ -1,10 +1,11 @@
 import ./clock { Interval }
 import ./limits { Bounds }
+import ./lunch { UsualLunch }
 import ./questions { Topic }
-import ./samples { anything, office, sheet_of }
+import ./samples { anything, office, office_with_lunch, sheet_of }
 
-fn asked(lines: [Str], total: Str = "") -> List<Text> {
-  read_week(sheet_of(lines, total), office).questions.map(question => {
+fn asked(lines: [Str], total: Str = "", rules: Limits = office) -> List<Text> {
+  read_week(sheet_of(lines, total), rules).questions.map(question => {
     "{question.day?.short else "Week"} {question.topic.name}: {question.text}"
   })
 }
@@ -417,4 +418,101 @@ test "a week whose total is wrong either way gives no leave, and is asked with b
 test "no lunch and no break are read at a workplace with no usual lunch" {
   expect paid(each("9-5 no lunch", "9-5, no break", "10-6 no lunch, nights"))
     == "480 worked, no leave"
+}
+
+const nine_to_five: [Str; 5] = ["9-5"; 5]
+
+test "the usual lunch comes off each day, whatever the week's total says" {
+  week = read_week(sheet_of(nine_to_five, each("37.5", "")), office_with_lunch)
+  expect week.questions.is_empty() and week.worked == 2250
+
+  unsettled = read_week(sheet_of(nine_to_five, "40"), office_with_lunch)
+  expect unsettled.days.all(day => day.chosen is none)
+  expect asked(nine_to_five, "40", office_with_lunch) == [
+    `Week week_total_differs: The days come to 37h30m, but the total says "40". Which is right?`,
+  ]
+}
+
+// Monday's minutes worked and minutes taken off, where there's a usual lunch.
+fn with_lunch(line: Str) -> (Int, Int)? {
+  reading = try read_week(sheet_of([line]), office_with_lunch).days[0].chosen
+  (reading.worked, reading.deducted)
+}
+
+test "a shift has the usual lunch only if it's over the length" {
+  expect with_lunch("9-3") == (360, 0)
+  expect with_lunch("9-301") == (331, 30)
+  expect with_lunch(each("9-1", "9-1 no lunch", "9-1, no break")) == (240, 0)
+}
+
+test "a cell that states a break has that break alone" {
+  expect with_lunch("9-5 less 45") == (435, 45)
+  expect with_lunch("9-5 less 15") == (465, 15)
+  expect with_lunch(each("9-5 less 0", "9-5 no lunch", "9-5 no break")) == (480, 0)
+  expect with_lunch("9-5 less 9h") is none
+}
+
+test "any gap is a break, but intervals that touch have none" {
+  expect with_lunch("9-1, 2-530") == (450, 0)
+  expect with_lunch("9-1, 101-5") == (479, 0)
+  expect with_lunch("8-12, 12-4") == (450, 30)
+}
+
+// The minutes worked in each of Monday's readings that's left.
+fn left_with_lunch(line: Str, rules: Limits = office_with_lunch) -> List<Int> {
+  read_week(sheet_of([line]), rules).days[0].candidates
+    .filter(each => each.verdict == :possible)
+    .map(each => Int(each.reading.worked))
+}
+
+test "each reading of a cell has the usual lunch or not, before the limits and totals see it" {
+  expect left_with_lunch("7-8") == [60, 750]
+  expect left_with_lunch("7-830") == [90, 780]
+  expect with_lunch("7-8 = 12.5") == (750, 30)
+  expect asked(["7-8 = 13"], rules: office_with_lunch) == [
+    `Mon day_total_differs: "7-8" comes to 1h or 12h30m, but its total says "13". Which is right?`,
+  ]
+
+  // The second interval starts as the first ends, or 12 hours later.
+  wide = Limits { ..anything, usual_lunch: office_with_lunch.usual_lunch }
+  expect left_with_lunch("8am-12, 12-4", wide) == [450, 1170, 480, 1170]
+}
+
+test "the usual lunch isn't taken off to make a total agree" {
+  expect with_lunch(each("9-3 = 5.5", "9-5 no lunch = 7.5", "9-5 less 30 = 7", "9-1, 2-6 = 7.5"))
+    is none
+}
+
+test "the usual lunch has to be within the limits, and to leave some work" {
+  too_long = Limits { ..office, usual_lunch: UsualLunch { minutes: 121, for_shifts_over: 0 } }
+  for (line, topic) in [("9am-5pm", Topic.outside_limits), ("9am-11:01am", :impossible_times)] {
+    expect read_week(sheet_of([line]), too_long).questions.map(question => question.topic)
+      == [topic]
+  }
+}
+
+test "the rest of a day is what's left after the usual lunch, and leave never has one" {
+  for (line, expected) in [
+    ("8-230, sick rest of day", "360 worked, 90 sick"),
+    ("9-1, half day hol", "240 worked, 225 holiday"),
+    ("sick", "0 worked, 450 sick"),
+  ] {
+    expect paid_on(0, sheet_of([line]), office_with_lunch) == expected
+  }
+}
+
+test "a repeat has its source's lunch, or its lack of one" {
+  expect read_week(sheet_of(["9-5", "ditto", "9-5 no lunch", "ditto"]), office_with_lunch).worked
+    == 2 * 450 + 2 * 480
+}
+
+test "no lunch can't be read without a shift of its own, or beside another break" {
+  for (lines, day) in [
+    ([each("no lunch", "9-1 no", "9-1 no lunch less 30", "sick no lunch"), ""], Weekday.monday),
+    (["9-5", "same as Mon no lunch"], :tuesday),
+  ] {
+    questions = read_week(sheet_of(lines), office_with_lunch).questions
+    expect questions.map(question => (question.day, question.topic))
+      == [(some(day), Topic.unreadable_cell)]
+  }
 }

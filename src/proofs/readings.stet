@@ -62,6 +62,10 @@ proof fn one_more_span(
   }
 }
 
+spec fn deductions_for(shift: Shift, lunch: UsualLunch, intervals: [Interval]) -> List<Minutes> {
+  if shift.deductions.is_empty() { [lunch.due_in(intervals)] } else { shift.deductions }
+}
+
 // Whether there's a reading of these intervals for each deduction that leaves some work.
 spec fn is_listed(intervals: [Interval], deductions: [Minutes], readings: [Reading]) -> Bool {
   every deducted in deductions {
