@@ -21,10 +21,13 @@ pub data Reading {
   worked: Minutes,
   // This is never part of `worked`.
   leave: Leave? = none,
+  // Whether the usual lunch would have come off, had the cell not said "no lunch" or the like.
+  skips_lunch: Bool = false,
 }
   where every i in 1..intervals.size { intervals[i - 1].end <= intervals[i].start },
     worked + deducted == intervals.sum(interval => interval.end - interval.start),
-    intervals.is_empty() == (worked == 0)
+    intervals.is_empty() == (worked == 0),
+    if skips_lunch { deducted == 0 and worked > 0 }
 
 pub fn Reading.leave_minutes(self) -> Minutes { @leave?.minutes else 0 }
 
@@ -75,6 +78,7 @@ pub spec fn gaps_in(intervals: [Interval]) -> List<Interval> {
 pub spec fn is_plausible(shift: Shift, lunch: UsualLunch, reading: Reading) -> Bool {
   is_reading_of(shift, lunch, reading.intervals, reading.deducted)
     and reading.breaks == gaps_in(reading.intervals)
+    and reading.skips_lunch == (reading.deducted == 0 and lunch_in(reading.intervals, lunch) > 0)
 }
 
 pub spec fn accounts_for_each_minute(reading: Reading) -> Bool {
@@ -170,17 +174,22 @@ pub fn plausible_readings(shift: Shift, lunch: UsualLunch) -> List<Reading> {
         and reading.leave is none
     }
 
+    lunch_due = lunch.due_in(intervals)
     if shift.deductions.is_empty() {
-      readings.append(with_deductions(intervals, [lunch.due_in(intervals)]))
+      readings.append(with_deductions(intervals, [lunch_due], lunch_due))
     } else {
-      readings.append(with_deductions(intervals, shift.deductions))
+      readings.append(with_deductions(intervals, shift.deductions, lunch_due))
     }
   }
 
   readings
 }
 
-fn with_deductions(intervals: [Interval], deductions: [Minutes]) -> List<Reading> {
+fn with_deductions(
+  intervals: [Interval],
+  deductions: [Minutes],
+  lunch_due: Minutes,
+) -> List<Reading> {
   proved require is_in_order(intervals)
   claim is_listed(intervals, deductions, result)
   claim every reading in result {
@@ -188,7 +197,9 @@ fn with_deductions(intervals: [Interval], deductions: [Minutes]) -> List<Reading
   }
 
   claim every reading in result {
-    reading.breaks == gaps_in(intervals) and reading.leave is none
+    reading.breaks == gaps_in(intervals)
+      and reading.leave is none
+      and reading.skips_lunch == (reading.deducted == 0 and lunch_due > 0)
   }
 
   claim if are_distinct(deductions) { are_distinct(result) }
@@ -204,6 +215,7 @@ fn with_deductions(intervals: [Interval], deductions: [Minutes]) -> List<Reading
         and deductions[..at].has(reading.deducted)
         and reading.breaks == gaps_in(intervals)
         and reading.leave is none
+        and reading.skips_lunch == (reading.deducted == 0 and lunch_due > 0)
     }
 
     invariant if are_distinct(deductions) { are_distinct(readings) }
@@ -214,6 +226,7 @@ fn with_deductions(intervals: [Interval], deductions: [Minutes]) -> List<Reading
       breaks: gaps(intervals),
       deducted,
       worked: present - deducted,
+      skips_lunch: deducted == 0 and lunch_due > 0,
     })
   }
 

@@ -15,7 +15,8 @@ import ./wording {
 }
 
 // Writes a reading as a cell for `today`, such as "10:00pm to Thu 6:00am less 30m, holiday 4h".
-// Typed back into that day's cell, it has this reading and no other, whatever the usual day.
+// Typed back into that day's cell, it has this reading and no other, whatever the usual day. That
+// takes the same usual lunch as it was read with.
 export fn explicit_cell(reading: Reading, today: Weekday) -> Text {
   claim says_reading(result, today, reading)
   claim has_nothing_to_trim(result)
@@ -41,7 +42,10 @@ fn hours_text(reading: Reading, today: Weekday) -> Text {
   texts = reading.intervals.map(each => interval_text(each, today))
   spans = texts.join(", ")
   proof joins_intervals(texts, today, reading.intervals)
-  if reading.deducted == 0 { spans } else { "{spans} less {length_text(reading.deducted)}" }
+
+  // Without its "less 0m", a shift that skips the usual lunch would be read as having had it.
+  if reading.deducted == 0 and not reading.skips_lunch { return spans }
+  "{spans} less {length_text(reading.deducted)}"
 }
 
 fn interval_text(interval: Interval, today: Weekday) -> Text {

@@ -198,3 +198,21 @@ test "the usual lunch is written as a typed break is" {
   expect written(["9-5", "9-5", "9-5", "9-5", "9-5"], each("37.5", ""), office_with_lunch)
     .contains("\nMon     7h30m  9:00am to 5:00pm less 30m\n               typed \"9-5\"\n")
 }
+
+test "a shift that was worked through its usual lunch says so, and keeps its minutes if it's typed back" {
+  typed = each("9-5 no lunch", "9-5 no break", "9-5 less 0")
+  expect written([typed, "ditto"], limits: office_with_lunch)
+    .contains("\nTue        8h  9:00am to 5:00pm less 0m\n")
+
+  reading = read_week(sheet_of([typed + each("", ", sick 2h")]), office_with_lunch).days[0].chosen
+    else panic("{typed} wasn't chosen")
+  again = read_week(sheet_of([explicit_cell(reading, :monday)]), office_with_lunch).days[0]
+  expect again.candidates.size == 1 and again.chosen == reading
+}
+
+test "a break of 0 isn't written where no usual lunch would come off" {
+  (cell, limits) =
+    each(("9-5", office), ("9-3", office_with_lunch), ("9-1, 2-6", office_with_lunch))
+  expect written(["{cell} {each("less 0", "no lunch")}"], limits: limits).lines()[2]
+    == written([cell]).lines()[2]
+}

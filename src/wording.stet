@@ -60,14 +60,18 @@ pub spec fn says_intervals(text: [u8], today: Weekday, intervals: [Interval]) ->
     and says_interval(text[at + 2..], today, last)
 }
 
-// Whether the text is just this reading's intervals and break.
+// Whether the text is just this reading's intervals and break. A break of 0 is stated just where
+// the usual lunch would otherwise come off.
 pub spec fn says_hours(text: [u8], today: Weekday, reading: Reading) -> Bool {
   if text == "off" { return reading.intervals.is_empty() }
   at = text.find('l')
-    else return reading.deducted == 0 and says_intervals(text, today, reading.intervals)
+    else return reading.deducted == 0
+      and not reading.skips_lunch
+      and says_intervals(text, today, reading.intervals)
   appears_at(text, " less ", at - 1)
     and says_intervals(text[..at - 1], today, reading.intervals)
     and length_in(text[at + 5..]) == reading.deducted
+    and reading.skips_lunch == (reading.deducted == 0)
 }
 
 // Whether the text is just this leave, as in "sick 7h30m".
@@ -103,6 +107,7 @@ pub proof fn has_one_meaning(text: [u8], today: Weekday, one: Reading, other: Re
     and one.deducted == other.deducted
     and one.worked == other.worked
     and one.leave == other.leave
+    and one.skips_lunch == other.skips_lunch
 
   if not names_leave(text) {
     same_hours(text, today, one, other)
@@ -116,6 +121,7 @@ proof fn same_hours(text: [u8], today: Weekday, one: Reading, other: Reading) {
   claim one.intervals == other.intervals
     and one.deducted == other.deducted
     and one.worked == other.worked
+    and one.skips_lunch == other.skips_lunch
 
   if text != "off" {
     same_intervals(
