@@ -3,7 +3,7 @@
 
 import random
 import ./src/approver { Hours, Taken, hours_in, leave_in, minutes_in, rows_in }
-import ./src/samples { anything, office, sheet_of }
+import ./src/samples { anything, office, office_with_lunch, sheet_of }
 import ./src/spellings {
   break_spellings, day_name, four_digit_spellings, leave_length_spellings, leave_names,
   marked_spellings, total_spellings, unmarked_spellings,
@@ -29,6 +29,8 @@ data TypedShift {
   times: List<Text> = [],
   kind: Text = "",
   less: Text = "",
+  // The words for having worked through, such as "no lunch".
+  no_break: Text = "",
   // The leave's amount, and all that was typed for the leave before the hours or after them.
   amount: Text = "",
   before: Text = "",
@@ -80,6 +82,8 @@ fn random_shift(edit rng: random.Rng, weekday: Int) -> TypedShift {
     for edit time in times { time += rng.below(30) }
   }
 
+  if times.size == 4 and rng.below(4) == 0 { times[2] = times[1] }
+
   habit = pick(edit rng, [Habit.careless, :careless, :careful, :careful, :twenty_four_hour])
   var shift = TypedShift { worked: Worked { times }, weekday }
   for time in times {
@@ -99,9 +103,23 @@ fn random_shift(edit rng: random.Rng, weekday: Int) -> TypedShift {
   if rng.below(2) == 0 and deducted < shift.worked.minutes() {
     shift.worked.deducted = deducted
     shift.less = pick(edit rng, break_spellings(deducted))
+  } else if rng.below(4) == 0 {
+    shift.no_break = pick(edit rng, ["no lunch", "no break", "less 0"])
   }
 
   shift
+}
+
+// The usual lunch that comes off these times, if they were typed as this shift was.
+fn usual_lunch_of(shift: TypedShift, times: [Int], rules: Limits) -> Int {
+  if not shift.less.is_empty() or not shift.no_break.is_empty() { return 0 }
+  present = Worked { times }.minutes()
+  has_gap = present < times[times.size - 1] - times[0]
+  if has_gap or present <= rules.usual_lunch.for_shifts_over {
+    0
+  } else {
+    rules.usual_lunch.minutes
+  }
 }
 
 // Adds leave to a shift or to a day off, unless the amount that it picks comes to nothing.
@@ -144,6 +162,10 @@ fn random_rules(edit rng: random.Rng) -> Limits {
       pick(edit rng, [450, 0]),
       450,
     ],
+    usual_lunch: UsualLunch {
+      minutes: pick(edit rng, [0, 0, 0, 30, 30, 60, 3]),
+      for_shifts_over: pick(edit rng, [0, 2, 4, 6]) * 60,
+    },
   }
 }
 
@@ -157,7 +179,10 @@ fn random_week(edit rng: random.Rng) -> TrueWeek {
     var next = if source < day and rng.below(2) == 0 {
       TrueDay { shift: days[source].shift, repeats: source }
     } else if rng.below(2) == 0 {
-      TrueDay { shift: random_shift(edit rng, first_day + day) }
+      var shift = random_shift(edit rng, first_day + day)
+      lunch = usual_lunch_of(shift, shift.worked.times, rules)
+      if lunch < shift.worked.minutes() { shift.worked.deducted += lunch }
+      TrueDay { shift }
     } else {
       TrueDay { shift: TypedShift { weekday: first_day + day } }
     }
@@ -194,6 +219,7 @@ fn TrueWeek.lines(self) -> List<Text> {
 
     cell.add(" {day.shift.kind}")
     if not day.shift.less.is_empty() { cell.add(" less {day.shift.less}") }
+    if not day.shift.no_break.is_empty() { cell.add(" {day.shift.no_break}") }
     cell = day.shift.before + cell + day.shift.after
     if cell.is_blank() { cell = "off" }
     if day.repeats is some(source) {
@@ -287,8 +313,13 @@ fn hours_like(shift: TypedShift, rules: Limits) -> List<Worked> {
     }
   }
 
-  lines.flat_map(times => breaks.map(deducted => Worked { times, deducted })).filter(worked => {
+  hours = lines.flat_map(times => {
+    breaks.map(typed => Worked { times, deducted: typed + usual_lunch_of(shift, times, rules) })
+  })
+
+  hours.filter(worked => {
     can_start_at(shift, worked.times[0], rules)
+      and (worked.deducted == 0 or rules.deducted.least <= worked.deducted <= rules.deducted.most)
       and (shift.kind != "overnight" or worked.times[shift.times.size - 1] > 24 * 60)
       and worked.times[shift.times.size - 1] - worked.times[0] <= rules.longest_span
       and worked.minutes() > 0
@@ -415,7 +446,7 @@ test "a day is chosen exactly when all the weeks that fit agree on it" (seed: u3
 // Few of the made-up shifts are over 12 hours, or are called something that they can't be.
 test "each kind of shift leaves just the hours that it describes" {
   kind = each("", "days", "nights", "overnight")
-  rules = each(office, anything)
+  rules = each(office, office_with_lunch, anything)
   for from in 1..=12 {
     for to in 1..=12 {
       worked = Worked { times: [from * 60, to * 60] }
@@ -430,15 +461,20 @@ test "each kind of shift leaves just the hours that it describes" {
 // A generator that made only impossible weeks would leave the test above with nothing to compare.
 test "the made-up weeks are often settled, often open, and often impossible" {
   var rng = random.new(1)
-  var without_leave = [0; 3], with_leave = [0; 3]
+  var without_leave = [0; 3], with_leave = [0; 3], with_lunch = [0; 3]
   for _ in 0..400 {
     truth = random_week(edit rng)
     has_leave = truth.days.any(day => day.shift.worked.leave is not none)
     edit counts = if has_leave { with_leave } else { without_leave }
-    counts[min(solutions(truth).size, 2)] += 1
+    outcome = min(solutions(truth).size, 2)
+    counts[outcome] += 1
+    if truth.days.any(day => day.shift.less.is_empty() and day.shift.worked.deducted > 0) {
+      with_lunch[outcome] += 1
+    }
   }
 
   expect without_leave.all(count => count >= 30) and with_leave.all(count => count >= 30)
+  expect with_lunch.all(count => count >= 15)
 }
 
 test "what was typed on the 24-hour clock is never moved by twelve hours" (seed: u32) {
@@ -454,8 +490,10 @@ test "what was typed on the 24-hour clock is never moved by twelve hours" (seed:
     kind = pick(edit rng, ["", "days", "nights", "overnight"])
     total = pick(edit rng, total_spellings(Worked { times }.minutes() + rng.below(2) * 720))
     line = "{spans} {kind} = {pick(edit rng, ["", total])}"
-    day = read_week(sheet_of([line]), random_rules(edit rng)).days[0]
-    expect kind == "overnight" or not day.candidates.is_empty()
+    rules = random_rules(edit rng)
+    day = read_week(sheet_of([line]), rules).days[0]
+    lunch = usual_lunch_of(TypedShift { weekday: 0 }, times, rules)
+    expect kind == "overnight" or day.candidates.is_empty() == (lunch >= Worked { times }.minutes())
     for each in day.candidates {
       expect worked_of(each.reading).times.map(time => time % 1440)
         == times.map(time => time % 1440)
@@ -548,18 +586,20 @@ test "each timesheet of a payroll shows the words that its own hours were read f
 
 // Answers for one open day after another, with any of the readings that are left.
 fn answer_until_settled(edit rng: random.Rng, truth: TrueWeek) {
-  var lines = truth.lines()
+  var lines = truth.lines(), answers = List<Reading>()
   for index in 0..=7 {
     sheet = sheet_of(lines.map(line => line[..]), truth.total, Weekday.all[truth.first_day])
     week = read_week(sheet, truth.rules)
     if index == 7 {
       expect week.questions.is_empty()
+      expect week.days.filter_map(day => day.chosen) == answers
       return
     }
 
     day = week.days[index]
     answer = pick(edit rng, day.candidates.filter(each => each.verdict == :possible)).reading
     lines[index] = "{explicit_cell(answer, day.weekday)} = {truth.days[index].total}"
+    answers.push(answer)
   }
 }
 
@@ -610,4 +650,22 @@ test "any bytes at all get an answer" (cell: [u8], day_total: [u8], total: [u8])
   sheet = Sheet { first_day: :friday, entries: [Entry { cell, total: day_total }; 7], total }
   week = read_week(sheet, office)
   expect write_timesheet(week).starts_with("READY") == (week.worked is not none)
+}
+
+test "no total changes a day's readings, or what's taken off them" (seed: u32) {
+  var rng = random.new(seed)
+  truth = random_week(edit rng)
+  without_totals = TrueWeek {
+    ..truth,
+    total: "",
+    days: truth.days.map(day => TrueDay { ..day, total: "" }),
+  }
+
+  expect readings_in(truth) == readings_in(without_totals)
+}
+
+fn readings_in(truth: TrueWeek) -> List<List<Reading>> {
+  lines = truth.lines()
+  sheet = sheet_of(lines.map(line => line[..]), truth.total, Weekday.all[truth.first_day])
+  read_week(sheet, truth.rules).days.map(day => day.candidates.map(each => each.reading))
 }
