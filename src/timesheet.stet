@@ -15,8 +15,8 @@ import ./wording {
 }
 
 // Writes a reading as a cell for `today`, such as "10:00pm to Thu 6:00am less 30m, holiday 4h".
-// Typed back into that day's cell, it has this reading and no other, whatever the usual day. That
-// takes the same usual lunch as it was read with.
+// Typed back into that day's cell, it has this reading and no other, whatever the usual day, so
+// long as the usual lunch is the one that it was read with.
 export fn explicit_cell(reading: Reading, today: Weekday) -> Text {
   claim says_reading(result, today, reading)
   claim has_nothing_to_trim(result)

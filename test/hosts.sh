@@ -9,11 +9,13 @@ build() {
     dist/c/libtimecells.a -pthread -o "dist/$1"
 }
 
-# Runs the caller on standard input, and fails unless it exits with the given status.
+# Runs the caller on standard input, and fails unless it exits with the given status. Any further
+# arguments are the caller's.
 run_payroll() {
-  status=0
-  dist/payroll > dist/printed.txt 2>&1 || status=$?
-  [ "$status" = "$1" ] || { echo "payroll exited with $status, not $1"; exit 1; }
+  expected=$1 status=0
+  shift
+  dist/payroll "$@" > dist/printed.txt 2>&1 || status=$?
+  [ "$status" = "$expected" ] || { echo "payroll exited with $status, not $expected"; exit 1; }
 }
 
 build api_test
@@ -45,6 +47,21 @@ minutes_to_pay | diff hosts/c/leave.expected -
 
 printf 'Sat: sick\n' | run_payroll 1
 grep -q 'How long was the leave?' dist/printed.txt
+
+printf 'Mon: 10-6 nights\nTue: ditto\n' | run_payroll 0 --lunch
+minutes_to_pay | diff hosts/c/lunch.expected -
+
+printf 'Mon: 10-6 nights\nTue: ditto\n' | run_payroll 0
+grep -v break hosts/c/lunch.expected > dist/no_lunch.expected
+minutes_to_pay | diff dist/no_lunch.expected -
+
+printf 'Mon: 9-3 = 6\nTue: 9-301 = 5:31\nWed: 9-5 no lunch = 8\n' | run_payroll 0 --lunch
+
+for argument in --lunch=30 --help lunch ''; do
+  run_payroll 2 "$argument" < hosts/c/settled.txt
+  grep -q 'unknown argument' dist/printed.txt
+  run_payroll 2 --lunch "$argument" < hosts/c/settled.txt
+done
 
 # A shift can reach two days past its cell's. Each day that it's paid on has a name of its own.
 expect_paid_on() {

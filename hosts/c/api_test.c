@@ -75,6 +75,24 @@ static void test_leave_comes_back_apart_from_time_worked(void) {
   timecells_drop_Week(&week);
 }
 
+static void test_an_explicit_cell_keeps_the_usual_lunch_off_or_on(const char *cell, int deducted) {
+  timecells_Limits limits = anything;
+  limits.usual_lunch = (timecells_UsualLunch){.minutes = 30, .for_shifts_over = 6 * HOUR};
+  timecells_Sheet sheet = sheet_with(cell);
+  timecells_Week week = timecells_read_week(&sheet, &limits);
+  const timecells_Reading *reading = &week.days.data[0].chosen.value;
+  EXPECT(week.worked.is_some && reading->worked == 8 * HOUR - deducted);
+  EXPECT(reading->deducted == deducted && reading->skips_lunch == (deducted == 0));
+  timecells_Text answer = timecells_explicit_cell(reading, week.days.data[0].weekday);
+  timecells_drop_Week(&week);
+
+  sheet.entries.data[0].cell = (timecells_Bytes){(const uint8_t *)answer.data, answer.size};
+  week = timecells_read_week(&sheet, &limits);
+  timecells_drop_Text(&answer);
+  EXPECT(week.worked.is_some && week.worked.value == 8 * HOUR - deducted);
+  timecells_drop_Week(&week);
+}
+
 static void expect_one_question(const char *cell, timecells_Topic topic) {
   timecells_Sheet sheet = sheet_with(cell);
   timecells_Week week = timecells_read_week(&sheet, &anything);
@@ -154,16 +172,19 @@ static void test_a_megabyte_cell(void) {
 
 // 720 intervals of a minute give the most readings that a cell can have, since any of its times can
 // still jump by 12 hours.
-static void test_the_most_readings(void) {
+static char *longest_cell(const char *ending) {
   static char cell[720 * 16];
   int size = 0;
   for (int minute = 0; minute < 720; minute++) {
     size += sprintf(cell + size, "%d:%02d-%d:%02d ", minute / 60 + 1, minute % 60,
                     (minute + 1) / 60 % 12 + 1, (minute + 1) % 60);
   }
-  strcpy(cell + size, "nights less 1");
+  strcpy(cell + size, ending);
+  return cell;
+}
 
-  timecells_Sheet sheet = sheet_with(cell);
+static void test_the_most_readings(void) {
+  timecells_Sheet sheet = sheet_with(longest_cell("nights less 1"));
   timecells_Week week = timecells_read_week(&sheet, &anything);
   EXPECT(week.days.data[0].candidates.size == 3 * 1440 * 2 && week.questions.size == 1);
   timecells_drop_Week(&week);
@@ -174,10 +195,22 @@ static void test_the_most_readings(void) {
   timecells_free_heap(&heap);
 
   // A length of leave can have two meanings, which doubles them.
-  strcat(cell, ", sick 1.30h");
-  sheet = sheet_with(cell);
+  sheet = sheet_with(longest_cell("nights less 1, sick 1.30h"));
   week = timecells_read_week(&sheet, &anything);
   EXPECT(week.days.data[0].candidates.size == 3 * 1440 * 2 * 2 && week.questions.size == 1);
+  timecells_drop_Week(&week);
+
+  // The usual lunch adds none. It comes off the 3 starts' readings that have no jump, or whose jump
+  // is inside one of the 720 intervals and so leaves no gap.
+  timecells_Limits limits = anything;
+  limits.usual_lunch = (timecells_UsualLunch){.minutes = 30, .for_shifts_over = 6 * HOUR};
+  sheet = sheet_with(longest_cell("nights"));
+  week = timecells_read_week(&sheet, &limits);
+  size_t count = week.days.data[0].candidates.size, with_lunch = 0;
+  for (size_t i = 0; i < count; i++) {
+    with_lunch += week.days.data[0].candidates.data[i].reading.deducted == 30;
+  }
+  EXPECT(count == 3 * 1440 && with_lunch == 3 * (1 + 720));
   timecells_drop_Week(&week);
 }
 
@@ -211,6 +244,8 @@ static void test_the_widest_search(bool has_leave) {
 int main(void) {
   test_a_question_is_answered_with_an_explicit_cell();
   test_leave_comes_back_apart_from_time_worked();
+  test_an_explicit_cell_keeps_the_usual_lunch_off_or_on("9am-5pm", 30);
+  test_an_explicit_cell_keeps_the_usual_lunch_off_or_on("9am-5pm no lunch", 0);
   expect_one_question("9\x96" "5", timecells_Topic_unreadable_cell);  // A dash in Windows-1252.
   test_a_buffer_is_reused_for_the_next_sheet();
   test_bad_limits_stop_the_call();

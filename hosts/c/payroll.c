@@ -5,6 +5,8 @@
 //
 // and prints the timesheet. If the week is settled, it also prints the minutes to which a payroll
 // job would apply its rates. It exits with 0 then, with 1 if there are questions, and otherwise 2.
+//
+// With --lunch, the workplace has a usual lunch of 30 minutes for shifts over 6 hours.
 #include <stdio.h>
 #include <stdlib.h>
 #include <string.h>
@@ -21,7 +23,7 @@ static const char *const leave_names[] = {
 };
 
 // A real job would take these from the employee's file.
-static const timecells_Limits limits = {
+static const timecells_Limits standard_limits = {
   .unmarked_start = {.least = 6 * HOUR, .most = 18 * HOUR - 1},
   .day_start = {.least = 4 * HOUR, .most = 16 * HOUR - 1},
   .night_start = {.least = 16 * HOUR, .most = 28 * HOUR - 1},
@@ -31,6 +33,17 @@ static const timecells_Limits limits = {
   .shortest_rest = 8 * HOUR,
   .usual_days = {{450, 450, 450, 450, 450, 0, 0}},  // 7h30m from Monday to Friday.
 };
+
+static bool read_arguments(int argc, char **argv, timecells_Limits *limits) {
+  for (int i = 1; i < argc; i++) {
+    if (strcmp(argv[i], "--lunch") != 0) {
+      fprintf(stderr, "payroll: unknown argument \"%s\"\nusage: payroll [--lunch]\n", argv[i]);
+      return false;
+    }
+    limits->usual_lunch = (timecells_UsualLunch){.minutes = 30, .for_shifts_over = 6 * HOUR};
+  }
+  return true;
+}
 
 static timecells_Bytes between(const char *start, const char *end) {
   return (timecells_Bytes){(const uint8_t *)start, (size_t)(end - start)};
@@ -97,8 +110,8 @@ static void print_minutes(const timecells_Day *day, int index) {
   }
 }
 
-static int process(const timecells_Sheet *sheet) {
-  timecells_Week week = timecells_read_week(sheet, &limits);
+static int process(const timecells_Sheet *sheet, const timecells_Limits *limits) {
+  timecells_Week week = timecells_read_week(sheet, limits);
   timecells_Text timesheet = timecells_write_timesheet(&week);
   fwrite(timesheet.data, 1, timesheet.size, stdout);
   timecells_drop_Text(&timesheet);
@@ -117,10 +130,13 @@ static int process(const timecells_Sheet *sheet) {
   return is_settled ? SETTLED : HAS_QUESTIONS;
 }
 
-int main(void) {
+int main(int argc, char **argv) {
+  timecells_Limits limits = standard_limits;
+  if (!read_arguments(argc, argv, &limits)) return FAILED;
+
   timecells_Sheet sheet = {.first_day = timecells_Weekday_monday};
   char *lines[LABELS] = {0};
-  int status = read_sheet(&sheet, lines) ? process(&sheet) : FAILED;
+  int status = read_sheet(&sheet, lines) ? process(&sheet, &limits) : FAILED;
   for (int label = 0; label < LABELS; label++) free(lines[label]);
   return status;
 }
