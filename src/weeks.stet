@@ -2,14 +2,17 @@
 
 part proofs/weeks
 
-import ./cells { parse_cell }
+import ./cells { Shift, parse_cell }
 import ./choosing { Candidate, alone_satisfies, can_satisfy, decide, is_allowed, satisfies }
 import ./clock { DayIndex, Weekday }
 import ./leave { LeaveKind }
 import ./lengths { parse_total }
 import ./limits { Limits, obeys }
+import ./lunch { UsualLunch }
 import ./questions { Question, asks, questions_for }
-import ./readings { Reading, accounts_for_each_minute, is_plausible, is_reading_of }
+import ./readings {
+  Reading, accounts_for_each_minute, breaks_are_the_gaps, is_plausible, is_reading_of,
+}
 import ./rules {
   alone_fits, can_fit, fits_cell, fits_sheet, has_leave_of, has_other_usual_day, leave_in,
   meets_total, repeats, usual_day_behind,
@@ -67,6 +70,15 @@ export fn read_week(sheet: Sheet, limits: Limits) -> Week {
     if day.chosen is some(reading)
         and parse_cell(sheet.entries[index].cell, day.weekday) returns :shift(shift) {
       is_reading_of(shift, limits.usual_lunch, reading.intervals, reading.deducted)
+    }
+  }
+
+  // **The usual lunch never comes off on top of a break that I typed,** and **it's never taken off,
+  // or left on, to make a total agree.**
+  claim every index, day in result.days {
+    if day.chosen is some(reading)
+        and parse_cell(sheet.entries[index].cell, day.weekday) returns :shift(shift) {
+      has_just_its_break(shift, limits.usual_lunch, reading)
     }
   }
 
@@ -208,6 +220,18 @@ export fn read_week(sheet: Sheet, limits: Limits) -> Week {
     }
   }
 
+  prove every day in 0..7 {
+    if decision.days[day].chosen is some(reading)
+        and parse_cell(sheet.entries[day].cell, sheet.first_day.plus(day)) returns :shift(shift) {
+      has_just_its_break(shift, limits.usual_lunch, reading)
+    }
+  } by {
+    if decision.days[day].chosen is some(reading)
+        and parse_cell(sheet.entries[day].cell, sheet.first_day.plus(day)) returns :shift(shift) {
+      takes_just_its_break(shift, limits.usual_lunch, reading)
+    }
+  }
+
   asked = questions_for(sheet, stated, decision)
   days = List.filled_by(7, day => Day {
     weekday: sheet.first_day.plus(day),
@@ -220,11 +244,7 @@ export fn read_week(sheet: Sheet, limits: Limits) -> Week {
   worked = total_worked(days)
   leave = total_leave(days)
   proof makes_week_total(limits, stated, days)
-  prove every day in 0..7 {
-    every reading: Reading {
-      (days[day].chosen == reading) == alone_satisfies(stated, limits, day, reading)
-    }
-  }
+  prove chooses_what_alone_satisfies(stated, limits, days)
 
   proof repeats_agree(sheet, limits, stated, days)
   prove every day in 0..7 {
@@ -234,6 +254,17 @@ export fn read_week(sheet: Sheet, limits: Limits) -> Week {
   }
 
   Week { days, typed_total: sheet.total, worked, leave, questions: asked }
+}
+
+// Whether a shift loses the break that was typed, as a length or as a gap, and no more. With
+// neither, the time from its start to its end alone decides whether it loses the usual lunch.
+spec fn has_just_its_break(shift: Shift, lunch: UsualLunch, reading: Reading) -> Bool {
+  opaque
+
+  if not shift.deductions.is_empty() { return shift.deductions.has(reading.deducted) }
+  if not reading.breaks.is_empty() { return reading.deducted == 0 }
+  span = (reading.intervals.last()?.end else 0) - (reading.intervals.first()?.start else 0)
+  reading.worked == if span > lunch.for_shifts_over { span - lunch.minutes } else { span }
 }
 
 fn total_worked(days: [Day]) -> Size? {

@@ -111,3 +111,12 @@ proof fn gaps_fill_the_span(intervals: [Interval]) {
 
   if intervals.size > 0 { gaps_fill_the_span(intervals[..intervals.size - 1]) }
 }
+
+pub proof fn breaks_are_the_gaps(intervals: [Interval]) {
+  require is_in_order(intervals)
+  claim gaps_in(intervals).is_empty()
+    == every i in 1..intervals.size { intervals[i - 1].end == intervals[i].start }
+  decreases intervals.size
+
+  if intervals.size > 0 { breaks_are_the_gaps(intervals[..intervals.size - 1]) }
+}

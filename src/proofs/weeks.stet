@@ -88,15 +88,20 @@ proof fn makes_week_total(limits: Limits, week: StatedWeek, days: [Day]) {
   }
 }
 
-// A repeat that can't have its source's leave has no readings, and then nothing is chosen at all.
-proof fn repeats_agree(sheet: Sheet, limits: Limits, week: StatedWeek, days: [Day]) {
-  require days.size == 7, is_parse_of(sheet, limits, week)
-  require every day in 0..7 {
+spec fn chooses_what_alone_satisfies(week: StatedWeek, limits: Limits, days: [Day]) -> Bool {
+  opaque
+
+  days.size == 7 and every day in 0..7 {
     every reading: Reading {
       (days[day].chosen == reading) == alone_satisfies(week, limits, day, reading)
     }
   }
+}
 
+// A repeat that can't have its source's leave has no readings, and then nothing is chosen at all.
+proof fn repeats_agree(sheet: Sheet, limits: Limits, week: StatedWeek, days: [Day]) {
+  require days.size == 7, is_parse_of(sheet, limits, week)
+  require chooses_what_alone_satisfies(week, limits, days)
   claim every day in 0..7 {
     every source in 0..day {
       if repeats(sheet, day, source) { days[day].chosen == days[source].chosen }
@@ -111,4 +116,11 @@ proof fn same_choice(week: StatedWeek, limits: Limits, day: DayIndex, source: Da
   claim every reading: Reading {
     alone_satisfies(week, limits, day, reading) == alone_satisfies(week, limits, source, reading)
   }
+}
+
+proof fn takes_just_its_break(shift: Shift, lunch: UsualLunch, reading: Reading) {
+  require is_plausible(shift, lunch, reading), accounts_for_each_minute(reading)
+  claim has_just_its_break(shift, lunch, reading)
+
+  breaks_are_the_gaps(reading.intervals)
 }
