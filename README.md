@@ -25,7 +25,8 @@ Wed     7h30m  10:00pm to Thu 6:00am less 30m
 ...
 ```
 Without the week's total, it asks whether Tuesday was 1 hour or 13. hosts/c/unsettled.expected shows
-a week with questions.
+a week with questions. With `--lunch`, the caller has a usual lunch of 30 minutes for shifts over 6
+hours, so `9-5` is `9:00am to 5:00pm less 30m`.
 
 ## Call it
 ```c
@@ -42,6 +43,7 @@ int main(void) {
     .deducted = {.least = 5, .most = 120},
     .shortest_rest = 8 * 60,
     .usual_days = {{450, 450, 450, 450, 450, 0, 0}},  // Always from Monday. 0 is no usual day.
+    .usual_lunch = {.minutes = 30, .for_shifts_over = 6 * 60},  // 0 minutes is no usual lunch.
   };
   timecells_Sheet sheet = {.first_day = timecells_Weekday_monday};  // The other cells are blank.
   sheet.entries.data[0].cell = (timecells_Bytes){(const uint8_t *)"9-1, 2-530", 10};
@@ -72,6 +74,12 @@ The limits are all yours, with no defaults. They matter: `9-5` is eight hours by
 no total can settle it, and only `unmarked_start` or the rest between shifts can. The `worked`
 limits are for a day's work and leave together.
 
+The usual lunch comes off a reading if its cell states no break, its intervals have no gap, and they
+come to more than `for_shifts_over`, not counting leave. It's then just like a typed `less`: it's in
+the reading's `deducted`, and has to be within the `deducted` limits. A reading that would have had
+it but for a `no lunch` has `skips_lunch` set, and is written with `less 0m`, so that it means the
+same when it's typed back.
+
 A limit that's negative, back to front or over 6,000,000 aborts the process, as running out of memory
 does, unless the call is inside `timecells_TRY`. hosts/c/api_test.c shows how.
 
@@ -90,6 +98,7 @@ Anything else gets a question. Capitals don't matter.
 | Intervals | `9-1, 2-530`, `9 to 1 and 2 till 5` |
 | A kind of shift, before or after them | `days`, `nights`, `night shift`, `overnight` |
 | One unpaid break, after them | `less 30`, `minus 1h lunch`, `less 0.5` |
+| No break, not even the usual lunch, in the same place | `no lunch`, `no break`, `less 0` |
 | A repeat | `same as Mon`, `same`, `ditto`, `"` |
 | A day off | nothing, `off`, `rest`, `-` |
 | Sickness | `sick`, `off sick` |
@@ -117,6 +126,8 @@ mark. Nor has either time in `1000-600` or `1200-1230`, where nothing shows the 
   day until that's answered.
 - **A `less 30` belongs to the shift, and to neither side of midnight.** It comes off the shift's
   worked time, and the payroll job decides at which rate.
+- **The usual lunch comes off whole, or not at all.** With the limits above, `9-3` pays 6h and `9-301`
+  pays 5h31m. Any typed break replaces it, even a gap of one minute.
 - **Leave has no clock time.** Monday's `10-6 nights` and Tuesday's `bank hol` are both paid in full.
   So is `9-5, sick 2h`, since only the `worked` limits cap a day, and the usual day doesn't.
 
@@ -131,9 +142,13 @@ as, taken alone. src/rules.stet says what it means for hours to fit a sheet, and
 - **No time is changed.** A shift's `candidates` are all the ways of placing its times in order
   within 24 hours, from a start on its day (NOTES.md has the exceptions), with a break that leaves
   some work, and running past midnight if it says `overnight`, each with every leave that the cell
-  can then mean. A chosen one has the cell's own times and break, with only a missing am, pm or day
-  filled in. A repeat has the very hours and leave of the day that it names, and a day off has none.
+  can then mean. A chosen one has the cell's own times, with only a missing am, pm or day filled in.
+  A repeat has the very hours, break and leave of the day that it names, and a day off has none.
   If the week can be read, the candidates marked `possible` are just those that fit it.
+- **The usual lunch never comes off on top of a typed break.** A chosen shift loses just the break
+  that its cell states. If it states none and has a gap, nothing more comes off.
+- **The usual lunch is never taken off, or left on, to make a total agree.** A shift with no stated
+  break and no gap loses it exactly when its start and end are more than `for_shifts_over` apart.
 - **Leave is what was typed, or what the usual day gives.** A chosen reading has its cell's kind of
   leave, and exactly a typed length, the usual day, half of it, or what its work leaves of it. A cell
   with no leave gets none. Leave from one usual day is never repeated on a day that has another, and
@@ -141,29 +156,32 @@ as, taken alone. src/rules.stet says what it means for hours to fit a sheet, and
 - **Leave is never counted as work, or as another kind.** A day of only leave has no time worked, and
   a settled week's minutes of each kind are the sum of its days' of that kind. No day's work and leave
   come to more than `worked.most`.
-- **No minute is lost.** A reading's worked time is its intervals less its stated break, its `breaks`
-  are the gaps between them, and the week's time is the sum of its days. Cutting an interval at
-  midnight loses, adds and moves no minute.
+- **No minute is lost.** A reading's worked time is its intervals less its stated break or the usual
+  lunch, its `breaks` are the gaps between them, and the week's time is the sum of its days. Cutting
+  an interval at midnight loses, adds and moves no minute.
 - **No minute is paid twice.** A week's chosen intervals never overlap. Nothing compares one week
   with the next.
 - **An unsettled week has a question,** and a settled one has none. Each cell or total that can't be
   read, and each repeat that points nowhere, has a question of its own.
 - **What's approved is what's paid.** The timesheet has a row for each chosen day, with that
   reading's times, break, leave and worked time, and a settled week's has a row with its time worked.
-  No other hours or leave could be meant by those words, read as src/wording.stet says. It's headed
-  `READY FOR APPROVAL` exactly when there's no question.
+  A row says `less 0m` exactly when its shift skips the usual lunch. No other hours or leave could be
+  meant by those words, read as src/wording.stet says. It's headed `READY FOR APPROVAL` exactly when
+  there's no question.
 - **The words beside the hours are their own.** A week keeps each cell and total that it was read
   from, byte for byte, and the line under a chosen day's row is made from that day's. What that line
   shows of them is only tested.
 - Nothing that's typed can make the library panic, though it can run out of memory.
 
 ## What's only tested
-- Parsing one cell or one total, including which of its times are on the 24-hour clock, which
-  kind and amount of leave its words name, and that a word which isn't understood is never skipped.
+- Parsing one cell or one total, including which of its times are on the 24-hour clock, whether
+  it states a break (as `no lunch` does), which kind and amount of leave its words name, and that a
+  word which isn't understood is never skipped.
   Every minute of the day and every length up to 30 hours is tried in its usual spellings. Whole weeks
   are made up, typed carelessly, and compared with a slow model that tries every combination.
 - That the library reads an explicit cell back as the same single reading. That's tried for every
-  start, every break and every length of leave up to a day, and for made-up shifts.
+  start, every break and every length of leave up to a day, and for made-up shifts. Where there's a
+  usual lunch, it's tried for made-up weeks.
 - The rest of the timesheet: the days' names, the order of its rows, that it has no others, what it
   shows of a day that isn't chosen, the week's typed total, the line of leave under it, and the list
   of questions.
