@@ -132,46 +132,54 @@ mark. Nor has either time in `1000-600` or `1200-1230`, where nothing shows the 
   So is `9-5, sick 2h`, since only the `worked` limits cap a day, and the usual day doesn't.
 
 ## What's proved
-These hold for every sheet and all limits. They start from what each cell and each total was parsed
-as, taken alone. src/rules.stet says what it means for hours to fit a sheet, and the claims are on
-`read_week` and the other exports.
-- **Nobody's hours are guessed.** A reading is chosen exactly when the whole week can fit the sheet,
-  and every way of doing so has that reading on that day. Fitting covers each day's total and the
-  week's, each with all its leave or none, the start limit that a cell's words call for, the other
-  limits, and the day that a repeat points to. Nothing fits a cell or a total that can't be read.
-- **No time is changed.** A shift's `candidates` are all the ways of placing its times in order
-  within 24 hours, from a start on its day (NOTES.md has the exceptions), with a break that leaves
-  some work, and running past midnight if it says `overnight`, each with every leave that the cell
-  can then mean. A chosen one has the cell's own times, with only a missing am, pm or day filled in.
-  A repeat has the very hours, break and leave of the day that it names, and a day off has none.
-  If the week can be read, the candidates marked `possible` are just those that fit it.
+These hold for every sheet and all limits. The claims are on `read_week` and the other exports, and
+src/rules.stet says what it means for hours to fit a sheet. Two things are taken on trust:
+- Each cell and total means what it was parsed as. Parsing is only tested.
+- Every real shift is within your limits, including those on starts and rest. One that isn't can be
+  paid as another reading that is, with no question. With the limits above, `8:00-22:00` is paid as
+  8pm to 10pm, since `8:00` has no mark and 14 hours is too long.
+
+The rules:
+- **Nobody's hours are guessed.** A day's reading is chosen exactly when the whole week can fit the
+  sheet, and only with that reading on that day. To fit, a week has to meet all the limits, each
+  repeat, and each total, which may count all its leave or none. Nothing fits a cell or a total that
+  can't be read.
+- **No time is changed.** A chosen shift has the cell's own times, with only a missing am, pm or day
+  filled in. A repeat has the same hours, break and leave as the day that it names, and a day off has
+  none.
+- **No reading of a shift is missed.** Its `candidates` are all the ways to place its times in order
+  within 24 hours, with each meaning of its break and its leave. They start on its day (NOTES.md has
+  the exceptions), have some time worked, and run past midnight if it says `overnight`. If the week
+  can fit, those marked `possible` are just those with which it does.
 - **The usual lunch never comes off on top of a typed break.** A chosen shift loses just the break
   that its cell states. If it states none and has a gap, nothing more comes off.
-- **The usual lunch is never taken off, or left on, to make a total agree.** A shift with no stated
-  break and no gap loses it exactly when its start and end are more than `for_shifts_over` apart.
+- **The usual lunch is never taken off, or left on, to make a total agree.** That's proved of each
+  reading: with no stated break and no gap, it loses the lunch exactly when it's longer than
+  `for_shifts_over`. But a total can still choose between a reading that loses it and one that doesn't.
+  If `longest_span` allows 20 hours, `8-12, 12-4` with a total of `8` is paid as 8am to noon and
+  midnight to 4am.
 - **Leave is what was typed, or what the usual day gives.** A chosen reading has its cell's kind of
-  leave, and exactly a typed length, the usual day, half of it, or what its work leaves of it. A cell
-  with no leave gets none. Leave from one usual day is never repeated on a day that has another, and
-  that repeat has a question.
+  leave, and a cell with no leave gets none. Its minutes are exactly a typed length, the usual day,
+  half of it, or the usual day less the time worked. A repeat of leave that came from the usual day
+  gets a question if its own usual day is different.
 - **Leave is never counted as work, or as another kind.** A day of only leave has no time worked, and
-  a settled week's minutes of each kind are the sum of its days' of that kind. No day's work and leave
-  come to more than `worked.most`.
+  a settled week adds up each kind separately. No day's work and leave come to more than `worked.most`.
 - **No minute is lost.** A reading's worked time is its intervals less its stated break or the usual
   lunch, its `breaks` are the gaps between them, and the week's time is the sum of its days. Cutting
   an interval at midnight loses, adds and moves no minute.
-- **No minute is paid twice.** A week's chosen intervals never overlap. Nothing compares one week
-  with the next.
+- **No minute is paid twice.** That's proved of one week's work: its chosen intervals never overlap.
+  Nothing compares them with leave, or with another week.
 - **An unsettled week has a question,** and a settled one has none. Each cell or total that can't be
   read, and each repeat that points nowhere, has a question of its own.
 - **What's approved is what's paid.** The timesheet has a row for each chosen day, with that
-  reading's times, break, leave and worked time, and a settled week's has a row with its time worked.
-  A row says `less 0m` exactly when its shift skips the usual lunch. No other hours or leave could be
-  meant by those words, read as src/wording.stet says. It's headed `READY FOR APPROVAL` exactly when
-  there's no question.
+  reading's times, break, leave and time worked, in words that have one meaning (src/wording.stet
+  defines them). A row says `less 0m` exactly when its shift skips the usual lunch. A settled week has
+  a row with its time worked, and the heading is `READY FOR APPROVAL` exactly when there's no question.
+  The rest of the timesheet is only tested, and the paying is your caller's.
 - **The words beside the hours are their own.** A week keeps each cell and total that it was read
-  from, byte for byte, and the line under a chosen day's row is made from that day's. What that line
-  shows of them is only tested.
-- Nothing that's typed can make the library panic, though it can run out of memory.
+  from, byte for byte, and a chosen day's `typed` line is made from that day alone. That the line is
+  there, and quotes them correctly, is only tested.
+- **Nothing that's typed can make the library panic,** though it can run out of memory.
 
 ## What's only tested
 - Parsing one cell or one total, including which of its times are on the 24-hour clock, whether
