@@ -50,3 +50,55 @@ employee may not have meant. The worst are first. The limits are the sample call
 You've already settled these, which still behave as README.md says: `9-930` is paid as 12h30m, a night
 when the clocks change is an hour out, and Sunday's `12-8 nights` and the next Monday's `midnight-8`
 are both paid.
+
+## 2027-01-09, of bef1030 (a second look at the same code)
+**No bug found.**
+
+### What was tried
+This looked where the review above didn't, mostly through the `stet release` library that would ship.
+- 120,000 weeks, most of them unsettled. A separate model agreed on each candidate's verdict, on the
+  questions about readings, limits, rest and totals, on their figures, and on the timesheet's lines for
+  days that aren't chosen. The `release` and `build` libraries gave the same answers.
+- The 30,000 of those weeks that could fit were answered one question at a time, with a reading that
+  was offered. Each ended settled, as a week that fitted the first sheet.
+- "The same answer as today": 6,000 weeks against the caller from before the usual lunch, and 6,000
+  with no leave against the one from before leave. The output was the same, byte for byte.
+- About 200 cells and weeks by hand: text that resembles hours (dates, decimal times, a lunch typed as
+  an interval), the same interval twice, `12am` and `12pm`, named days, Unicode spaces and chains of
+  repeats.
+- 16,000 heap limits under `timecells_TRY`, each of which stopped cleanly or gave the right timesheet.
+  Also 200,000 calls with no growing memory, a thread with 96 KB of stack, and a C++ caller.
+- The README's worst case, which is as it says: 10 s and 2.1 GB, or 19 s and 4.2 GB with leave. A week
+  of 48 visits a day takes 0.06 s.
+
+### For the owner to decide
+These are besides the ten above, and none breaks a written rule. The limits are the sample caller's.
+The first seven are `READY FOR APPROVAL` with pay that may not be meant, worst first.
+
+1. **A typed break can add 12 hours.** `9-1015` is paid as 1h15m, but `9-1015 less 20` as 12h55m,
+   since 55 minutes is too short. Leave can take 12 hours off: `7-8` gets a question, but
+   `7-8, sick 1h` is paid as 1 hour worked. You accepted that the limits settle a shift's length.
+   Should they when it's only the break or the leave that puts a reading outside them?
+2. **`2-8 overnight` is paid as 6 hours, from 2am the next day.** It may be an 18-hour sleep-in from
+   2pm, and `5-8 overnight` does get a question. Should a shift that starts after midnight count as
+   running past it, when its start has no mark?
+3. **`9-5 less 30m lunch and 2h sick` pays 7h30m worked and 2h sick.** In plain English the `less`
+   covers both, which leaves 5h30m worked. Your `less 30 + 4h holiday` is read the same way. Should
+   `and` after a break get a question?
+4. **A lunch that's typed twice comes off twice.** `9-12, 1-5 less 1h lunch` pays 6 hours, though the
+   hour is probably the gap. One that's typed as an interval can be paid as work: `11-7, 12-1` is 9
+   hours, ending at 1am. A total would catch either.
+5. **Answering one question can remove another.** Friday's `9-1 less 0.30, half day hol` and Saturday's
+   `ditto` each get a question, Saturday's because its usual day differs. Put either explicit cell in
+   Friday, as README.md says to, and Saturday is paid 3h45m of holiday without its question being
+   answered. A caller has to collect all the answers before it reads the week again.
+6. **Decimal clock times are read as minutes.** From a clock that prints hundredths of an hour,
+   `9.00-17.50` is paid to 5:50pm and not 5:30pm. Only `.60` and up get a question, though a break or a
+   total of `7.50` keeps both meanings.
+7. **`12am` for noon, or `12pm` for midnight, moves the whole shift.** `9-12am` is paid as 9pm to
+   midnight, and `4-12pm` as 4am to noon. The length is right, so no total catches it.
+8. **A true shift that's outside the limits can't be confirmed.** `8:00am to 10:00pm` with a total of
+   `14` is still asked "What were the hours?", and so is `6am-2pm` after `2pm-11pm`. The week waits
+   until the caller widens its limits, which can unsettle other days, or the clerk types false times.
+9. **An invisible character gets a question that shows nothing wrong.** With a zero-width space pasted
+   after it, `9-5` is asked about as `"9-5" can't be read at ""`.
