@@ -206,6 +206,41 @@ test "a short time, one with its own mark, and a cell with no 24-hour time keep 
     == [`Mon several_readings: "2300-12" can be read in 2 ways. Which is right?`]
 }
 
+test "a long day on the 24-hour clock isn't a short evening, though it lacks its leading zero" {
+  cell = each("8:00-22:00", "8.00-22.00", "800-2200")
+  line = cell + each("", " = 2")
+  expect candidate_times(line) == [[8 * 60, 22 * 60]]
+  expect topics([line]) == [(:monday, :outside_limits)]
+
+  longer = Limits { ..office, worked: Bounds { least: 60, most: 14 * 60 } }
+  expect start_and_worked(cell, longer) == (8 * 60, 840)
+}
+
+test "a three-digit end after an hour over 12 is in the morning" {
+  expect candidate_times("17:00-7:00") == [[17 * 60, 31 * 60]]
+  expect candidate_times("13:00-5:00") == [[13 * 60, 29 * 60]]
+  expect topics([each("17:00-7:00", "13:00-5:00")]) == [(:monday, :outside_limits)]
+}
+
+test "13 hours on the 24-hour clock need no total, and no leading zero" {
+  expect start_and_worked("7:00-20:00") == (7 * 60, 780)
+  expect start_and_worked("18:00-7:00") == (18 * 60, 780)
+}
+
+test "too short a rest doesn't move a three-digit start to the evening" {
+  lines = ["2pm-11pm", "6:00-19:00"]
+  expect topics(lines) == [(:tuesday, :clashing_days)]
+  expect read_week(sheet_of(lines), office).days.all(day => day.chosen is none)
+}
+
+test "a three-digit time needs an hour over 12 to mark it, and a bare hour is never marked" {
+  expect start_and_worked("8:00-17:00") == (8 * 60, 540)
+  expect start_and_worked("22:00-6:00") == (22 * 60, 480)
+  expect start_and_worked("08:30-5:00") == (8 * 60 + 30, 510)
+  expect start_and_worked(each("1300-5", "13:00-5:00pm")) == (13 * 60, 240)
+  expect start_and_worked("8-22") == (20 * 60, 120)
+}
+
 test "a cell that was cut short is asked about, and isn't paid" {
   cell = each("9-1,", "9-1 /", "9-1, 2-5;", "10-6 nights,", "9-5 less 30,")
   line = cell + each("", "\n")
