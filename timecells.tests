@@ -6,7 +6,7 @@ import ./src/approver { Hours, Taken, hours_in, leave_in, minutes_in, rows_in }
 import ./src/samples { anything, office, office_with_lunch, sheet_of }
 import ./src/spellings {
   break_spellings, day_name, four_digit_spellings, leave_length_spellings, leave_names,
-  marked_spellings, total_spellings, unmarked_spellings,
+  marked_spellings, total_spellings, twenty_four_hour_spellings, unmarked_spellings,
 }
 import ./src/timesheet { explicit_cell, write_timesheet }
 import ./src/weeks { read_week }
@@ -55,7 +55,7 @@ fn random_spelling(edit rng: random.Rng, time: Int, weekday: Int, habit: Habit) 
   is_careful = habit != :careless
   if is_careful and time == 1440 and rng.below(2) == 0 { return "24:00" }
   texts = if habit == :twenty_four_hour {
-    four_digit_spellings(time)
+    twenty_four_hour_spellings(time)
   } else if is_careful and rng.below(2) == 0 {
     marked_spellings(time)
   } else {
@@ -241,23 +241,34 @@ fn could_be_typed(typed: Str, time: Int, weekday: Int) -> Bool {
   (texts + with_day_name(texts, time, weekday)).has(typed) or (typed == "24:00" and time == 1440)
 }
 
-fn could_be_four_digits(typed: Str, time: Int, weekday: Int) -> Bool {
-  texts = four_digit_spellings(time)
-  (texts + with_day_name(texts, time, weekday)).has(typed)
-}
-
-// Whether some time was typed in a way that only the 24-hour clock explains.
-fn uses_24_hour_clock(shift: TypedShift) -> Bool {
+// The hours of the times that were typed in a way that only the 24-hour clock explains.
+fn telling_hours(shift: TypedShift) -> List<Int> {
+  var hours = List<Int>()
   for i, typed in shift.times {
     time = shift.worked.times[i]
-    if typed == "24:00" { return true }
-    if could_be_four_digits(typed, time, shift.weekday)
+    texts = twenty_four_hour_spellings(time)
+    if typed == "24:00" {
+      hours.push(24)
+    } else if (texts + with_day_name(texts, time, shift.weekday)).has(typed)
         and not could_be_unmarked(typed, time, shift.weekday) {
-      return true
+      hours.push(time / 60 % 24)
     }
   }
 
-  false
+  hours
+}
+
+// Whether this shift's cell shows that `typed` is `time` on the 24-hour clock.
+fn is_on_24_hour_clock(shift: TypedShift, typed: Str, time: Int) -> Bool {
+  hours = telling_hours(shift)
+  if hours.is_empty() { return false }
+  texts = if hours.any(hour => hour > 12) {
+    twenty_four_hour_spellings(time)
+  } else {
+    four_digit_spellings(time)
+  }
+
+  (texts + with_day_name(texts, time, shift.weekday)).has(typed)
 }
 
 // What someone might give as the total of these days.
@@ -299,8 +310,8 @@ fn hours_like(shift: TypedShift, rules: Limits) -> List<Worked> {
     var times = List
       .filled_by(6, half => shift.worked.times[i] % 720 + half * 720)
       .filter(time => could_be_typed(typed, time, shift.weekday))
-    on_24_hour_clock = times.filter(time => could_be_four_digits(typed, time, shift.weekday))
-    if uses_24_hour_clock(shift) and not on_24_hour_clock.is_empty() { times = on_24_hour_clock }
+    on_24_hour_clock = times.filter(time => is_on_24_hour_clock(shift, typed, time))
+    if not on_24_hour_clock.is_empty() { times = on_24_hour_clock }
     lines = lines
       .flat_map(line => times.map(time => line + [time]))
       .filter(line => i == 0 or line[i] >= line[i - 1] + i % 2)
@@ -485,7 +496,15 @@ test "what was typed on the 24-hour clock is never moved by twelve hours" (seed:
     // Hours that are all from 1000 to 1259 don't show which clock they're on.
     if times.all(time => 10 <= time / 60 % 24 <= 12) { continue }
 
-    typed = times.map(time => pick(edit rng, four_digit_spellings(time)))
+    // An hour over 12 shows it without any leading zero.
+    needs_zeros = times.all(time => time / 60 % 24 <= 12)
+    typed = times.map(
+      time => pick(
+        edit rng,
+        if needs_zeros { four_digit_spellings(time) } else { twenty_four_hour_spellings(time) },
+      )
+    )
+
     spans = typed.chunks(2).map(pair => pair.join("-")).join(", ")
     kind = pick(edit rng, ["", "days", "nights", "overnight"])
     total = pick(edit rng, total_spellings(Worked { times }.minutes() + rng.below(2) * 720))

@@ -1,5 +1,5 @@
 import ./spellings {
-  break_spellings, day_name, four_digit_spellings, marked_spellings, unmarked_spellings,
+  break_spellings, day_name, marked_spellings, twenty_four_hour_spellings, unmarked_spellings,
 }
 
 // Shows a time that isn't marked with a ?, and a named day with a +.
@@ -61,43 +61,50 @@ test "every minute of the day is read as it was typed, in each of its spellings"
 test "every minute of the day has one meaning in a cell that uses the 24-hour clock" {
   for minute in 0..1440 {
     time = time_text(TypedTime { minute, is_marked: true })
-    for typed in four_digit_spellings(minute) {
+    for typed in twenty_four_hour_spellings(minute) {
       expect parsed("{typed}-1300, 0900-{typed}") == "{time}-13:00 9:00-{time}"
     }
   }
 }
 
-// Each sort of time, whether it shows that its cell uses the 24-hour clock, what it means in a cell
-// that does, and what it means in any other.
-const sorts_of_time: [(Str, Bool, Str, Str); 15] = [
-  ("09", true, "9:00", ""),
-  ("0:30", true, "0:30", ""),
-  ("13", true, "13:00", ""),
-  ("2400", true, "0:00+1", ""),
-  ("1030", false, "10:30", "10:30?"),
-  ("12.00", false, "12:00", "0:00?"),
-  ("Tue 11:15", false, "11:15+1", "11:15?+1"),
-  ("12", false, "0:00?", "0:00?"),
-  ("930", false, "9:30?", "9:30?"),
-  ("9:30", false, "9:30?", "9:30?"),
-  ("1030pm", false, "22:30", "22:30"),
-  ("05:30p", false, "17:30", "17:30"),
-  ("17:00pm", false, "17:00", "17:00"),
-  ("1200 midnight", false, "0:00", "0:00"),
-  ("noon", false, "12:00", "12:00"),
+// What a time shows of its cell's clock. Each shows more than the one before.
+type Evidence = nothing | leading_zero | hour_over_12
+
+// Each sort of time, what it shows, and what it means in a cell that shows each of those.
+const sorts_of_time: [(Str, Evidence, [Str; 3]); 18] = [
+  ("09", :leading_zero, ["", "9:00", "9:00"]),
+  ("0:30", :leading_zero, ["", "0:30", "0:30"]),
+  ("13", :hour_over_12, ["", "", "13:00"]),
+  ("2400", :hour_over_12, ["", "", "0:00+1"]),
+  ("1030", :nothing, ["10:30?", "10:30", "10:30"]),
+  ("12.00", :nothing, ["0:00?", "12:00", "12:00"]),
+  ("Tue 11:15", :nothing, ["11:15?+1", "11:15+1", "11:15+1"]),
+  ("930", :nothing, ["9:30?", "9:30?", "9:30"]),
+  ("9:30", :nothing, ["9:30?", "9:30?", "9:30"]),
+  ("Tue 1.15", :nothing, ["1:15?+1", "1:15?+1", "1:15+1"]),
+  ("9", :nothing, ["9:00?"; 3]),
+  ("12", :nothing, ["0:00?"; 3]),
+  ("530pm", :nothing, ["17:30"; 3]),
+  ("1030pm", :nothing, ["22:30"; 3]),
+  ("05:30p", :nothing, ["17:30"; 3]),
+  ("17:00pm", :nothing, ["17:00"; 3]),
+  ("1200 midnight", :nothing, ["0:00"; 3]),
+  ("noon", :nothing, ["12:00"; 3]),
 ]
 
-test "any one time puts a cell's four-digit times on the 24-hour clock, and no others" {
+test "a leading zero marks a cell's four-digit times, and an hour over 12 its three-digit ones too" {
   for first in sorts_of_time {
     for second in sorts_of_time {
       for third in sorts_of_time {
         times = [first, second, third]
-        uses_24_hour_clock = times.any(time => time.1)
-        meant = times.map(time => if uses_24_hour_clock { time.2 } else { time.3 })
+        shown = max(Int(first.1), max(Int(second.1), Int(third.1)))
+        meant = times.map(time => time.2[shown])
 
-        // The break's leading zero isn't a time's.
-        expect parsed("{first.0}-{second.0}, 1-{third.0} less 030m")
-          == "{meant[0]}-{meant[1]} 1:00?-{meant[2]} less [30]"
+        // A break isn't a time, so it shows nothing.
+        for (less, minutes) in [("030m", 30), ("1330m", 1330)] {
+          expect parsed("{first.0}-{second.0}, 1-{third.0} less {less}")
+            == "{meant[0]}-{meant[1]} 1:00?-{meant[2]} less [{minutes}]"
+        }
       }
     }
   }

@@ -22,6 +22,12 @@ pub fn four_digit_spellings(time: Int) -> List<Text> {
   ["{hour}{minute}", "{hour}:{minute}", "{hour}.{minute}"]
 }
 
+// Ways to type a time on the 24-hour clock, with its minutes, and with or without a leading zero.
+pub fn twenty_four_hour_spellings(time: Int) -> List<Text> {
+  texts = four_digit_spellings(time)
+  texts + texts.filter_map(text => text.strip_prefix("0").map(rest => Text(rest)))
+}
+
 // Ways to type a time that say which half of the day it's in, whatever else the cell has.
 pub fn marked_spellings(time: Int) -> List<Text> {
   hour = time / 60 % 24
@@ -29,7 +35,8 @@ pub fn marked_spellings(time: Int) -> List<Text> {
   var texts = unmarked_spellings(time).flat_map(digits => marks.map(mark => digits + mark))
 
   // From 1000 to 1259, the 24-hour clock looks just like a time with no mark.
-  if hour < 10 or hour > 12 { texts.append(four_digit_spellings(time)) }
+  if 1 <= hour < 10 or hour > 12 { texts.append(four_digit_spellings(time)) }
+  if hour == 0 { texts.append(twenty_four_hour_spellings(time)) }
 
   if time % 1440 == 0 { texts.extend(["midnight", "12 midnight"]) }
   if time % 1440 == 720 { texts.extend(["noon", "midday", "12 noon"]) }
