@@ -113,6 +113,9 @@ So is each four-digit time in the same cell (`1030`, `10:30`, `12.30`), unless i
 noon or midnight. So `1000-2330` starts at 10am, and `1200-1800` at noon. The `12` in `2300-12` has no
 mark. Nor has either time in `1000-600` or `1200-1230`, where nothing shows the clock.
 
+An hour over 12 does the same for each three-digit time (`8:00`, `8.00`, `800`), but a leading zero
+doesn't. So `8:00-22:00` starts at 8am and `13:00-5:00` ends at 5am, while `08:30-5:00` can end at 5pm.
+
 ## Where its rules stop
 - **The limits on a shift's length settle it without a total.** With the limits above, `7-730` is an
   ordinary long day of 12h30m, because half an hour is too short. So make them wide enough for every
@@ -136,8 +139,8 @@ These hold for every sheet and all limits. The claims are on `read_week` and the
 src/rules.stet says what it means for hours to fit a sheet. Two things are taken on trust:
 - Each cell and total means what it was parsed as. Parsing is only tested.
 - Every real shift is within your limits, including those on starts and rest. One that isn't can be
-  paid as another reading that is, with no question. With the limits above, `8:00-22:00` is paid as
-  8pm to 10pm, since `8:00` has no mark and 14 hours is too long.
+  paid as another reading that is, with no question. With the limits above, `8-22` is paid as 8pm to
+  10pm, since `8` has no mark and 14 hours is too long.
 
 The rules:
 - **Nobody's hours are guessed.** A day's reading is chosen exactly when the whole week can fit the

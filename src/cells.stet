@@ -139,21 +139,27 @@ data RawTime { face: Face, day: DayIndex? }
 type Face = in_words(MinuteOfDay) | bare(Digits)
 
 // One time on the 24-hour clock shows that the whole cell uses it, so "1000-2330" starts at 10am.
+// A three-digit time takes an hour over 12 to show that: "8:00-22:00" starts at 8am, but
+// "08:30-5:00" can end at 5pm.
 fn on_one_clock(spans: [RawSpan]) -> List<Span> {
-  uses_24_hour_clock =
+  marks_four_digits =
     spans.any(span => span.from.shows_24_hour_clock() or span.to.shows_24_hour_clock())
+  marks_three_digits = spans.any(span => span.from.has_hour_over_12() or span.to.has_hour_over_12())
 
-  spans.map(span => Span {
-    from: span.from.in_cell(uses_24_hour_clock),
-    to: span.to.in_cell(uses_24_hour_clock),
-  })
+  clock = CellClock { marks_four_digits, marks_three_digits }
+  spans.map(span => Span { from: span.from.in_cell(clock), to: span.to.in_cell(clock) })
 }
+
+// Which of a cell's bare times are on the 24-hour clock because of its others.
+data CellClock { marks_four_digits: Bool, marks_three_digits: Bool }
+
+fn RawTime.has_hour_over_12(self) -> Bool { @face is :bare(digits) and digits.hour > 12 }
 
 fn RawTime.shows_24_hour_clock(self) -> Bool {
-  @face is :bare(digits) and (digits.has_leading_zero or digits.hour > 12)
+  @has_hour_over_12() or (@face is :bare(digits) and digits.has_leading_zero)
 }
 
-fn RawTime.in_cell(self, uses_24_hour_clock: Bool) -> TypedTime {
+fn RawTime.in_cell(self, clock: CellClock) -> TypedTime {
   day = @day.map(days => Int(days))
   match @face {
     :in_words(minute) => TypedTime { minute, is_marked: true, day }
@@ -165,7 +171,9 @@ fn RawTime.in_cell(self, uses_24_hour_clock: Bool) -> TypedTime {
       day: (day else 0) + 1,
     }
     :bare(digits) => {
-      is_marked = @shows_24_hour_clock() or (uses_24_hour_clock and digits.count == 4)
+      is_marked = @shows_24_hour_clock()
+        or (clock.marks_four_digits and digits.count == 4)
+        or (clock.marks_three_digits and digits.count == 3)
       minute = digits.hour * 60 + digits.minute
       TypedTime { minute: if is_marked { minute } else { minute % half_day }, is_marked, day }
     }
