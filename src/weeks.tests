@@ -413,6 +413,21 @@ test "a part day has its work and its leave, and the limits count both" {
   expect topics(["9-5, sick 7h30m"]) == [(:monday, :outside_limits)]
 }
 
+test "leave that a less may cover is asked about, and isn't paid on top of the shift" {
+  expect asked(["9-5 less 30m lunch and 2h sick"]) == [
+    `Mon unreadable_cell: "9-5 less 30m lunch and 2h sick" can't be read at "and". What were the hours?`,
+  ]
+
+  cell = each("9-5 minus 30 & sick 2h", "9-1 less 15 and half day hol", "9-1 less 0 and 2h sick")
+  expect topics([cell]) == [(:monday, :unreadable_cell)]
+}
+
+test "leave that no less can cover is paid beside the shift" {
+  expect paid("9-1 less 15{each(",", " +", " then")} half day hol") == "225 worked, 225 holiday"
+  expect paid(each("9-1 and 2h sick", "9-1 no lunch and 2h sick")) == "240 worked, 120 sick"
+  expect paid("2h sick and 11-5 less 30") == "330 worked, 120 sick"
+}
+
 test "a day with no rest left is asked how long the leave was, unless its times are impossible" {
   expect topics([each("9-5, sick rest of day", "9-430, sick rest of day", "9-1, sick 0h")])
     == [(:monday, :no_leave_length)]
