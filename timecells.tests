@@ -341,6 +341,9 @@ fn hours_like(shift: TypedShift, rules: Limits) -> List<Worked> {
 // repeat isn't the one that the shift was typed on.
 fn leave_like(shift: TypedShift, hours: [Worked], weekday: Int, rules: Limits) -> List<Worked> {
   taken = shift.worked.leave else return hours
+  has_less = not shift.less.is_empty() or shift.no_break == "less 0"
+  if has_less and shift.after.words().first() is some("and" | "&") { return [] }
+
   usual = rules.usual_days[shift.weekday % 7]
   is_length = shift.amount is not "" | "half day" | "1/2 day" | "rest of day"
   if not is_length and rules.usual_days[weekday % 7] != usual { return [] }

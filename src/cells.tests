@@ -157,13 +157,14 @@ const parts: [Str; 12] = [
   "&",
 ]
 
-test "no lunch and no break mean less 0, wherever that can go and nowhere else" {
+test "no lunch and no break mean less 0, and go where that does, but never cover leave" {
   words = each("no lunch", "No Break")
   pieces: [Str; 10] = ["", "9-1", "nights", "less 30", "off", "as Mon", "sick 2h", ",", "/", "&"]
   around = pieces.flat_map(first => pieces.map(second => "{first} {second}"))
   for before in around {
     for after in around {
-      expect cell_in("{before} {words} {after}") == cell_in("{before} less 0h0m {after}")
+      after_less = after.replace("& sick", ", sick")
+      expect cell_in("{before} {words} {after}") == cell_in("{before} less 0h0m {after_less}")
     }
   }
 }
@@ -235,7 +236,7 @@ const whole_shifts: [Str; 8] = [
   "9-1, less 30 lunch, days",
 ]
 
-test "a leave before or after a whole shift changes nothing else in the cell" {
+test "a leave before or after a whole shift changes nothing else in it, unless a less may cover it" {
   (leave, meant) = each(
     ("sick 2h", "sick length([120])"),
     ("0130 mins B/H", "bank holiday length([130])"),
@@ -245,13 +246,46 @@ test "a leave before or after a whole shift changes nothing else in the cell" {
 
   for shift in whole_shifts {
     for between in [",", " and", " &", "+", " then"] {
-      expect parsed("{shift}{between} {leave}") == "{parsed(shift)} + {meant}"
+      expect parsed("{shift}{between} {leave}")
+        == if shift.contains("less") and between is " and" | " &" {
+          "unreadable at {between.trim()}"
+        } else {
+          "{parsed(shift)} + {meant}"
+        }
+
       expect parsed("{leave}{between} {shift}") == "{parsed(shift)} + {meant}"
     }
 
     for between in ["", ";", " /", ",,", ", and", ", then"] {
       expect parse_cell("{shift}{between} {leave}", :monday) fails Unreadable { .. }
       expect parse_cell("{leave}{between} {shift}", :monday) fails Unreadable { .. }
+    }
+  }
+}
+
+// A list of things that come off a shift could go on with the leave, if "and" joins it.
+test "no leave is read where it may be something else to take off the shift" {
+  less = each("less", "MINUS")
+  (before, after) = each(
+    ("9-1", ""),
+    ("9-1 and 2-5,", " lunch"),
+    ("10-6", " nights"),
+    ("10-6", " tea, night shift"),
+  )
+  leaves: [Str; 4] = ["2h sick", "hol 90m", "half day B/H", "sick rest of day"]
+  for minutes in 0..=120 {
+    for length in break_spellings(minutes) {
+      shift = "{before} {less} {length}{after}"
+      leave = leaves[minutes % 4]
+      alone = parsed(shift)
+      for joiner in ["and", "&"] {
+        expect parsed("{shift} {joiner} {leave}") == "unreadable at {joiner}"
+        expect parsed("{leave} {joiner} {shift}").starts_with("{alone} + ")
+      }
+
+      for joiner in [",", "+", "then"] {
+        expect parsed("{shift} {joiner} {leave}").starts_with("{alone} + ")
+      }
     }
   }
 }
