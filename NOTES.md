@@ -72,6 +72,8 @@
 - A cell can have one leave, before or after its whole shift, and there it has to state its amount.
   Just one of `,`, `and`, `&`, `+` and `then` goes between them, so `9-1, then sick 2h` gets a question.
   `rest of day` is only for such a cell.
+- An `and` or `&` can't join leave on after a `less` or `minus`, even with other words between, as in
+  `10-2 less 30 nights and 2h sick`. It can after `no lunch` or `no break`.
 - The `worked` limits apply to a day's work and leave together, also when it has only leave. No other
   limit looks at leave, and it clashes with no shift.
 - Each total is met by the time worked, or by that plus all the leave that it covers. One total on a

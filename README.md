@@ -108,6 +108,9 @@ Anything else gets a question. Capitals don't matter.
 | A part day, whose leave needs an amount | `9-1, half day hol`, `2h sick + 11-5`, `9-930 then sick rest of day` |
 | A total, of time worked after breaks, with all its leave or none | `8`, `7.5`, `7:30`, `7h30`, `450m`, or nothing or `-` for none |
 
+`9-5 less 30 and 2h sick` gets a question, since the `less` may cover both. After a `less` or `minus`,
+join leave on with a comma, `+` or `then`, and not with `and` or `&`.
+
 A time with a leading zero or an hour over 12, and no am or pm of its own, is on the 24-hour clock.
 So is each four-digit time in the same cell (`1030`, `10:30`, `12.30`), unless it has its own am, pm,
 noon or midnight. So `1000-2330` starts at 10am, and `1200-1800` at noon. The `12` in `2300-12` has no

@@ -65,8 +65,13 @@ fn read_cell(edit tokens: Tokens, today: Weekday) -> Cell fails Unreadable {
   }
 
   if says_same { return :ditto }
-  leave = tokens.cut_ending(leave_separators, read_closing_leave)
-  :shift(read_shift(edit tokens, today, leave))
+  (joiner, leave) = tokens.cut_ending(leave_separators, read_closing_leave)
+    else return :shift(read_shift(edit tokens, today, none))
+  shift = read_shift(edit tokens, today, leave)
+
+  // In "9-5 less 30 and 2h sick", the sickness may come off the shift too.
+  if joiner is "and" | "&" and tokens.has_any(less_words) { fail Unreadable { near: joiner } }
+  :shift(shift)
 }
 
 const leave_separators: [Str; 5] = [",", "and", "&", "+", "then"]
@@ -103,12 +108,14 @@ fn read_shift(edit tokens: Tokens, today: Weekday, take leave: TypedLeave?) -> S
   Shift { spans: on_one_clock(spans), kind: read_kind(edit tokens, kind), deductions, leave }
 }
 
+const less_words: [Str; 2] = ["less", "minus"]
+
 // Returns each thing that a stated break can mean, or nothing if no break comes next.
 fn read_break(edit tokens: Tokens) -> List<Minutes> fails Unreadable {
   claim if succeeds { result.all_distinct(minutes => minutes) }
 
   if tokens.accept_phrase(["no", "lunch"]) or tokens.accept_phrase(["no", "break"]) { return [0] }
-  if not tokens.accept(["less", "minus"]) { return [] }
+  if not tokens.accept(less_words) { return [] }
   meanings = read_length(edit tokens, :break_length)
   _ = tokens.accept(["break", "lunch", "dinner", "tea", "meal"])
   meanings

@@ -62,6 +62,8 @@ pub fn Tokens.has_second(self, choices: [Str]) -> Bool {
   @words.get(@at + 1) is some(word) and choices.has(word)
 }
 
+pub fn Tokens.has_any(self, choices: [Str]) -> Bool { @words.any(word => choices.has(word)) }
+
 pub fn Tokens.ends_with(self, choices: [Str]) -> Bool {
   @words.last() is some(word) and choices.has(word)
 }
@@ -98,19 +100,20 @@ pub fn Tokens.attempt<T: Owned>(edit self, reader: fn(edit Tokens) -> T?) -> T? 
   found
 }
 
-// If `reader` reads something from the words after the last of `choices`, this returns it, and cuts
-// the text off before that choice.
+// If `reader` reads something from the words after the last of `choices`, this returns that choice
+// and what was read, and cuts the text off before them.
 pub fn Tokens.cut_ending<T: Owned>(
   edit self,
   choices: [Str],
   reader: fn(edit Tokens) -> T? fails Unreadable,
-) -> T? fails Unreadable {
+) -> (Text, T)? fails Unreadable {
   last = try @words.find_last_where(word => choices.has(word))
   var ending = Tokens { words: copy @words[last + 1..] }
   found = try reader(edit ending)
   ending.finish()
+  choice = @words[last]
   @words.truncate(last)
-  found
+  (choice, found)
 }
 
 pub fn Tokens.unreadable(self) -> Unreadable { Unreadable { near: @peek() } }
