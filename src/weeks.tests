@@ -446,6 +446,24 @@ test "the rest of a day is repeated only where the usual day is the same" {
   expect topics(["", "", "", "", cell, "ditto"]) == [(:saturday, :usual_day_differs)]
 }
 
+test "answering Friday doesn't pay Saturday's ditto unasked" {
+  expect topics(["", "", "", "", "9-1 less 0.30, half day hol", "ditto"])
+    == [(:friday, :several_readings), (:saturday, :usual_day_differs)]
+  expect topics(["", "", "", "", "9:00am to 1:00pm less 30m, holiday 3h45m", "ditto"])
+    == [(:saturday, :usual_day_differs)]
+}
+
+test "a typed length of leave is repeated only where the usual day is the same" {
+  expect topics(["", "", "", "", "sick 4h", "ditto"]) == [(:saturday, :usual_day_differs)]
+  expect topics(["sick 4h", "", "", "", "", "same as Mon"]) == [(:saturday, :usual_day_differs)]
+  expect paid_on(4, sheet_of(["", "", "", "sick 4h", "ditto"])) == "0 worked, 240 sick"
+  expect paid_on(6, sheet_of(["", "", "", "", "", "sick 4h", "ditto"])) == "0 worked, 240 sick"
+}
+
+test "a shift with no leave is repeated whatever the usual day" {
+  expect paid_on(5, sheet_of(["", "", "", "", "9-5", "ditto"])) == "480 worked, no leave"
+}
+
 const week_with_leave: [Str; 5] = ["9-5 less 30", "Sick", "ditto", "A/L", "9-1, half day hol"]
 
 test "a settled week gives its minutes of each kind, apart from its time worked" {
