@@ -231,6 +231,11 @@ fn TrueWeek.lines(self) -> List<Text> {
   })
 }
 
+// Reads the week, with these lines for its days.
+fn TrueWeek.read_with(self, lines: [Text]) -> Week {
+  read_week(sheet_of(lines.map(line => line[..]), @total, Weekday.all[@first_day]), @rules)
+}
+
 fn could_be_unmarked(typed: Str, time: Int, weekday: Int) -> Bool {
   texts = unmarked_spellings(time)
   (texts + with_day_name(texts, time, weekday)).has(typed)
@@ -346,7 +351,7 @@ fn leave_like(shift: TypedShift, hours: [Worked], weekday: Int, rules: Limits) -
 
   usual = rules.usual_days[shift.weekday % 7]
   is_length = shift.amount is not "" | "half day" | "1/2 day" | "rest of day"
-  if not is_length and rules.usual_days[weekday % 7] != usual { return [] }
+  if rules.usual_days[weekday % 7] != usual { return [] }
 
   // Two lengths that look alike have the same hours.
   lengths = List
@@ -630,6 +635,27 @@ test "a week that has a reading is settled by typing explicit cells back into it
   loop {
     truth = random_week(edit rng)
     if not solutions(truth).is_empty() { return answer_until_settled(edit rng, truth) }
+  }
+}
+
+// The days that are asked about repeating leave from a different usual day.
+fn asked_about_usual_day(week: Week) -> List<Weekday?> {
+  week.questions.filter(question => question.topic == :usual_day_differs).map(each => each.day)
+}
+
+test "answering for a day's own hours or leave leaves each question about repeating it" (
+  seed: u32,
+) {
+  var rng = random.new(seed)
+  for _ in 0..10 {
+    truth = random_week(edit rng)
+    week = truth.read_with(truth.lines())
+    for index, day in week.days {
+      if truth.days[index].repeats is not none or day.candidates.is_empty() { continue }
+      var lines = truth.lines()
+      lines[index] = explicit_cell(pick(edit rng, day.candidates).reading, day.weekday)
+      expect asked_about_usual_day(truth.read_with(lines)) == asked_about_usual_day(week)
+    }
   }
 }
 

@@ -104,6 +104,16 @@ export fn read_week(sheet: Sheet, limits: Limits) -> Week {
     }
   }
 
+  // **My leave is never repeated onto a day whose usual length is different.**
+  claim every day in 0..7 {
+    every source in 0..day {
+      if repeats(sheet, day, source) and result.days[day].chosen?.leave is not none {
+        limits.usual_days[Int(result.days[day].weekday)]
+          == limits.usual_days[Int(result.days[source].weekday)]
+      }
+    }
+  }
+
   // No day is paid for more than the limits allow, however it's split between work and leave.
   claim every day in result.days {
     if day.chosen is some(reading) {
