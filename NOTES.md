@@ -27,6 +27,7 @@
 12. **The usual lunch never comes off on top of a break that I typed,** whether as a `less`, as
     `no lunch` or as a gap between intervals.
 13. **The usual lunch is never taken off, or left on, to make a total agree.**
+14. **My leave is never repeated onto a day whose usual length is different.**
 
 ## Other rules that a user would notice
 - The limits on a shift's length settle it even with no total to back them.
@@ -60,9 +61,9 @@
   on if those words are typed back. Where no usual lunch would come off, a break of 0 isn't written.
 - A repeat has the same hours as its source, and not just the same text. It has to point back to a
   cell of this week that's filled in.
-- A repeat has its source's leave too, to the minute. If that was worked out from a usual day (no
-  amount, `half day` or `rest of day`) and its own usual day differs, it gets a question. A repeat of
-  a repeat is compared with the day on which the leave was typed.
+- A repeat has its source's leave too, to the minute. If its own usual day differs, it gets a
+  question, however the amount was typed. A repeat of a repeat is compared with the day on which the
+  leave was typed.
 - Leave is sick, holiday or bank holiday. Other words, such as `maternity`, get a question, since they
   may be paid.
 - Leave is a whole number of minutes above 0, and is never rounded. A reading whose leave would be

@@ -166,8 +166,9 @@ The rules:
   midnight to 4am.
 - **Leave is what was typed, or what the usual day gives.** A chosen reading has its cell's kind of
   leave, and a cell with no leave gets none. Its minutes are exactly a typed length, the usual day,
-  half of it, or the usual day less the time worked. A repeat of leave that came from the usual day
-  gets a question if its own usual day is different.
+  half of it, or the usual day less the time worked.
+- **Leave is never repeated onto a day whose usual length is different,** however its amount was
+  typed. Such a repeat gets a question.
 - **Leave is never counted as work, or as another kind.** A day of only leave has no time worked, and
   a settled week adds up each kind separately. No day's work and leave come to more than `worked.most`.
 - **No minute is lost.** A reading's worked time is its intervals less its stated break or the usual

@@ -23,7 +23,7 @@ pub type Topic =
   | several_readings
   // The leave doesn't come to a whole number of minutes above 0.
   | no_leave_length
-  // A repeat's leave was worked out from a usual day that differs from its own.
+  // A repeat's leave was typed on a day whose usual length differs from its own.
   | usual_day_differs
 
 // `day` is none for a question about the week's total.

@@ -92,15 +92,13 @@ pub spec fn leave_in(cell: Cell) -> TypedLeave? {
   }
 }
 
-// The usual day from which the leave on `day` is worked out, if it's worked out from one. For a
-// repeat, that's its source's.
+// If `day` has leave, the usual length of the day on which it was typed. For a repeat, that's an
+// earlier day.
 pub spec fn usual_day_behind(sheet: Sheet, limits: Limits, day: DayIndex) -> Int? {
   decreases day
 
   if parse_cell(sheet.entries[day].cell, sheet.first_day.plus(day)) returns cell {
-    if leave_in(cell) is some(leave) {
-      return if leave.amount is :length(_) { none } else { usual_day_on(sheet, limits, day) }
-    }
+    if leave_in(cell) is not none { return usual_day_on(sheet, limits, day) }
 
     source = match cell {
       :same_as(named) => (Int(named) + 7 - Int(sheet.first_day)) % 7

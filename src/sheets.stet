@@ -9,7 +9,9 @@ import ./readings {
   Reading, accounts_for_each_minute, are_distinct, day_off, is_plausible, plausible_readings,
   with_leave,
 }
-import ./rules { has_leave_of, has_other_usual_day, repeats, starts_for, usual_day_behind }
+import ./rules {
+  has_leave_of, has_other_usual_day, repeats, starts_for, usual_day_behind, usual_day_on,
+}
 import ./tokens { Unreadable }
 
 // One day's cell and stated total, as they were typed, in UTF-8. Either can be empty.
@@ -26,7 +28,7 @@ pub data Stated {
   readings: List<Reading> = [],
   starts: Bounds? = none,
   same_as: DayIndex? = none,
-  // The usual day that the leave was worked out from, if it was.
+  // If there's leave, the usual length of the day on which it was typed.
   usual_day: Minutes? = none,
   is_blank: Bool = false,
   cell_fault: CellFault? = none,
@@ -75,6 +77,9 @@ pub spec fn is_cell_of(sheet: Sheet, limits: Limits, day: DayIndex, stated: Stat
       == (repeats(sheet, day, source) and not has_other_usual_day(sheet, limits, day))
   })
     and stated.usual_day == usual_day_behind(sheet, limits, day)
+    and (every reading in stated.readings {
+      if reading.leave is not none { stated.usual_day == usual_day_on(sheet, limits, day) }
+    })
     and stated.is_blank
       == (parse_cell(sheet.entries[day].cell, sheet.first_day.plus(day)) returns :blank)
     and (if stated.cell_fault is not none { stated.readings.is_empty() })
@@ -177,7 +182,7 @@ fn add_leave(hours: Stated, leave: TypedLeave, usual_day: Minutes) -> Stated {
   Stated {
     readings,
     starts: hours.starts,
-    usual_day: if leave.amount is :length(_) { none } else { usual_day },
+    usual_day,
     cell_fault: if has_no_length { :no_leave_length } else { none },
   }
 }
@@ -188,7 +193,8 @@ fn repeat_of(source: Int, earlier: [Stated], usual_day: Minutes) -> Stated {
   day = DayIndex.of(source) else return Stated { cell_fault: :bad_reference }
   if day >= earlier.size or earlier[day].is_blank { return Stated { cell_fault: :bad_reference } }
 
-  // Under "sick", a ditto on a shorter day could mean the same minutes, or that day's own.
+  // Under "sick", a ditto on a shorter day could mean the same minutes, or that day's own. So it
+  // could under "sick 7h30m", which is how an explicit cell says "sick".
   repeated = earlier[day]
   if repeated.usual_day is some(minutes) and minutes != usual_day {
     return Stated { usual_day: minutes, cell_fault: :usual_day_differs }

@@ -377,15 +377,13 @@ test "a week's total can't count just some of its leave" {
 
 test "a repeat has its source's leave, to the minute" {
   expect paid_on(1, sheet_of(["sick", "ditto"])) == "0 worked, 450 sick"
-  expect paid_on(4, sheet_of(["", "", "", "sick 4h", "ditto"]), short_friday)
-    == "0 worked, 240 sick"
   expect paid_on(0, sheet_of(["hol 7.30 hrs", "ditto = 7.3"])) == "0 worked, 438 holiday"
   expect topics(["hol 7.30 hrs = 7.5", "ditto = 7.3"]) == [(:tuesday, :clashing_days)]
   expect topics(["sick 0h", "ditto"]) == [(:monday, :no_leave_length)]
 }
 
 test "leave from one usual day isn't repeated on a day with another" {
-  lines = ["", "", "", each("sick", "half day sick"), "ditto"]
+  lines = ["", "", "", each("sick", "half day sick", "sick 4h"), "ditto"]
   expect read_week(sheet_of(lines), short_friday).questions == [
     Question {
       day: :friday,
