@@ -141,8 +141,41 @@ static void test_bad_limits_stop_the_call(void) {
   timecells_Limits backwards = anything;
   backwards.worked = (timecells_Bounds){.least = 2, .most = 1};
   timecells_Heap heap = {0};
-  EXPECT(timecells_TRY(&heap, timecells_read_week(&sheet, &backwards)) != timecells_RETURNED);
+  EXPECT(timecells_TRY(&heap, timecells_read_week(&sheet, &backwards)) == timecells_PANICKED);
   timecells_free_heap(&heap);
+}
+
+enum { REFUSED = -1, UNSETTLED = -2 };
+
+// The minutes worked in a week of one cell, with a usual lunch for shifts over 6 hours.
+static int worked_with_lunch(const char *cell, int lunch, int shortest_break, int longest_break) {
+  timecells_Limits limits = anything;
+  limits.unmarked_start = (timecells_Bounds){6 * HOUR, 18 * HOUR - 1};
+  limits.longest_span = 14 * HOUR;
+  limits.deducted = (timecells_Bounds){shortest_break, longest_break};
+  limits.usual_lunch = (timecells_UsualLunch){.minutes = lunch, .for_shifts_over = 6 * HOUR};
+
+  timecells_Sheet sheet = sheet_with(cell);
+  timecells_Heap heap = {0};
+  timecells_Week week = {0};
+  timecells_TryStatus status = timecells_TRY(&heap, week = timecells_read_week(&sheet, &limits));
+  EXPECT(status == timecells_RETURNED || status == timecells_PANICKED);
+  int worked = status == timecells_PANICKED ? REFUSED
+               : week.worked.is_some        ? (int)week.worked.value
+                                            : UNSETTLED;
+  timecells_free_heap(&heap);
+  return worked;
+}
+
+static void test_a_usual_lunch_outside_the_limits_on_a_break_stops_the_call(void) {
+  EXPECT(worked_with_lunch("7-830", 30, 45, 120) == REFUSED);
+  EXPECT(worked_with_lunch("", 30, 45, 120) == REFUSED);
+  EXPECT(worked_with_lunch("", 30, 0, 0) == REFUSED);
+  EXPECT(worked_with_lunch("9-5", 4, 5, 120) == REFUSED);
+  EXPECT(worked_with_lunch("9-5", 121, 5, 120) == REFUSED);
+  EXPECT(worked_with_lunch("9-5", 5, 5, 120) == 475);
+  EXPECT(worked_with_lunch("9-5", 120, 5, 120) == 360);
+  EXPECT(worked_with_lunch("9-5", 0, 45, 120) == 480);
 }
 
 // Otherwise a timesheet could show one length beside times that come to another.
@@ -249,6 +282,7 @@ int main(void) {
   expect_one_question("9\x96" "5", timecells_Topic_unreadable_cell);  // A dash in Windows-1252.
   test_a_buffer_is_reused_for_the_next_sheet();
   test_bad_limits_stop_the_call();
+  test_a_usual_lunch_outside_the_limits_on_a_break_stops_the_call();
   test_a_reading_that_does_not_add_up_stops_the_call();
   test_a_megabyte_cell();
   test_the_most_readings();
