@@ -82,6 +82,18 @@ export fn read_week(sheet: Sheet, limits: Limits) -> Week {
     }
   }
 
+  // The limits on a break never rule a reading out for one that nobody typed. That could leave just
+  // a reading that's 12 hours shorter.
+  claim every index, day in result.days {
+    if parse_cell(sheet.entries[index].cell, day.weekday) returns :shift(shift)
+        and shift.deductions.is_empty() {
+      every each in day.candidates {
+        each.reading.deducted == 0
+          or limits.deducted.least <= each.reading.deducted <= limits.deducted.most
+      }
+    }
+  }
+
   // A day that repeats another has that day's very hours, or waits with it.
   claim every day in 0..7 {
     every source in 0..day {

@@ -178,6 +178,24 @@ static void test_a_usual_lunch_outside_the_limits_on_a_break_stops_the_call(void
   EXPECT(worked_with_lunch("9-5", 0, 45, 120) == 480);
 }
 
+// Limits are accepted, whatever the sheet says, just when their lunch could be typed as a break.
+static void test_the_usual_lunch_is_held_to_the_limits_of_a_typed_break(void) {
+  for (int most = 0; most <= 5; most++) {
+    for (int least = 0; least <= most; least++) {
+      for (int lunch = 0; lunch <= 6; lunch++) {
+        char typed[32];
+        sprintf(typed, "9-5 less %dm", lunch);
+        int worked = worked_with_lunch(typed, 0, least, most);
+        bool is_bad = worked == UNSETTLED;
+        EXPECT(worked_with_lunch("9-5", lunch, least, most) == (is_bad ? REFUSED : worked));
+        EXPECT(worked_with_lunch("9-5 no lunch", lunch, least, most) == (is_bad ? REFUSED : 480));
+        EXPECT(worked_with_lunch("", lunch, least, most) == (is_bad ? REFUSED : 0));
+        EXPECT(worked_with_lunch("?", lunch, least, most) == (is_bad ? REFUSED : UNSETTLED));
+      }
+    }
+  }
+}
+
 // Otherwise a timesheet could show one length beside times that come to another.
 static void test_a_reading_that_does_not_add_up_stops_the_call(void) {
   timecells_Sheet sheet = sheet_with("9am-5pm");
@@ -282,6 +300,7 @@ int main(void) {
   expect_one_question("9\x96" "5", timecells_Topic_unreadable_cell);  // A dash in Windows-1252.
   test_a_buffer_is_reused_for_the_next_sheet();
   test_bad_limits_stop_the_call();
+  test_the_usual_lunch_is_held_to_the_limits_of_a_typed_break();
   test_a_usual_lunch_outside_the_limits_on_a_break_stops_the_call();
   test_a_reading_that_does_not_add_up_stops_the_call();
   test_a_megabyte_cell();
