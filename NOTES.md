@@ -28,6 +28,7 @@
     `no lunch` or as a gap between intervals.
 13. **The usual lunch is never taken off, or left on, to make a total agree.**
 14. **My leave is never repeated onto a day whose usual length is different.**
+15. **No week is read under a usual lunch that the limits on a break rule out.**
 
 ## Other rules that a user would notice
 - The limits on a shift's length settle it even with no total to back them.
@@ -52,8 +53,8 @@
 - The usual lunch comes off each reading whose cell states no break, whose intervals have no gap, and
   whose intervals come to more than the caller's length. Leave doesn't count toward that. So of one
   cell's readings, some may have it and others not.
-- It's then just like a typed `less`. So it has to be within the `deducted` limits and leave some
-  work, or that reading is ruled out. The shift is never paid in full instead.
+- It's then just like a typed `less`. So it has to leave some work, or that reading is ruled out. The
+  shift is never paid in full instead.
 - A cell that states a break has that break alone, even if it's shorter than the usual lunch.
 - `no lunch` and `no break` mean `less 0`, and go wherever a `less` can. Other wordings, such as
   `no dinner` or `no lunch break`, get a question.

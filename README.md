@@ -76,12 +76,12 @@ limits are for a day's work and leave together.
 
 The usual lunch comes off a reading if its cell states no break, its intervals have no gap, and they
 come to more than `for_shifts_over`, not counting leave. It's then just like a typed `less`: it's in
-the reading's `deducted`, and has to be within the `deducted` limits. A reading that would have had
-it but for a `no lunch` has `skips_lunch` set, and is written with `less 0m`, so that it means the
-same when it's typed back.
+the reading's `deducted`. A reading that would have had it but for a `no lunch` has `skips_lunch` set,
+and is written with `less 0m`, so that it means the same when it's typed back.
 
-A limit that's negative, back to front or over 6,000,000 aborts the process, as running out of memory
-does, unless the call is inside `timecells_TRY`. hosts/c/api_test.c shows how.
+A limit is bad if it's negative, back to front or over 6,000,000. So is a usual lunch above 0 that's
+outside the `deducted` limits. Whatever the sheet says, a bad limit aborts the process, as running out
+of memory does, unless the call is inside `timecells_TRY`. hosts/c/api_test.c shows how.
 
 An ordinary week takes about 20 microseconds to read and write. Every reading is listed, so a cell's
 cost grows with the square of its intervals. The worst that we could make, with 720 intervals on each
@@ -164,6 +164,8 @@ The rules:
   `for_shifts_over`. But a total can still choose between a reading that loses it and one that doesn't.
   If `longest_span` allows 20 hours, `8-12, 12-4` with a total of `8` is paid as 8am to noon and
   midnight to 4am.
+- **The limits on a break only rule out a break that was typed,** and never the usual lunch. Limits
+  that would are refused, which is checked on each call.
 - **Leave is what was typed, or what the usual day gives.** A chosen reading has its cell's kind of
   leave, and a cell with no leave gets none. Its minutes are exactly a typed length, the usual day,
   half of it, or the usual day less the time worked.
@@ -205,6 +207,7 @@ The rules:
 - The C caller, and so the minutes that it passes on to be paid.
 
 ## What's checked on each call
-Values that come from C are checked against their types, such as limits that are back to front, or a
-reading whose minutes don't add up. If C edits a week before it calls `timecells_write_timesheet`,
-nothing checks that its typed text, totals and questions still match its days.
+Values that come from C are checked against their types, such as limits that are back to front, a
+usual lunch that's outside the limits on a break, or a reading whose minutes don't add up. If C edits
+a week before it calls `timecells_write_timesheet`, nothing checks that its typed text, totals and
+questions still match its days.

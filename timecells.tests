@@ -146,12 +146,13 @@ fn add_random_leave(edit rng: random.Rng, edit shift: TypedShift, rules: Limits)
 }
 
 fn random_rules(edit rng: random.Rng) -> Limits {
+  shortest_break = pick(edit rng, [1, 1, 5])
   Limits {
     ..office,
     unmarked_start: Bounds { least: 5 * 60, most: (17 + rng.below(7)) * 60 + 59 },
     longest_span: pick(edit rng, [14, 15, 16, 17, 24]) * 60,
     worked: Bounds { least: 10, most: 16 * 60 },
-    deducted: Bounds { least: pick(edit rng, [1, 1, 5]), most: 2 * 60 },
+    deducted: Bounds { least: shortest_break, most: 2 * 60 },
     shortest_rest: rng.below(9) * 60,
     usual_days: [
       450,
@@ -163,7 +164,7 @@ fn random_rules(edit rng: random.Rng) -> Limits {
       450,
     ],
     usual_lunch: UsualLunch {
-      minutes: pick(edit rng, [0, 0, 0, 30, 30, 60, 3]),
+      minutes: pick(edit rng, [0, 0, 0, 30, 30, 60, shortest_break]),
       for_shifts_over: pick(edit rng, [0, 2, 4, 6]) * 60,
     },
   }

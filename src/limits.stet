@@ -32,9 +32,10 @@ pub data Limits {
   // The employee's usual minutes on each weekday, or 0 for none. Monday's are first, whichever day
   // the sheet begins on.
   usual_days: [Minutes; 7],
-  // This comes off a long shift that has no gap, unless its cell states a break.
+  // This comes off a long shift that has no gap, unless its cell states a break. Its minutes have
+  // to be 0, or within `deducted`.
   usual_lunch: UsualLunch,
-}
+} where usual_lunch.minutes == 0 or deducted.least <= usual_lunch.minutes <= deducted.most
 
 pub fn Limits.usual_day(self, weekday: Weekday) -> Minutes { @usual_days[Int(weekday)] }
 

@@ -3,7 +3,7 @@
 part proofs/weeks
 
 import ./cells { Shift, parse_cell }
-import ./choosing { Candidate, alone_satisfies, can_satisfy, decide, is_allowed, satisfies }
+import ./choosing { Candidate, alone_satisfies, can_satisfy, decide, is_allowed, lists, satisfies }
 import ./clock { DayIndex, Weekday }
 import ./leave { LeaveKind }
 import ./lengths { parse_total }
@@ -18,7 +18,9 @@ import ./rules {
   meets_total, repeats, usual_day_behind,
 }
 import ./search { makes_total }
-import ./sheets { Sheet, StatedWeek, Total, is_cell_of, is_parse_of, is_total_of, parse_sheet }
+import ./sheets {
+  Sheet, Stated, StatedWeek, Total, is_cell_of, is_parse_of, is_total_of, parse_sheet,
+}
 
 pub data Day {
   weekday: Weekday,
@@ -87,10 +89,7 @@ export fn read_week(sheet: Sheet, limits: Limits) -> Week {
   claim every index, day in result.days {
     if parse_cell(sheet.entries[index].cell, day.weekday) returns :shift(shift)
         and shift.deductions.is_empty() {
-      every each in day.candidates {
-        each.reading.deducted == 0
-          or limits.deducted.least <= each.reading.deducted <= limits.deducted.most
-      }
+      have_allowed_breaks(day.candidates, limits)
     }
   }
 
@@ -254,6 +253,15 @@ export fn read_week(sheet: Sheet, limits: Limits) -> Week {
     }
   }
 
+  prove every day in 0..7 {
+    if parse_cell(sheet.entries[day].cell, sheet.first_day.plus(day)) returns :shift(shift)
+        and shift.deductions.is_empty() {
+      have_allowed_breaks(decision.days[day].candidates, limits)
+    }
+  } by {
+    lunch_is_allowed(sheet, limits, day, stated.days[day], decision.days[day].candidates)
+  }
+
   asked = questions_for(sheet, stated, decision)
   days = List.filled_by(7, day => Day {
     weekday: sheet.first_day.plus(day),
@@ -287,6 +295,15 @@ spec fn has_just_its_break(shift: Shift, lunch: UsualLunch, reading: Reading) ->
   if not reading.breaks.is_empty() { return reading.deducted == 0 }
   span = (reading.intervals.last()?.end else 0) - (reading.intervals.first()?.start else 0)
   reading.worked == if span > lunch.for_shifts_over { span - lunch.minutes } else { span }
+}
+
+spec fn have_allowed_breaks(candidates: [Candidate], limits: Limits) -> Bool {
+  opaque
+
+  every each in candidates {
+    each.reading.deducted == 0
+      or limits.deducted.least <= each.reading.deducted <= limits.deducted.most
+  }
 }
 
 fn total_worked(days: [Day]) -> Size? {

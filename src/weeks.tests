@@ -549,12 +549,10 @@ test "the usual lunch isn't taken off to make a total agree" {
     is none
 }
 
-test "the usual lunch has to be within the limits, and to leave some work" {
-  too_long = Limits { ..office, usual_lunch: UsualLunch { minutes: 121, for_shifts_over: 0 } }
-  for (line, topic) in [("9am-5pm", Topic.outside_limits), ("9am-11:01am", :impossible_times)] {
-    expect read_week(sheet_of([line]), too_long).questions.map(question => question.topic)
-      == [topic]
-  }
+test "the usual lunch has to leave some work" {
+  longest = Limits { ..office, usual_lunch: UsualLunch { minutes: 120, for_shifts_over: 0 } }
+  expect read_week(sheet_of(["9am-11am"]), longest).questions.map(question => question.topic)
+    == [:impossible_times]
 }
 
 test "the rest of a day is what's left after the usual lunch, and leave never has one" {

@@ -124,3 +124,18 @@ proof fn takes_just_its_break(shift: Shift, lunch: UsualLunch, reading: Reading)
 
   breaks_are_the_gaps(reading.intervals)
 }
+
+// Where no break was typed, only the usual lunch can come off, and Limits keeps that within bounds.
+proof fn lunch_is_allowed(
+  sheet: Sheet,
+  limits: Limits,
+  day: DayIndex,
+  stated: Stated,
+  candidates: [Candidate],
+) {
+  require is_cell_of(sheet, limits, day, stated), lists(candidates, stated.readings)
+  claim if parse_cell(sheet.entries[day].cell, sheet.first_day.plus(day)) returns :shift(shift)
+      and shift.deductions.is_empty() {
+    have_allowed_breaks(candidates, limits)
+  }
+}
