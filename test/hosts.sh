@@ -32,6 +32,24 @@ diff hosts/c/unsettled.expected dist/printed.txt
 printf 'Mon: 9-5\nMon: 9-6\n' | run_payroll 2
 grep -q 'line 2 needs its own label' dist/printed.txt
 
+# Fails unless the caller refuses its input, with a message and no timesheet.
+expect_refusal() {
+  status=0
+  dist/payroll "$@" > dist/printed.txt 2> dist/message.txt || status=$?
+  [ "$status" = 2 ] || { echo "payroll exited with $status, not 2"; exit 1; }
+  [ ! -s dist/printed.txt ] || { echo "payroll printed a timesheet"; exit 1; }
+  grep -q '^payroll: ' dist/message.txt
+}
+
+expect_refusal < /dev/null
+expect_refusal --lunch < /dev/null
+
+for line in 'Mon:' 'Week: 0'; do
+  printf '%s\n' "$line" | run_payroll 0
+  grep -q '^READY FOR APPROVAL$' dist/printed.txt
+  grep -q '^Week  *0m' dist/printed.txt
+done
+
 minutes_to_pay() { sed '1,/^Minutes to pay$/d' dist/printed.txt; }
 
 printf 'Mon: midnight-8\nSun: 10-6 nights\n' | run_payroll 0
