@@ -41,6 +41,20 @@ expect_refusal() {
   grep -q '^payroll: ' dist/message.txt
 }
 
+# However an export fails, there's no week until one whole label has come through, and any is enough.
+for label in Mon Tue Wed Thu Fri Sat Sun Week; do
+  for size in $(seq 0 ${#label}); do
+    printf '%s:' "$label" | head -c "$size" > dist/cut_short.txt
+    expect_refusal < dist/cut_short.txt
+    cat dist/cut_short.txt | expect_refusal --lunch
+  done
+  printf '%s:' "$label" | run_payroll 0
+done
+
+for nothing in '\n' ' ' '\r\n' '\0' '\357\273\277'; do printf "$nothing" | expect_refusal; done
+expect_refusal <&-
+expect_refusal < hosts
+
 expect_refusal < /dev/null
 expect_refusal --lunch < /dev/null
 
