@@ -99,4 +99,6 @@
   A day's leave follows that day's other lines.
 - The sample caller has no usual lunch unless it's run with `--lunch`, which gives 30 minutes for
   shifts over 6 hours. Any other argument gets a message and exit status 2.
+- With no input at all, the sample caller prints no timesheet, gives a message and exits with 2. Any
+  one line is enough, and a day with no line is blank.
 - Typed text is shown on one line, with control characters and bad UTF-8 replaced.

@@ -66,8 +66,14 @@ static bool read_sheet(timecells_Sheet *sheet, char *lines[LABELS]) {
     ssize_t size = getline(&line, &capacity, stdin);
     if (size < 0) {
       free(line);
-      if (!feof(stdin)) perror("payroll");
-      return feof(stdin);
+      if (!feof(stdin)) {
+        perror("payroll");
+        return false;
+      }
+
+      // An export that failed mustn't pass for a week off.
+      if (number == 1) fprintf(stderr, "payroll: there's no input\n");
+      return number > 1;
     }
 
     int label = label_of(line);
