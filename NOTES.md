@@ -26,7 +26,8 @@
 11. **Every minute of leave that's paid is on the timesheet that I approve.**
 12. **The usual lunch never comes off on top of a break that I typed,** whether as a `less`, as
     `no lunch` or as a gap between intervals.
-13. **The usual lunch is never taken off, or left on, to make a total agree.**
+13. **The usual lunch is never taken off, or left on, to make a total agree.** A total may still
+    choose between two readings that each have their right lunch.
 14. **My leave is never repeated onto a day whose usual length is different.**
 15. **No week is read under a usual lunch that the limits on a break rule out.**
 

@@ -26,7 +26,8 @@ Wed     7h30m  10:00pm to Thu 6:00am less 30m
 ```
 Without the week's total, it asks whether Tuesday was 1 hour or 13. hosts/c/unsettled.expected shows
 a week with questions. With `--lunch`, the caller has a usual lunch of 30 minutes for shifts over 6
-hours, so `9-5` is `9:00am to 5:00pm less 30m`.
+hours, so `9-5` is `9:00am to 5:00pm less 30m`. A day with no line is blank, but with no input at all,
+the caller prints no timesheet and exits with 2.
 
 ## Call it
 ```c
@@ -124,6 +125,13 @@ doesn't. So `8:00-22:00` starts at 8am and `13:00-5:00` ends at 5am, while `08:3
   ordinary long day of 12h30m, because half an hour is too short. So make them wide enough for every
   real shift, since one that's outside them can be read as 12 hours longer or shorter. A workplace
   that has half-hour shifts lowers `worked.least`, and then gets a question.
+- **A true shift that's outside the limits can't be settled** until they're widened.
+- **A bare hour has no mark,** so `8-22` can be read as starting at 8pm.
+- **`12am` is always midnight,** `12pm` is always noon, and `17.50` is always 5:50pm.
+- **Every interval is work,** and a `less` comes off besides any gap. So type a lunch just once, as a
+  gap or as a `less`.
+- **A `less` never covers leave.** `9-5 less 30, sick 2h` is 7h30m worked and 2h sick.
+- **A ditto under a day off is a day off.**
 - **Minutes are counted on the wall clock,** also when the clocks change, since a sheet has no dates.
   A shift across a change is an hour out, and its true total gets a question.
 - **Each week is read alone.** Rest doesn't carry over from the week before. Sunday's `12-8 nights`
@@ -192,8 +200,8 @@ The rules:
 
 ## What's only tested
 - Parsing one cell or one total, including which of its times are on the 24-hour clock, whether
-  it states a break (as `no lunch` does), which kind and amount of leave its words name, and that a
-  word which isn't understood is never skipped.
+  it states a break (as `no lunch` does), which kind and amount of leave its words name, that `and`
+  can't join leave on after a `less`, and that a word which isn't understood is never skipped.
   Every minute of the day and every length up to 30 hours is tried in its usual spellings. Whole weeks
   are made up, typed carelessly, and compared with a slow model that tries every combination.
 - That the library reads an explicit cell back as the same single reading. That's tried for every

@@ -1,4 +1,7 @@
 # Reviews
+The owner has decided every case in the two reviews below. Five were faults, and are fixed: 1 (with
+the example in 2), the lunch outside `deducted` in 4, and 10 of the first review, and 3 and 5 of the
+second. All the rest is settled as built.
 
 ## 2027-01-09, of fe1596c (after the usual lunch)
 **No bug found.**

@@ -267,6 +267,20 @@ test "the limits settle a shift's length with no total, unless they allow both l
     == [:several_readings]
 }
 
+test "12am is midnight, 12pm is noon, and what follows a stop is minutes" {
+  expect start_and_worked("9-12am") == (21 * 60, 180)
+  expect start_and_worked("4-12pm") == (4 * 60, 480)
+  expect start_and_worked("9.00-17.50") == (9 * 60, 530)
+}
+
+test "a less comes off besides any gap" {
+  expect start_and_worked("9-12, 1-5 less 1h lunch") == (9 * 60, 360)
+}
+
+test "a ditto under a day off is a day off" {
+  expect paid_on(2, sheet_of(["9-5", "-", "ditto"])) == "0 worked, no leave"
+}
+
 test "no day is paid while a cell can't be read or the week doesn't add up" {
   (tuesday, total) = each(("maternity", ""), ("9-5 = 7", ""), ("9-5", "15"))
   week = read_week(sheet_of(["9am-5pm", tuesday], total), office)
