@@ -1,10 +1,5 @@
 # Notes
 
-## Open questions about the spec
-- Should `8:00-0:30` start at 8am? Rule 7 suggests so, but it takes an hour over 12 to put a
-  three-digit time on the 24-hour clock, and the owner asked that every other cell be left alone. So
-  the `8:00` has no mark, and with the sample caller's limits it's paid as 4h30m from 8pm.
-
 ## Rules that must always hold
 1. **Nobody's hours are guessed.** A reading is chosen only when it alone satisfies the limits and
    the stated totals.
@@ -17,8 +12,10 @@
    what can't be understood is asked about.
 6. **What I approve is what's paid.** The written timesheet says exactly what was chosen, in words
    that have only one reading.
-7. **What I typed on the 24-hour clock, with its minutes, is never moved by twelve hours,** with or
-   without its leading zero, and whatever the limits, the totals or `nights` would favor.
+7. **What I typed on the 24-hour clock, with its minutes, is never moved by twelve hours if its cell
+   shows that clock,** whatever the limits, the totals or `nights` would favor. Only a time with no am
+   or pm can show it. An hour over 12 shows it for all the cell's times that have minutes. A leading
+   zero shows it for that time and the four-digit ones, but not for `8:00` in `8:00-0:30`.
 8. **The words shown beside my hours are the ones that those hours were read from.**
 9. **My leave is never counted as time worked,** or as another kind of leave.
 10. **My leave is what I typed or what my usual day gives,** and is never changed to make a total

@@ -127,6 +127,9 @@ doesn't. So `8:00-22:00` starts at 8am and `13:00-5:00` ends at 5am, while `08:3
   that has half-hour shifts lowers `worked.least`, and then gets a question.
 - **A true shift that's outside the limits can't be settled** until they're widened.
 - **A bare hour has no mark,** so `8-22` can be read as starting at 8pm.
+- **A leading zero doesn't mark a three-digit time.** With the limits above, `8:00-0:30` is 4h30m from
+  8pm, since nothing in it has an hour over 12.
+- **A cell that mixes the two clocks is read as night work.** `13:00-2:00` is 13 hours.
 - **`12am` is always midnight,** `12pm` is always noon, and `17.50` is always 5:50pm.
 - **Every interval is work,** and a `less` comes off besides any gap. So type a lunch just once, as a
   gap or as a `less`.
