@@ -290,6 +290,12 @@ test "no leave is read where it may be something else to take off the shift" {
   }
 }
 
+test "an and after a less is what's asked about, even if the shift can't be read as far as the less" {
+  expect parsed("{each("9-5 ish", "9-5 no lunch")} less 30 and 2h sick") == "unreadable at and"
+  expect parsed("9-5 ish and 2h sick") == "unreadable at ish"
+  expect parsed("9-5 less lunch and 2h sick") == "unreadable at lunch"
+}
+
 test "a leave that's out of place, or lacks its amount, is refused" {
   for (typed, near) in [
     ("sick, 9-1", ","),

@@ -3,6 +3,7 @@ import ./limits { Bounds }
 import ./lunch { UsualLunch }
 import ./questions { Topic }
 import ./samples { anything, office, office_with_lunch, sheet_of }
+import ./timesheet { explicit_cell }
 
 fn asked(lines: [Str], total: Str = "", rules: Limits = office) -> List<Text> {
   read_week(sheet_of(lines, total), rules).questions.map(question => {
@@ -593,4 +594,63 @@ test "no lunch can't be read without a shift of its own, or beside another break
     expect questions.map(question => (question.day, question.topic))
       == [(some(day), Topic.unreadable_cell)]
   }
+}
+
+test "a leading zero doesn't mark a three-digit start, so it can be in the evening" {
+  expect start_and_worked("8:00-0:30") == (20 * 60, 270)
+  expect candidate_times("08:00-0:30") == [[8 * 60, 24 * 60 + 30]]
+  expect topics(["08:00-0:30"]) == [(:monday, :outside_limits)]
+}
+
+test "a cell that mixes the two clocks is read as night work" {
+  expect start_and_worked("13:00-2:00") == (13 * 60, 780)
+  expect candidate_times("9:00-13:00, 2:00-5:00") == [[9 * 60, 13 * 60, 26 * 60, 29 * 60]]
+  expect topics(["9:00-13:00, 2:00-5:00"]) == [(:monday, :outside_limits)]
+}
+
+test "the limits count the break and the leave, so either can change a shift by twelve hours" {
+  expect start_and_worked("9-1015") == (9 * 60, 75)
+  expect start_and_worked("9-1015 less 20") == (9 * 60, 775)
+  expect paid("7-8, sick 1h") == "60 worked, 60 sick"
+}
+
+test "one decimal place is only tenths of an hour" {
+  reading = read_week(sheet_of(["9-5 less 0.3"]), office).days[0].chosen else panic("not chosen")
+  expect reading.worked == 462 and explicit_cell(reading, :monday) == "9:00am to 5:00pm less 18m"
+  expect paid("sick 7.3h") == "0 worked, 438 sick" and topics(["sick 7.3h"]).is_empty()
+}
+
+test "a night shift can start after midnight, and intervals are taken in the order typed" {
+  expect start_and_worked("2-8 overnight") == (26 * 60, 360)
+  expect start_and_worked("3-11 nights") == (27 * 60, 480)
+  expect start_and_worked("2-530, 9-1") == (14 * 60, 450)
+}
+
+test "the rest between shifts settles a day with no total, or gets it a question" {
+  expect asked(["", "6-7pm"])
+    == [`Tue several_readings: "6-7pm" can be read in 2 ways. Which is right?`]
+  expect read_week(sheet_of(["2pm-11pm", "6-7pm"]), office).days[1].chosen?.intervals
+    == [Interval { start: 18 * 60, end: 19 * 60 }]
+  expect paid_on(1, sheet_of(["2pm-11pm", "7am-2pm"])) == "420 worked, no leave"
+  expect topics(["2pm-11pm", "6am-2pm"]) == [(:tuesday, :clashing_days)]
+}
+
+test "leave is paid on top of a full day" {
+  expect paid("9-5, sick 2h") == "480 worked, 120 sick"
+  expect paid_on(0, sheet_of(["9-5, sick 2h"]), office_with_lunch) == "450 worked, 120 sick"
+}
+
+test "a total can choose a reading that has a gap, and so no usual lunch, if its span is allowed" {
+  lines = ["8-12, 12-4 = 8"]
+  week = read_week(sheet_of(lines), Limits { ..office_with_lunch, longest_span: 1200 })
+  expect week.days[0].chosen == Reading {
+    intervals: [Interval { start: 480, end: 720 }, Interval { start: 1440, end: 1680 }],
+    breaks: [Interval { start: 720, end: 1440 }],
+    deducted: 0,
+    worked: 480,
+  }
+
+  expect asked(lines, rules: Limits { ..office_with_lunch, longest_span: 1199 }) == [
+    `Mon day_total_differs: "8-12, 12-4" comes to 7h30m, but its total says "8". Which is right?`,
+  ]
 }

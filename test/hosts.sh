@@ -69,6 +69,11 @@ minutes_to_pay() { sed '1,/^Minutes to pay$/d' dist/printed.txt; }
 printf 'Mon: midnight-8\nSun: 10-6 nights\n' | run_payroll 0
 minutes_to_pay | diff hosts/c/next_week.expected -
 
+# Lines can come in any order, and end in CRLF or in nothing.
+printf 'Week: 15.5\r\nSun: 12-8 nights\r\nMon: 9-5 less 30 = 7.5' | run_payroll 0
+grep -q '^ *typed "12-8 nights"$' dist/printed.txt
+minutes_to_pay | diff hosts/c/any_order.expected -
+
 run_payroll 0 <<END
 Mon: 10-6 nights
 Tue: bank hol
