@@ -145,28 +145,41 @@ data RawTime { face: Face, day: DayIndex? }
 // A time is in words if it has am, pm, noon or midnight.
 type Face = in_words(MinuteOfDay) | bare(Digits)
 
-// One time on the 24-hour clock shows that the whole cell uses it, so "1000-2330" starts at 10am.
-// A three-digit time takes an hour over 12 to show that: "8:00-22:00" starts at 8am, but
-// "08:30-5:00" can end at 5pm.
+// What shows that a time is on the 24-hour clock. Each shows more of its cell than the one before.
+type ClockSign = nothing | leading_zero | hour_over_12
+
+fn stronger(one: ClockSign, other: ClockSign) -> ClockSign {
+  if Int(one) > Int(other) { one } else { other }
+}
+
+fn Face.sign(self) -> ClockSign {
+  match self {
+    :bare(digits) if digits.hour > 12 => :hour_over_12
+    :bare(digits) if digits.has_leading_zero => :leading_zero
+    :bare(_) | :in_words(_) => :nothing
+  }
+}
+
+// Whether a bare time is on the 24-hour clock, by its own sign or by the strongest in its cell.
+table is_on_24_hour_clock(own: ClockSign, in_cell: ClockSign, digit_count: Size) -> Bool {
+  :leading_zero or :hour_over_12 | _                              | _ => true
+  // "1000-2330" starts at 10am.
+  _                              | :leading_zero or :hour_over_12 | 4 => true
+  // "8:00-22:00" starts at 8am, but "08:30-5:00" can end at 5pm.
+  _                              | :hour_over_12                  | 3 => true
+  _                              | _                              | _ => false
+}
+
 fn on_one_clock(spans: [RawSpan]) -> List<Span> {
-  marks_four_digits =
-    spans.any(span => span.from.shows_24_hour_clock() or span.to.shows_24_hour_clock())
-  marks_three_digits = spans.any(span => span.from.has_hour_over_12() or span.to.has_hour_over_12())
+  var sign = ClockSign.nothing
+  for span in spans {
+    sign = stronger(sign, stronger(span.from.face.sign(), span.to.face.sign()))
+  }
 
-  clock = CellClock { marks_four_digits, marks_three_digits }
-  spans.map(span => Span { from: span.from.in_cell(clock), to: span.to.in_cell(clock) })
+  spans.map(span => Span { from: span.from.in_cell(sign), to: span.to.in_cell(sign) })
 }
 
-// Which of a cell's bare times are on the 24-hour clock because of its others.
-data CellClock { marks_four_digits: Bool, marks_three_digits: Bool }
-
-fn RawTime.has_hour_over_12(self) -> Bool { @face is :bare(digits) and digits.hour > 12 }
-
-fn RawTime.shows_24_hour_clock(self) -> Bool {
-  @has_hour_over_12() or (@face is :bare(digits) and digits.has_leading_zero)
-}
-
-fn RawTime.in_cell(self, clock: CellClock) -> TypedTime {
+fn RawTime.in_cell(self, cell_sign: ClockSign) -> TypedTime {
   day = @day.map(days => Int(days))
   match @face {
     :in_words(minute) => TypedTime { minute, is_marked: true, day }
@@ -178,9 +191,7 @@ fn RawTime.in_cell(self, clock: CellClock) -> TypedTime {
       day: (day else 0) + 1,
     }
     :bare(digits) => {
-      is_marked = @shows_24_hour_clock()
-        or (clock.marks_four_digits and digits.count == 4)
-        or (clock.marks_three_digits and digits.count == 3)
+      is_marked = is_on_24_hour_clock(@face.sign(), cell_sign, digits.count)
       minute = digits.hour * 60 + digits.minute
       TypedTime { minute: if is_marked { minute } else { minute % half_day }, is_marked, day }
     }
