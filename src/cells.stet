@@ -32,6 +32,31 @@ pub data TypedTime {
   day: Int? = none,
 }
 
+// What a joining word can join. `next_interval` is none if it can't go between intervals, and is
+// required if it says that there was more work, so that "9-5+" can't be paid as "9-5".
+table Joiner  | next_interval: NextInterval? | joins_leave: Bool | continues_a_less: Bool {
+  comma       | :optional                    | true              | false
+  divider     | :optional                    | false             | false
+  plus        | :required                    | true              | false
+  conjunction | :required                    | true              | true
+  then        | none                         | true              | false
+}
+
+type NextInterval = optional | required
+
+table parse_joiner(word: Str) -> Joiner? {
+  ","          => :comma
+  ";" or "/"   => :divider
+  "+"          => :plus
+  "and" or "&" => :conjunction
+  "then"       => :then
+  else         => none
+}
+
+fn is_joiner(word: Str) -> Bool { parse_joiner(word) is not none }
+
+fn is_leave_joiner(word: Str) -> Bool { parse_joiner(word)?.joins_leave == true }
+
 // Parses the cell for `today`.
 pub fn parse_cell(typed: [u8], today: Weekday) -> Cell fails Unreadable {
   var tokens = Tokens(typed)
@@ -39,14 +64,14 @@ pub fn parse_cell(typed: [u8], today: Weekday) -> Cell fails Unreadable {
   tokens.finish()
 
   // "9-1," was cut short, and paying it would lose the afternoon.
-  if tokens.ends_with(separators) { fail tokens.unreadable() }
+  if tokens.ends_with(is_joiner) { fail tokens.unreadable() }
   cell
 }
 
 fn read_cell(edit tokens: Tokens, today: Weekday) -> Cell fails Unreadable {
   if tokens.is_done() { return :blank }
   if read_leave(edit tokens) is some(leave) {
-    if leave.amount != :usual_day and tokens.accept(leave_separators) {
+    if leave.amount != :usual_day and tokens.accept_if(is_leave_joiner) {
       return :shift(read_shift(edit tokens, today, leave))
     }
 
@@ -65,16 +90,17 @@ fn read_cell(edit tokens: Tokens, today: Weekday) -> Cell fails Unreadable {
   }
 
   if says_same { return :ditto }
-  (joiner, leave) = tokens.cut_ending(leave_separators, read_closing_leave)
+  (joiner, leave) = tokens.cut_ending(is_leave_joiner, read_closing_leave)
     else return :shift(read_shift(edit tokens, today, none))
   shift = read_shift(edit tokens, today, leave)
 
   // In "9-5 less 30 and 2h sick", the sickness may come off the shift too.
-  if joiner is "and" | "&" and tokens.has_any(less_words) { fail Unreadable { near: joiner } }
+  if parse_joiner(joiner)?.continues_a_less == true and tokens.has_any(less_words) {
+    fail Unreadable { near: joiner }
+  }
+
   :shift(shift)
 }
-
-const leave_separators: [Str; 5] = [",", "and", "&", "+", "then"]
 
 // Beside hours, a leave has to state its amount. In "9-1, sick", those might be the hours missed.
 fn read_closing_leave(edit tokens: Tokens) -> TypedLeave? fails Unreadable {
@@ -83,29 +109,24 @@ fn read_closing_leave(edit tokens: Tokens) -> TypedLeave? fails Unreadable {
   leave
 }
 
-const separators: [Str; 3] = [",", ";", "/"]
-
-// These say that there was more work, so "9-5+" can't be paid as "9-5".
-const joining_words: [Str; 3] = ["&", "+", "and"]
-
 // The intervals have to come before the break. In "9-5 less 30 lunch 12-1", the "12-1" isn't work.
 fn read_shift(edit tokens: Tokens, today: Weekday, take leave: TypedLeave?) -> Shift
     fails Unreadable {
   var kind = read_kind(edit tokens, :unstated)
   var spans: List<RawSpan> = [read_span(edit tokens, today)]
-  loop {
-    if not tokens.accept(joining_words) {
-      _ = tokens.accept(separators)
-      if not (tokens.peek() is some(word) and can_begin_time(word)) { break }
-    }
-
-    spans.push(read_span(edit tokens, today))
-  }
+  while has_next_interval(edit tokens) { spans.push(read_span(edit tokens, today)) }
 
   kind = read_kind(edit tokens, kind)
   deductions = read_break(edit tokens)
   if not deductions.is_empty() { _ = tokens.accept([","]) }
   Shift { spans: on_one_clock(spans), kind: read_kind(edit tokens, kind), deductions, leave }
+}
+
+// Moves past any joiner that can go between intervals, and says whether another interval comes
+// next.
+fn has_next_interval(edit tokens: Tokens) -> Bool {
+  tokens.next_as(word => parse_joiner(word)?.next_interval) == :required
+    or (tokens.peek() is some(word) and can_begin_time(word))
 }
 
 const less_words: [Str; 2] = ["less", "minus"]

@@ -64,8 +64,8 @@ pub fn Tokens.has_second(self, choices: [Str]) -> Bool {
 
 pub fn Tokens.has_any(self, choices: [Str]) -> Bool { @words.any(word => choices.has(word)) }
 
-pub fn Tokens.ends_with(self, choices: [Str]) -> Bool {
-  @words.last() is some(word) and choices.has(word)
+pub fn Tokens.ends_with(self, is_wanted: fn(Str) -> Bool) -> Bool {
+  @words.last() is some(word) and is_wanted(word)
 }
 
 // Moves past the next word if `meaning` knows it, and returns what it means.
@@ -75,12 +75,15 @@ pub fn Tokens.next_as<T: Owned>(edit self, meaning: fn(Str) -> T?) -> T? {
   found
 }
 
-// Moves past the next word if it's one of `choices`.
-pub fn Tokens.accept(edit self, choices: [Str]) -> Bool {
-  is_next = @words.get(@at) is some(word) and choices.has(word)
+// Moves past the next word if it's wanted.
+pub fn Tokens.accept_if(edit self, is_wanted: fn(Str) -> Bool) -> Bool {
+  is_next = @words.get(@at) is some(word) and is_wanted(word)
   if is_next { @at += 1 }
   is_next
 }
+
+// Moves past the next word if it's one of `choices`.
+pub fn Tokens.accept(edit self, choices: [Str]) -> Bool { @accept_if(word => choices.has(word)) }
 
 // Moves past the next words if they're those of `phrase`.
 pub fn Tokens.accept_phrase(edit self, phrase: [Str]) -> Bool {
@@ -100,20 +103,20 @@ pub fn Tokens.attempt<T: Owned>(edit self, reader: fn(edit Tokens) -> T?) -> T? 
   found
 }
 
-// If `reader` reads something from the words after the last of `choices`, this returns that choice
-// and what was read, and cuts the text off before them.
+// If `reader` reads something from the words after the last joiner, this returns that joiner and
+// what was read, and cuts the text off before them.
 pub fn Tokens.cut_ending<T: Owned>(
   edit self,
-  choices: [Str],
+  is_joiner: fn(Str) -> Bool,
   reader: fn(edit Tokens) -> T? fails Unreadable,
 ) -> (Text, T)? fails Unreadable {
-  last = try @words.find_last_where(word => choices.has(word))
+  last = try @words.find_last_where(word => is_joiner(word))
   var ending = Tokens { words: copy @words[last + 1..] }
   found = try reader(edit ending)
   ending.finish()
-  choice = @words[last]
+  joiner = @words[last]
   @words.truncate(last)
-  (choice, found)
+  (joiner, found)
 }
 
 pub fn Tokens.unreadable(self) -> Unreadable { Unreadable { near: @peek() } }
