@@ -70,36 +70,53 @@ pub fn parse_cell(typed: [u8], today: Weekday) -> Cell fails Unreadable {
 
 fn read_cell(edit tokens: Tokens, today: Weekday) -> Cell fails Unreadable {
   if tokens.is_done() { return :blank }
-  if read_leave(edit tokens) is some(leave) {
-    if leave.amount != :usual_day and tokens.accept_if(is_leave_joiner) {
-      return :shift(read_shift(edit tokens, today, leave))
-    }
 
-    // With no hours, there's no rest of the day.
-    if leave.amount == :rest_of_day { fail tokens.unreadable() }
-    return :leave(leave)
-  }
-
+  // Leave is tried first, since "off sick" and "rest of day" begin as a day off does.
+  if read_leave(edit tokens) is some(leave) { return read_after_leave(edit tokens, today, leave) }
   if tokens.accept(["off", "rest", "-"]) { return :off }
+  read_repeat(edit tokens) else :shift(read_shift_then_leave(edit tokens, today))
+}
+
+fn read_repeat(edit tokens: Tokens) -> Cell? fails Unreadable {
   if tokens.accept(["ditto", "\""]) { return :ditto }
 
   says_same = tokens.accept(["same"])
-  if tokens.accept(["as"]) {
-    if tokens.accept(["above", "yesterday"]) { return :ditto }
-    return :same_as(tokens.next_as(parse_weekday) else fail tokens.unreadable())
+  if not tokens.accept(["as"]) {
+    return if says_same { :ditto } else { none }
   }
 
-  if says_same { return :ditto }
-  (joiner, leave) = tokens.cut_ending(is_leave_joiner, read_closing_leave)
-    else return :shift(read_shift(edit tokens, today, none))
-  shift = read_shift(edit tokens, today, leave)
+  if tokens.accept(["above", "yesterday"]) { return :ditto }
+  :same_as(tokens.next_as(parse_weekday) else fail tokens.unreadable())
+}
 
-  // In "9-5 less 30 and 2h sick", the sickness may come off the shift too.
-  if parse_joiner(joiner)?.continues_a_less == true and tokens.has_any(less_words) {
+// Reads the rest of a cell that begins with leave, which is a shift or nothing.
+fn read_after_leave(edit tokens: Tokens, today: Weekday, take leave: TypedLeave) -> Cell
+    fails Unreadable {
+  if leave.amount != :usual_day and tokens.accept_if(is_leave_joiner) {
+    (shift, _) = read_shift(edit tokens, today, leave)
+    return :shift(shift)
+  }
+
+  // With no hours, there's no rest of the day.
+  if leave.amount == :rest_of_day { fail tokens.unreadable() }
+  :leave(leave)
+}
+
+// Reads a shift, and any leave after it. The leave is cut off first, or the 2 in "9-1, 2h sick"
+// would begin another interval.
+fn read_shift_then_leave(edit tokens: Tokens, today: Weekday) -> Shift fails Unreadable {
+  (joiner, leave) = tokens.cut_ending(is_leave_joiner, read_closing_leave)
+    else return read_shift(edit tokens, today, none).0
+  (shift, wording) = read_shift(edit tokens, today, leave)
+
+  // In "9-5 less 30 and 2h sick", the sickness may come off the shift too. The question names the
+  // same word if the shift stops being readable before its "less".
+  if parse_joiner(joiner)?.continues_a_less == true
+      and (wording == :less or tokens.has_unread(less_words)) {
     fail Unreadable { near: joiner }
   }
 
-  :shift(shift)
+  shift
 }
 
 // Beside hours, a leave has to state its amount. In "9-1, sick", those might be the hours missed.
@@ -110,16 +127,25 @@ fn read_closing_leave(edit tokens: Tokens) -> TypedLeave? fails Unreadable {
 }
 
 // The intervals have to come before the break. In "9-5 less 30 lunch 12-1", the "12-1" isn't work.
-fn read_shift(edit tokens: Tokens, today: Weekday, take leave: TypedLeave?) -> Shift
+fn read_shift(edit tokens: Tokens, today: Weekday, take leave: TypedLeave?) -> (Shift, BreakWording)
     fails Unreadable {
-  var kind = read_kind(edit tokens, :unstated)
+  // The kind can be in any one of three places, as in "nights 10-6", "10-6 nights less 30" and
+  // "10-6 less 30, nights". Once it's found, a second one is left unread, and so gets a question.
+  var kind = read_kind(edit tokens)
+  spans = read_spans(edit tokens, today)
+  if kind == :unstated { kind = read_kind(edit tokens) }
+  (wording, deductions) = read_break(edit tokens)
+  if wording != :unstated { _ = tokens.accept([","]) }
+  if kind == :unstated { kind = read_kind(edit tokens) }
+  (Shift { spans, kind, deductions, leave }, wording)
+}
+
+fn read_spans(edit tokens: Tokens, today: Weekday) -> List<Span> fails Unreadable {
+  claim if succeeds { result.size > 0 }
+
   var spans: List<RawSpan> = [read_span(edit tokens, today)]
   while has_next_interval(edit tokens) { spans.push(read_span(edit tokens, today)) }
-
-  kind = read_kind(edit tokens, kind)
-  deductions = read_break(edit tokens)
-  if not deductions.is_empty() { _ = tokens.accept([","]) }
-  Shift { spans: on_one_clock(spans), kind: read_kind(edit tokens, kind), deductions, leave }
+  on_one_clock(spans)
 }
 
 // Moves past any joiner that can go between intervals, and says whether another interval comes
@@ -129,22 +155,26 @@ fn has_next_interval(edit tokens: Tokens) -> Bool {
     or (tokens.peek() is some(word) and can_begin_time(word))
 }
 
+// How a break was typed. "no lunch" means "less 0", but only a "less" can seem to cover leave too.
+type BreakWording = unstated | no_lunch | less
+
 const less_words: [Str; 2] = ["less", "minus"]
 
-// Returns each thing that a stated break can mean, or nothing if no break comes next.
-fn read_break(edit tokens: Tokens) -> List<Minutes> fails Unreadable {
-  claim if succeeds { result.all_distinct(minutes => minutes) }
+// Returns how the break that comes next was typed, and each thing that it can mean.
+fn read_break(edit tokens: Tokens) -> (BreakWording, List<Minutes>) fails Unreadable {
+  claim if succeeds { result.1.all_distinct(minutes => minutes) }
 
-  if tokens.accept_phrase(["no", "lunch"]) or tokens.accept_phrase(["no", "break"]) { return [0] }
-  if not tokens.accept(less_words) { return [] }
+  if tokens.accept_phrase(["no", "lunch"]) or tokens.accept_phrase(["no", "break"]) {
+    return (:no_lunch, [0])
+  }
+
+  if not tokens.accept(less_words) { return (:unstated, []) }
   meanings = read_length(edit tokens, :break_length)
   _ = tokens.accept(["break", "lunch", "dinner", "tea", "meal"])
-  meanings
+  (:less, meanings)
 }
 
-// Reads "days", "nights" or "overnight", unless the cell has already said which.
-fn read_kind(edit tokens: Tokens, known: ShiftKind) -> ShiftKind {
-  if known != :unstated { return known }
+fn read_kind(edit tokens: Tokens) -> ShiftKind {
   kind = tokens.next_as(parse_kind) else return :unstated
   _ = tokens.accept(["shift"])
   _ = tokens.accept([","])

@@ -62,7 +62,10 @@ pub fn Tokens.has_second(self, choices: [Str]) -> Bool {
   @words.get(@at + 1) is some(word) and choices.has(word)
 }
 
-pub fn Tokens.has_any(self, choices: [Str]) -> Bool { @words.any(word => choices.has(word)) }
+// Whether any of the words that haven't been read is one of `choices`.
+pub fn Tokens.has_unread(self, choices: [Str]) -> Bool {
+  not @is_done() and @words[@at..].any(word => choices.has(word))
+}
 
 pub fn Tokens.ends_with(self, is_wanted: fn(Str) -> Bool) -> Bool {
   @words.last() is some(word) and is_wanted(word)
