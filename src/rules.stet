@@ -10,6 +10,15 @@ import ./limits { Bounds, Limits, obeys }
 import ./readings { Reading, is_plausible }
 import ./sheets { Sheet }
 
+// What the cell on `day` says, or none if it can't be read.
+pub spec fn cell_on(sheet: Sheet, day: DayIndex) -> Cell? {
+  if parse_cell(sheet.entries[day].cell, sheet.first_day.plus(day)) returns cell {
+    cell
+  } else {
+    none
+  }
+}
+
 // Whether one reading for each day fits all that was typed, and all the limits.
 pub spec fn fits_sheet(sheet: Sheet, limits: Limits, readings: [Reading]) -> Bool {
   opaque

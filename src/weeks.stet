@@ -2,7 +2,7 @@
 
 part proofs/weeks
 
-import ./cells { Shift, parse_cell }
+import ./cells { Shift }
 import ./choosing { Candidate, alone_satisfies, can_satisfy, decide, is_allowed, lists, satisfies }
 import ./clock { DayIndex, Weekday }
 import ./leave { LeaveKind }
@@ -14,7 +14,7 @@ import ./readings {
   Reading, accounts_for_each_minute, breaks_are_the_gaps, is_plausible, is_reading_of,
 }
 import ./rules {
-  alone_fits, can_fit, fits_cell, fits_sheet, has_leave_of, has_other_usual_day, leave_in,
+  alone_fits, can_fit, cell_on, fits_cell, fits_sheet, has_leave_of, has_other_usual_day, leave_in,
   meets_total, repeats, usual_day_behind,
 }
 import ./search { makes_total }
@@ -69,8 +69,7 @@ export fn read_week(sheet: Sheet, limits: Limits) -> Week {
 
   // **No time is changed.**
   claim every index, day in result.days {
-    if day.chosen is some(reading)
-        and parse_cell(sheet.entries[index].cell, day.weekday) returns :shift(shift) {
+    if day.chosen is some(reading) and cell_on(sheet, index) is some(:shift(shift)) {
       is_reading_of(shift, limits.usual_lunch, reading.intervals, reading.deducted)
     }
   }
@@ -78,8 +77,7 @@ export fn read_week(sheet: Sheet, limits: Limits) -> Week {
   // **The usual lunch never comes off on top of a break that I typed,** and **it's never taken off,
   // or left on, to make a total agree.**
   claim every index, day in result.days {
-    if day.chosen is some(reading)
-        and parse_cell(sheet.entries[index].cell, day.weekday) returns :shift(shift) {
+    if day.chosen is some(reading) and cell_on(sheet, index) is some(:shift(shift)) {
       has_just_its_break(shift, limits.usual_lunch, reading)
     }
   }
@@ -87,8 +85,7 @@ export fn read_week(sheet: Sheet, limits: Limits) -> Week {
   // The limits on a break never rule a reading out for one that nobody typed. That could leave just
   // a reading that's 12 hours shorter.
   claim every index, day in result.days {
-    if parse_cell(sheet.entries[index].cell, day.weekday) returns :shift(shift)
-        and shift.deductions.is_empty() {
+    if cell_on(sheet, index) is some(:shift(shift)) and shift.deductions.is_empty() {
       have_allowed_breaks(day.candidates, limits)
     }
   }
@@ -102,8 +99,7 @@ export fn read_week(sheet: Sheet, limits: Limits) -> Week {
 
   // **My leave is what I typed or what my usual day gives,** and a cell with none gets none.
   claim every index, day in result.days {
-    if day.chosen is some(reading)
-        and parse_cell(sheet.entries[index].cell, day.weekday) returns cell {
+    if day.chosen is some(reading) and cell_on(sheet, index) is some(cell) {
       cell is :same_as(_) | :ditto or has_leave_of(sheet, limits, index, leave_in(cell), reading)
     }
   }
@@ -134,7 +130,7 @@ export fn read_week(sheet: Sheet, limits: Limits) -> Week {
 
   // No hours are made up for a day off or of leave, or for a cell that can't be read.
   claim every index, day in result.days {
-    if parse_cell(sheet.entries[index].cell, day.weekday) returns cell {
+    if cell_on(sheet, index) is some(cell) {
       if cell is :blank | :off | :leave(_) { (day.chosen?.worked else 0) == 0 }
     } else {
       day.candidates.is_empty() and result.days.all(each => each.chosen is none)
@@ -155,7 +151,7 @@ export fn read_week(sheet: Sheet, limits: Limits) -> Week {
   // A shift's candidates are all its readings. If the week can be read, those left are those that
   // fit.
   claim every index, day in result.days {
-    if parse_cell(sheet.entries[index].cell, day.weekday) returns :shift(shift) {
+    if cell_on(sheet, index) is some(:shift(shift)) {
       every reading: Reading {
         (any each in day.candidates { each.reading == reading })
           == (is_plausible(shift, limits.usual_lunch, reading)
@@ -187,20 +183,12 @@ export fn read_week(sheet: Sheet, limits: Limits) -> Week {
   claim if result.leave is some(totals) { are_totals_of(result.days, totals) }
 
   // **No minute is paid twice.**
-  claim every later in 0..7 {
-    every earlier in 0..later {
-      if result.days[earlier].chosen is some(first) and result.days[later].chosen is some(second) {
-        every a in first.intervals {
-          every b in second.intervals { earlier * 1440 + a.end <= later * 1440 + b.start }
-        }
-      }
-    }
-  }
+  claim never_overlap(result.days)
 
   // **Nothing is silently dropped,** and a settled week has no question.
   claim (result.worked is not none) == result.questions.is_empty()
   claim every index, day in result.days {
-    if parse_cell(sheet.entries[index].cell, day.weekday) returns cell {
+    if cell_on(sheet, index) is some(cell) {
       if cell is :same_as(_) | :ditto
           and (every source in 0..index { not repeats(sheet, index, source) }) {
         asks(result.questions, day.weekday, :bad_reference)
@@ -226,43 +214,7 @@ export fn read_week(sheet: Sheet, limits: Limits) -> Week {
   stated = parse_sheet(sheet, limits)
   proof same_weeks(sheet, limits, stated)
   decision = decide(stated, limits)
-
-  // What's known of a day's readings then holds of its candidates, and of the one that's chosen.
-  prove every day in 0..7 {
-    every reading: Reading {
-      stated.days[day].readings.has(reading)
-        == any each in decision.days[day].candidates { each.reading == reading }
-    }
-  }
-
-  prove every day in 0..7 {
-    if decision.days[day].chosen is some(reading) {
-      stated.days[day].readings.has(reading) and accounts_for_each_minute(reading)
-    }
-  }
-
-  prove every day in 0..7 {
-    if decision.days[day].chosen is some(reading)
-        and parse_cell(sheet.entries[day].cell, sheet.first_day.plus(day)) returns :shift(shift) {
-      has_just_its_break(shift, limits.usual_lunch, reading)
-    }
-  } by {
-    if decision.days[day].chosen is some(reading)
-        and parse_cell(sheet.entries[day].cell, sheet.first_day.plus(day)) returns :shift(shift) {
-      takes_just_its_break(shift, limits.usual_lunch, reading)
-    }
-  }
-
-  prove every day in 0..7 {
-    if parse_cell(sheet.entries[day].cell, sheet.first_day.plus(day)) returns :shift(shift)
-        and shift.deductions.is_empty() {
-      have_allowed_breaks(decision.days[day].candidates, limits)
-    }
-  } by {
-    lunch_is_allowed(sheet, limits, day, stated.days[day], decision.days[day].candidates)
-  }
-
-  asked = questions_for(sheet, stated, decision)
+  questions = questions_for(sheet, stated, decision)
   days = List.filled_by(7, day => Day {
     weekday: sheet.first_day.plus(day),
     typed_cell: sheet.entries[day].cell,
@@ -271,19 +223,16 @@ export fn read_week(sheet: Sheet, limits: Limits) -> Week {
     chosen: decision.days[day].chosen,
   })
 
+  prove are_days_of(stated, limits, days)
+  proof keeps_the_readings(stated, limits, days)
+  proof breaks_are_right(sheet, limits, stated, days)
+  proof repeats_agree(stated, limits, days)
+  proof days_never_overlap(stated, limits, days)
+  proof makes_week_total(stated, limits, days)
+
   worked = total_worked(days)
   leave = total_leave(days)
-  proof makes_week_total(limits, stated, days)
-  prove chooses_what_alone_satisfies(stated, limits, days)
-
-  proof repeats_agree(sheet, limits, stated, days)
-  prove every day in 0..7 {
-    every source in 0..day {
-      if repeats(sheet, day, source) { days[day].chosen == days[source].chosen }
-    }
-  }
-
-  Week { days, typed_total: sheet.total, worked, leave, questions: asked }
+  Week { days, typed_total: sheet.total, worked, leave, questions }
 }
 
 // Whether a shift loses the break that was typed, as a length or as a gap, and no more. With
@@ -303,6 +252,20 @@ spec fn have_allowed_breaks(candidates: [Candidate], limits: Limits) -> Bool {
   every each in candidates {
     each.reading.deducted == 0
       or limits.deducted.least <= each.reading.deducted <= limits.deducted.most
+  }
+}
+
+spec fn never_overlap(days: [Day]) -> Bool {
+  opaque
+
+  every later in 0..days.size {
+    every earlier in 0..later {
+      if days[earlier].chosen is some(first) and days[later].chosen is some(second) {
+        every a in first.intervals {
+          every b in second.intervals { earlier * 1440 + a.end <= later * 1440 + b.start }
+        }
+      }
+    }
   }
 }
 

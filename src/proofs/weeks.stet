@@ -1,4 +1,5 @@
-// Why the weeks that satisfy the parsed sheet are just those that fit the typed one.
+// Why the weeks that satisfy the parsed sheet are just those that fit the typed one, and what
+// follows for the days that are returned.
 
 part of weeks
 
@@ -72,8 +73,52 @@ proof fn same_weeks(sheet: Sheet, limits: Limits, week: StatedWeek) {
   }
 }
 
+// Whether each day lists its stated readings, and has chosen the one that alone satisfies the week.
+spec fn are_days_of(week: StatedWeek, limits: Limits, days: [Day]) -> Bool {
+  opaque
+
+  days.size == 7 and every day in 0..7 {
+    lists(days[day].candidates, week.days[day].readings) and every reading: Reading {
+      (days[day].chosen == reading) == alone_satisfies(week, limits, day, reading)
+    }
+  }
+}
+
+// What's known of a day's readings then holds of its candidates, and of the one that's chosen.
+proof fn keeps_the_readings(week: StatedWeek, limits: Limits, days: [Day]) {
+  require days.size == 7, are_days_of(week, limits, days)
+  claim every day in 0..7 {
+    every reading: Reading {
+      week.days[day].readings.has(reading)
+        == any each in days[day].candidates { each.reading == reading }
+    }
+  }
+
+  claim every day in 0..7 {
+    if days[day].chosen is some(reading) { is_allowed(week.days[day], limits, reading) }
+  }
+}
+
 // If each day is the only one that fits, then together they're the week that fits.
-proof fn makes_week_total(limits: Limits, week: StatedWeek, days: [Day]) {
+proof fn are_the_week(week: StatedWeek, limits: Limits, days: [Day], readings: [Reading]) {
+  require days.size == 7, are_days_of(week, limits, days), satisfies(week, limits, readings)
+  claim every day in 0..7 {
+    if days[day].chosen is some(reading) { readings[day] == reading }
+  }
+}
+
+proof fn days_never_overlap(week: StatedWeek, limits: Limits, days: [Day]) {
+  require days.size == 7, are_days_of(week, limits, days)
+  claim never_overlap(days)
+
+  prove every readings: List<Reading> {
+    if satisfies(week, limits, readings) { never_overlap(days) }
+  } by {
+    are_the_week(week, limits, days, readings)
+  }
+}
+
+proof fn makes_week_total(week: StatedWeek, limits: Limits, days: [Day]) {
   require days.size == 7
   require every day in 0..7 {
     if days[day].chosen is some(reading) { alone_satisfies(week, limits, day, reading) }
@@ -88,26 +133,19 @@ proof fn makes_week_total(limits: Limits, week: StatedWeek, days: [Day]) {
   }
 }
 
-spec fn chooses_what_alone_satisfies(week: StatedWeek, limits: Limits, days: [Day]) -> Bool {
-  opaque
-
-  days.size == 7 and every day in 0..7 {
-    every reading: Reading {
-      (days[day].chosen == reading) == alone_satisfies(week, limits, day, reading)
-    }
-  }
-}
-
 // A repeat that can't have its source's leave has no readings, and then nothing is chosen at all.
-proof fn repeats_agree(sheet: Sheet, limits: Limits, week: StatedWeek, days: [Day]) {
-  require days.size == 7, is_parse_of(sheet, limits, week)
-  require chooses_what_alone_satisfies(week, limits, days)
+proof fn repeats_agree(week: StatedWeek, limits: Limits, days: [Day]) {
+  require days.size == 7, are_days_of(week, limits, days)
   claim every day in 0..7 {
     every source in 0..day {
-      if repeats(sheet, day, source) { days[day].chosen == days[source].chosen }
+      if week.days[day].same_as == source or week.days[day].readings.is_empty() {
+        days[day].chosen == days[source].chosen
+      }
     }
   } by {
-    if repeats(sheet, day, source) { same_choice(week, limits, day, source) }
+    if week.days[day].same_as == source or week.days[day].readings.is_empty() {
+      same_choice(week, limits, day, source)
+    }
   }
 }
 
@@ -115,6 +153,28 @@ proof fn same_choice(week: StatedWeek, limits: Limits, day: DayIndex, source: Da
   require week.days[day].same_as == source or week.days[day].readings.is_empty()
   claim every reading: Reading {
     alone_satisfies(week, limits, day, reading) == alone_satisfies(week, limits, source, reading)
+  }
+}
+
+proof fn breaks_are_right(sheet: Sheet, limits: Limits, week: StatedWeek, days: [Day]) {
+  require days.size == 7, is_parse_of(sheet, limits, week), are_days_of(week, limits, days)
+  claim every day in 0..7 {
+    if days[day].chosen is some(reading) and cell_on(sheet, day) is some(:shift(shift)) {
+      has_just_its_break(shift, limits.usual_lunch, reading)
+    }
+  } by {
+    keeps_the_readings(week, limits, days)
+    if days[day].chosen is some(reading) and cell_on(sheet, day) is some(:shift(shift)) {
+      takes_just_its_break(shift, limits.usual_lunch, reading)
+    }
+  }
+
+  claim every day in 0..7 {
+    if cell_on(sheet, day) is some(:shift(shift)) and shift.deductions.is_empty() {
+      have_allowed_breaks(days[day].candidates, limits)
+    }
+  } by {
+    lunch_is_allowed(sheet, limits, day, week.days[day], days[day].candidates)
   }
 }
 
@@ -134,8 +194,7 @@ proof fn lunch_is_allowed(
   candidates: [Candidate],
 ) {
   require is_cell_of(sheet, limits, day, stated), lists(candidates, stated.readings)
-  claim if parse_cell(sheet.entries[day].cell, sheet.first_day.plus(day)) returns :shift(shift)
-      and shift.deductions.is_empty() {
+  claim if cell_on(sheet, day) is some(:shift(shift)) and shift.deductions.is_empty() {
     have_allowed_breaks(candidates, limits)
   }
 }
