@@ -15,7 +15,7 @@ import ./readings {
 }
 import ./rules {
   alone_fits, can_fit, cell_on, fits_cell, fits_sheet, has_leave_of, has_other_usual_day, leave_in,
-  meets_total, repeats, usual_day_behind,
+  meets_total, repeats,
 }
 import ./search { makes_total }
 import ./sheets {
@@ -67,12 +67,49 @@ export fn read_week(sheet: Sheet, limits: Limits) -> Week {
     }
   }
 
+  // No hours are made up for a day off or of leave, or for a cell that can't be read.
+  claim every index, day in result.days {
+    if cell_on(sheet, index) is some(cell) {
+      if cell is :blank | :off | :leave(_) { (day.chosen?.worked else 0) == 0 }
+    } else {
+      day.candidates.is_empty() and result.days.all(each => each.chosen is none)
+    }
+  }
+
+  // **No reading is missed.** A shift's candidates are all its readings.
+  claim every index, day in result.days {
+    if cell_on(sheet, index) is some(:shift(shift)) {
+      every reading: Reading {
+        (any each in day.candidates { each.reading == reading })
+          == (is_plausible(shift, limits.usual_lunch, reading)
+            and has_leave_of(sheet, limits, index, shift.leave, reading))
+      }
+    }
+  }
+
+  // If the week can be read, those that are left are those that fit.
+  claim if (any readings: List<Reading> { fits_sheet(sheet, limits, readings) }) {
+    every index, day in result.days {
+      every each in day.candidates {
+        (each.verdict == :possible) == can_fit(sheet, limits, index, each.reading)
+      }
+    }
+  }
+
   // **No time is changed.**
   claim every index, day in result.days {
     if day.chosen is some(reading) and cell_on(sheet, index) is some(:shift(shift)) {
       is_reading_of(shift, limits.usual_lunch, reading.intervals, reading.deducted)
     }
   }
+
+  // **No minute is lost.** From a shift's start to its end, each is worked or is part of a break.
+  claim every day in result.days {
+    if day.chosen is some(reading) { accounts_for_each_minute(reading) }
+  }
+
+  // **No minute is paid twice.**
+  claim never_overlap(result.days)
 
   // **The usual lunch never comes off on top of a break that I typed,** and **it's never taken off,
   // or left on, to make a total agree.**
@@ -90,34 +127,10 @@ export fn read_week(sheet: Sheet, limits: Limits) -> Week {
     }
   }
 
-  // A day that repeats another has that day's very hours, or waits with it.
-  claim every day in 0..7 {
-    every source in 0..day {
-      if repeats(sheet, day, source) { result.days[day].chosen == result.days[source].chosen }
-    }
-  }
-
   // **My leave is what I typed or what my usual day gives,** and a cell with none gets none.
   claim every index, day in result.days {
     if day.chosen is some(reading) and cell_on(sheet, index) is some(cell) {
       cell is :same_as(_) | :ditto or has_leave_of(sheet, limits, index, leave_in(cell), reading)
-    }
-  }
-
-  // One day's usual length is never paid on a day that has another.
-  claim every index, day in result.days {
-    if day.chosen is not none and usual_day_behind(sheet, limits, index) is some(minutes) {
-      minutes == limits.usual_days[Int(day.weekday)]
-    }
-  }
-
-  // **My leave is never repeated onto a day whose usual length is different.**
-  claim every day in 0..7 {
-    every source in 0..day {
-      if repeats(sheet, day, source) and result.days[day].chosen?.leave is not none {
-        limits.usual_days[Int(result.days[day].weekday)]
-          == limits.usual_days[Int(result.days[source].weekday)]
-      }
     }
   }
 
@@ -128,16 +141,44 @@ export fn read_week(sheet: Sheet, limits: Limits) -> Week {
     }
   }
 
-  // No hours are made up for a day off or of leave, or for a cell that can't be read.
-  claim every index, day in result.days {
-    if cell_on(sheet, index) is some(cell) {
-      if cell is :blank | :off | :leave(_) { (day.chosen?.worked else 0) == 0 }
-    } else {
-      day.candidates.is_empty() and result.days.all(each => each.chosen is none)
+  // **Leave is never counted as another kind.**
+  claim (result.leave is not none) == (result.worked is not none)
+  claim if result.leave is some(totals) { are_totals_of(result.days, totals) }
+
+  // **A repeat has its source's very hours,** or waits with it.
+  claim every day in 0..7 {
+    every source in 0..day {
+      if repeats(sheet, day, source) { result.days[day].chosen == result.days[source].chosen }
     }
   }
 
-  // What's paid is what each stated total says, with its leave or without.
+  // It's asked about if it points to no day,
+  claim every index, day in result.days {
+    if cell_on(sheet, index) is some(:same_as(_) | :ditto)
+        and (every source in 0..index { not repeats(sheet, index, source) }) {
+      asks(result.questions, day.weekday, :bad_reference)
+    }
+  }
+
+  // or if its leave was typed on a different usual day.
+  claim every index, day in result.days {
+    if has_other_usual_day(sheet, limits, index) {
+      day.chosen is none and asks(result.questions, day.weekday, :usual_day_differs)
+    }
+  }
+
+  // **My leave is never repeated onto a day whose usual length is different.** This goes by the
+  // leave that's paid, so it would catch a mistake in `has_other_usual_day`.
+  claim every day in 0..7 {
+    every source in 0..day {
+      if repeats(sheet, day, source) and result.days[day].chosen?.leave is not none {
+        limits.usual_days[Int(result.days[day].weekday)]
+          == limits.usual_days[Int(result.days[source].weekday)]
+      }
+    }
+  }
+
+  // **What's paid is what each stated total says,** with its leave or without.
   claim every index, day in result.days {
     if day.chosen is some(reading) {
       meets_total(sheet.entries[index].total, reading.worked, reading.leave?.minutes else 0)
@@ -145,68 +186,25 @@ export fn read_week(sheet: Sheet, limits: Limits) -> Week {
   }
 
   claim if result.worked is some(total) {
-    meets_total(sheet.total, total, result.days.sum(day => day.chosen?.leave?.minutes else 0))
-  }
-
-  // A shift's candidates are all its readings. If the week can be read, those left are those that
-  // fit.
-  claim every index, day in result.days {
-    if cell_on(sheet, index) is some(:shift(shift)) {
-      every reading: Reading {
-        (any each in day.candidates { each.reading == reading })
-          == (is_plausible(shift, limits.usual_lunch, reading)
-            and has_leave_of(sheet, limits, index, shift.leave, reading))
-      }
-    }
-  }
-
-  claim if (any readings: List<Reading> { fits_sheet(sheet, limits, readings) }) {
-    every index, day in result.days {
-      every each in day.candidates {
-        (each.verdict == :possible) == can_fit(sheet, limits, index, each.reading)
-      }
-    }
-  }
-
-  // **No minute is lost.** From a shift's start to its end, each is worked or is part of a break.
-  claim every day in result.days {
-    if day.chosen is some(reading) { accounts_for_each_minute(reading) }
-  }
-
-  claim (result.worked is not none) == result.days.all(day => day.chosen is not none)
-  claim if result.worked is some(total) {
     total == result.days.sum(day => day.chosen?.worked else 0)
   }
 
-  // **Leave is never counted as another kind.**
-  claim (result.leave is not none) == (result.worked is not none)
-  claim if result.leave is some(totals) { are_totals_of(result.days, totals) }
+  claim if result.worked is some(total) {
+    meets_total(sheet.total, total, result.days.sum(day => day.chosen?.leave?.minutes else 0))
+  }
 
-  // **No minute is paid twice.**
-  claim never_overlap(result.days)
-
-  // **Nothing is silently dropped,** and a settled week has no question.
+  // **Nothing is silently dropped.** A week is settled or has a question, and never both.
+  claim (result.worked is not none) == result.days.all(day => day.chosen is not none)
   claim (result.worked is not none) == result.questions.is_empty()
+
+  // Each cell or total that can't be read has a question of its own.
   claim every index, day in result.days {
-    if cell_on(sheet, index) is some(cell) {
-      if cell is :same_as(_) | :ditto
-          and (every source in 0..index { not repeats(sheet, index, source) }) {
-        asks(result.questions, day.weekday, :bad_reference)
-      }
-    } else {
-      asks(result.questions, day.weekday, :unreadable_cell)
-    }
+    cell_on(sheet, index) is not none or asks(result.questions, day.weekday, :unreadable_cell)
   }
 
   claim every index, day in result.days {
     parse_total(sheet.entries[index].total) succeeds
       or asks(result.questions, day.weekday, :unreadable_total)
-  }
-
-  claim every index, day in result.days {
-    if has_other_usual_day(sheet, limits, index) {
-      asks(result.questions, day.weekday, :usual_day_differs)
-    }
   }
 
   claim parse_total(sheet.total) succeeds or asks(result.questions, none, :unreadable_total)
