@@ -127,25 +127,15 @@ fn with_each_leave(hours: Reading, leaves: [Leave]) -> List<Reading> {
 // and within 24 hours, its break has to leave some work, and if it says "overnight" it has to run
 // past midnight. If it states no break, each reading has any usual lunch that's due in it.
 pub fn plausible_readings(shift: Shift, lunch: UsualLunch) -> List<Reading> {
-  // **No time is changed.**
-  claim every reading in result {
-    is_reading_of(shift, lunch, reading.intervals, reading.deducted)
-  }
-
-  // **No reading is missed.**
-  claim every intervals: List<Interval> {
-    every deducted: Minutes {
-      if is_reading_of(shift, lunch, intervals, deducted) {
-        any reading in result {
-          reading.intervals == intervals and reading.deducted == deducted
-        }
-      }
-    }
-  }
-
-  // Together, and with the gaps as its breaks.
+  // **No time is changed, and no reading is missed.**
   claim every reading: Reading {
     result.has(reading) == (is_plausible(shift, lunch, reading) and reading.leave is none)
+  } by {
+    prove if is_plausible(shift, lunch, reading) {
+      any listed in result {
+        listed.intervals == reading.intervals and listed.deducted == reading.deducted
+      }
+    }
   }
 
   // **No minute is lost.**
