@@ -2,7 +2,8 @@
 // and compares what comes back with a slow model that calls nothing of the library's.
 
 import random
-import ./src/approver { Hours, Taken, hours_in, leave_in, minutes_in, rows_in }
+import ./src/approver { hours_in, leave_in, minutes_in, rows_in }
+import ./src/hours { Hours, Taken, hours_of, totals_of }
 import ./src/samples { anything, office, office_with_lunch, sheet_of }
 import ./src/spellings {
   break_spellings, day_name, four_digit_spellings, leave_length_spellings, leave_names,
@@ -11,20 +12,9 @@ import ./src/spellings {
 import ./src/timesheet { explicit_cell, write_timesheet }
 import ./src/weeks { read_week }
 
-// `times` has each start and end, in minutes from the day's midnight. It's empty on a day off.
-data Worked { times: List<Int> = [], deducted: Int = 0, leave: Taken? = none }
-
-fn Worked.minutes(self) -> Int {
-  var total = -@deducted
-  for i in 0..@times.size by 2 { total += @times[i + 1] - @times[i] }
-  total
-}
-
-fn Worked.with_leave(self) -> Int { @minutes() + (@leave?.minutes else 0) }
-
 // Some hours, and the words that were typed for them. `weekday` counts from a Monday.
 data TypedShift {
-  worked: Worked = Worked {},
+  worked: Hours = Hours {},
   weekday: Int,
   times: List<Text> = [],
   kind: Text = "",
@@ -85,7 +75,7 @@ fn random_shift(edit rng: random.Rng, weekday: Int) -> TypedShift {
   if times.size == 4 and rng.below(4) == 0 { times[2] = times[1] }
 
   habit = pick(edit rng, [Habit.careless, :careless, :careful, :careful, :twenty_four_hour])
-  var shift = TypedShift { worked: Worked { times }, weekday }
+  var shift = TypedShift { worked: Hours { times }, weekday }
   for time in times {
     shift.times.push(random_spelling(edit rng, time, weekday, habit))
   }
@@ -113,7 +103,7 @@ fn random_shift(edit rng: random.Rng, weekday: Int) -> TypedShift {
 // The usual lunch that comes off these times, if they were typed as this shift was.
 fn usual_lunch_of(shift: TypedShift, times: [Int], rules: Limits) -> Int {
   if not shift.less.is_empty() or not shift.no_break.is_empty() { return 0 }
-  present = Worked { times }.minutes()
+  present = Hours { times }.minutes()
   has_gap = present < times[times.size - 1] - times[0]
   if has_gap or present <= rules.usual_lunch.for_shifts_over {
     0
@@ -277,11 +267,6 @@ fn is_on_24_hour_clock(shift: TypedShift, typed: Str, time: Int) -> Bool {
   (texts + with_day_name(texts, time, shift.weekday)).has(typed)
 }
 
-// What someone might give as the total of these days.
-fn totals_of(days: [Worked]) -> List<Int> {
-  [days.sum(day => day.minutes()), days.sum(day => day.with_leave())]
-}
-
 fn could_be_total(typed: Str, totals: [Int]) -> Bool {
   typed.is_empty() or totals.any(minutes => total_spellings(minutes).has(typed))
 }
@@ -308,7 +293,7 @@ fn can_start_at(shift: TypedShift, start: Int, rules: Limits) -> Bool {
 }
 
 // All the hours that could have been typed in this way, and that the limits on a shift allow.
-fn hours_like(shift: TypedShift, rules: Limits) -> List<Worked> {
+fn hours_like(shift: TypedShift, rules: Limits) -> List<Hours> {
   if shift.times.is_empty() { return [shift.worked] }
 
   var lines: List<List<Int>> = [[]]
@@ -331,7 +316,7 @@ fn hours_like(shift: TypedShift, rules: Limits) -> List<Worked> {
   }
 
   hours = lines.flat_map(times => {
-    breaks.map(typed => Worked { times, deducted: typed + usual_lunch_of(shift, times, rules) })
+    breaks.map(typed => Hours { times, deducted: typed + usual_lunch_of(shift, times, rules) })
   })
 
   hours.filter(worked => {
@@ -345,7 +330,7 @@ fn hours_like(shift: TypedShift, rules: Limits) -> List<Worked> {
 
 // Adds each leave that could have been typed in this way. `weekday` is the day's own, which for a
 // repeat isn't the one that the shift was typed on.
-fn leave_like(shift: TypedShift, hours: [Worked], weekday: Int, rules: Limits) -> List<Worked> {
+fn leave_like(shift: TypedShift, hours: [Hours], weekday: Int, rules: Limits) -> List<Hours> {
   taken = shift.worked.leave else return hours
   has_less = not shift.less.is_empty() or shift.no_break == "less 0"
   if has_less and shift.after.words().first() is some("and" | "&") { return [] }
@@ -367,20 +352,20 @@ fn leave_like(shift: TypedShift, hours: [Worked], weekday: Int, rules: Limits) -
         "rest of day" => worked.minutes() + minutes == usual
         else => lengths.has(minutes)
       })
-      .map(minutes => Worked { ..worked, leave: Taken { ..taken, minutes } })
+      .map(minutes => Hours { ..worked, leave: Taken { ..taken, minutes } })
   })
 }
 
 // All that could have been typed in this way, and that the day's own limits and total allow.
-fn lookalikes(day: TrueDay, weekday: Int, rules: Limits) -> List<Worked> {
+fn lookalikes(day: TrueDay, weekday: Int, rules: Limits) -> List<Hours> {
   leave_like(day.shift, hours_like(day.shift, rules), weekday, rules).filter(worked => {
-    (worked == Worked {} or rules.worked.least <= worked.with_leave() <= rules.worked.most)
+    (worked == Hours {} or rules.worked.least <= worked.with_leave() <= rules.worked.most)
       and could_be_total(day.total, totals_of([worked]))
   })
 }
 
-fn solutions(truth: TrueWeek) -> List<List<Worked>> {
-  var found: List<List<Worked>> = [[]]
+fn solutions(truth: TrueWeek) -> List<List<Hours>> {
+  var found: List<List<Hours>> = [[]]
   for index, day in truth.days {
     choices = lookalikes(day, truth.first_day + index, truth.rules)
     found = found.flat_map(week => choices.map(choice => week + [choice])).filter(week => {
@@ -400,15 +385,8 @@ fn solutions(truth: TrueWeek) -> List<List<Worked>> {
   found.filter(week => agreeing.has(totals_of(week)))
 }
 
-fn worked_of(reading: Reading) -> Worked {
-  var times = List<Int>()
-  for interval in reading.intervals { times.extend([interval.start, interval.end]) }
-  leave = reading.leave.map(taken => Taken { kind: Int(taken.kind), minutes: taken.minutes })
-  Worked { times, deducted: reading.deducted, leave }
-}
-
 // The minutes of sickness, of holiday and of bank holiday.
-fn leave_by_kind(days: [Worked]) -> List<Int> {
+fn leave_by_kind(days: [Hours]) -> List<Int> {
   var totals = List.filled(3, 0)
   for day in days {
     if day.leave is some(taken) { totals[taken.kind] += taken.minutes }
@@ -426,15 +404,15 @@ fn compare_with_model(truth: TrueWeek) {
     expect day.weekday.short == day_name(truth.first_day + index)
     meanings = Set.of(fitting.map(each => each[index]))
     if day.chosen is some(reading) {
-      expect meanings.keys() == [worked_of(reading)]
-      expect reading.worked == worked_of(reading).minutes()
+      expect meanings.keys() == [hours_of(reading)]
+      expect reading.worked == hours_of(reading).minutes()
     } else {
       expect meanings.size != 1
     }
 
     left = day.candidates.filter(each => each.verdict == :possible)
     if not fitting.is_empty() {
-      expect Set.of(left.map(each => worked_of(each.reading))) == meanings
+      expect Set.of(left.map(each => hours_of(each.reading))) == meanings
     }
   }
 
@@ -469,7 +447,7 @@ test "each kind of shift leaves just the hours that it describes" {
   rules = each(office, office_with_lunch, anything)
   for from in 1..=12 {
     for to in 1..=12 {
-      worked = Worked { times: [from * 60, to * 60] }
+      worked = Hours { times: [from * 60, to * 60] }
       shift = TypedShift { worked, weekday: 0, times: ["{from}", "{to}"], kind }
       var days = List.filled_by(7, weekday => TrueDay { shift: TypedShift { weekday } })
       days[0] = TrueDay { shift }
@@ -516,22 +494,16 @@ test "what was typed on the 24-hour clock is never moved by twelve hours" (seed:
 
     spans = typed.chunks(2).map(pair => pair.join("-")).join(", ")
     kind = pick(edit rng, ["", "days", "nights", "overnight"])
-    total = pick(edit rng, total_spellings(Worked { times }.minutes() + rng.below(2) * 720))
+    total = pick(edit rng, total_spellings(Hours { times }.minutes() + rng.below(2) * 720))
     line = "{spans} {kind} = {pick(edit rng, ["", total])}"
     rules = random_rules(edit rng)
     day = read_week(sheet_of([line]), rules).days[0]
     lunch = usual_lunch_of(TypedShift { weekday: 0 }, times, rules)
-    expect kind == "overnight" or day.candidates.is_empty() == (lunch >= Worked { times }.minutes())
+    expect kind == "overnight" or day.candidates.is_empty() == (lunch >= Hours { times }.minutes())
     for each in day.candidates {
-      expect worked_of(each.reading).times.map(time => time % 1440)
-        == times.map(time => time % 1440)
+      expect hours_of(each.reading).times.map(time => time % 1440) == times.map(time => time % 1440)
     }
   }
-}
-
-fn hours_of(reading: Reading) -> Hours {
-  worked = worked_of(reading)
-  Hours { times: worked.times, deducted: worked.deducted, leave: worked.leave }
 }
 
 fn compare_with_timesheet(truth: TrueWeek) {
@@ -563,7 +535,7 @@ fn compare_with_timesheet(truth: TrueWeek) {
   }
 
   // A settled week's last line has all the leave that its days have.
-  paid = leave_by_kind(week.days.filter_map(day => day.chosen.map(reading => worked_of(reading))))
+  paid = leave_by_kind(week.days.filter_map(day => day.chosen.map(reading => hours_of(reading))))
   kinds = List
     .filled_by(3, kind => Taken { kind, minutes: paid[kind] })
     .filter(taken => taken.minutes > 0)

@@ -1,13 +1,8 @@
 // Reads a timesheet as the person who approves it would. It calls none of the library's parsers,
 // and panics at anything that isn't spelled out in full.
 
+import ./hours { Hours, Taken }
 import ./spellings { day_name, leave_names }
-
-// `kind` is a place in `leave_names`.
-pub data Taken { kind: Int, minutes: Int }
-
-// `times` has each start and end, in minutes from the midnight that begins the row's day.
-pub data Hours { times: List<Int> = [], deducted: Int = 0, leave: Taken? = none }
 
 // A day's row, or the week's. `worked` is none for a "?", and `notes` are the lines under it.
 pub data Row { label: Text, worked: Int?, details: Text, notes: List<Text> = [] }

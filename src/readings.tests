@@ -1,4 +1,5 @@
 import ./cells { parse_cell }
+import ./hours { times_of }
 import ./samples { no_usual_lunch }
 
 fn readings_of(typed: Str) -> List<Reading> {
@@ -90,12 +91,6 @@ test "the readings are those that trying everything finds" (samples: Samples, is
   var times = List<TypedTime>()
   for span in spans { times.extend([span.from, span.to]) }
 
-  var found = List<List<Int>>()
-  for reading in plausible_readings(shift, no_usual_lunch) {
-    var line = List<Int>()
-    for interval in reading.intervals { line.extend([interval.start, interval.end]) }
-    found.push(line)
-  }
-
+  found = plausible_readings(shift, no_usual_lunch).map(reading => times_of(reading.intervals))
   expect found.sorted() == slow_timelines(times, is_nights or times[0].day is not none)
 }

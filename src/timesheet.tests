@@ -1,5 +1,6 @@
-import ./approver { Hours, hours_in }
+import ./approver { hours_in }
 import ./clock { Interval }
+import ./hours { Hours }
 import ./leave { Leave, LeaveKind }
 import ./limits { Limits }
 import ./samples { anything, office, office_with_lunch, sheet_of }

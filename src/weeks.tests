@@ -1,4 +1,5 @@
 import ./clock { Interval }
+import ./hours { times_of }
 import ./limits { Bounds }
 import ./lunch { UsualLunch }
 import ./questions { Topic }
@@ -164,11 +165,8 @@ test "a total under an hour can be typed as 24-hour times are" {
 
 // Monday's candidates, each as its starts and ends.
 fn candidate_times(line: Str) -> List<List<Int>> {
-  read_week(sheet_of([line]), office).days[0].candidates.map(each => {
-    var times = List<Int>()
-    for interval in each.reading.intervals { times.extend([interval.start, interval.end]) }
-    times
-  })
+  read_week(sheet_of([line]), office).days[0].candidates
+    .map(each => times_of(each.reading.intervals))
 }
 
 // When Monday's chosen shift starts, and the minutes worked in it.
