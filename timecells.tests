@@ -227,14 +227,20 @@ fn TrueWeek.read_with(self, lines: [Text]) -> Week {
   read_week(sheet_of(lines.map(line => line[..]), @total, Weekday.all[@first_day]), @rules)
 }
 
+fn TrueWeek.read(self) -> Week { @read_with(@lines()) }
+
+// Whether `typed` is one of these spellings of `time`, with or without its day's name.
+fn is_among(typed: Str, texts: [Text], time: Int, weekday: Int) -> Bool {
+  texts.has(typed) or with_day_name(texts, time, weekday).has(typed)
+}
+
 fn could_be_unmarked(typed: Str, time: Int, weekday: Int) -> Bool {
-  texts = unmarked_spellings(time)
-  (texts + with_day_name(texts, time, weekday)).has(typed)
+  is_among(typed, unmarked_spellings(time), time, weekday)
 }
 
 fn could_be_typed(typed: Str, time: Int, weekday: Int) -> Bool {
   texts = unmarked_spellings(time) + marked_spellings(time)
-  (texts + with_day_name(texts, time, weekday)).has(typed) or (typed == "24:00" and time == 1440)
+  is_among(typed, texts, time, weekday) or (typed == "24:00" and time == 1440)
 }
 
 // The hours of the times that were typed in a way that only the 24-hour clock explains.
@@ -242,10 +248,9 @@ fn telling_hours(shift: TypedShift) -> List<Int> {
   var hours = List<Int>()
   for i, typed in shift.times {
     time = shift.worked.times[i]
-    texts = twenty_four_hour_spellings(time)
     if typed == "24:00" {
       hours.push(24)
-    } else if (texts + with_day_name(texts, time, shift.weekday)).has(typed)
+    } else if is_among(typed, twenty_four_hour_spellings(time), time, shift.weekday)
         and not could_be_unmarked(typed, time, shift.weekday) {
       hours.push(time / 60 % 24)
     }
@@ -264,7 +269,7 @@ fn is_on_24_hour_clock(shift: TypedShift, typed: Str, time: Int) -> Bool {
     four_digit_spellings(time)
   }
 
-  (texts + with_day_name(texts, time, shift.weekday)).has(typed)
+  is_among(typed, texts, time, shift.weekday)
 }
 
 fn could_be_total(typed: Str, totals: [Int]) -> Bool {
@@ -396,9 +401,7 @@ fn leave_by_kind(days: [Hours]) -> List<Int> {
 }
 
 fn compare_with_model(truth: TrueWeek) {
-  lines = truth.lines()
-  sheet = sheet_of(lines.map(line => line[..]), truth.total, Weekday.all[truth.first_day])
-  week = read_week(sheet, truth.rules)
+  week = truth.read()
   fitting = solutions(truth)
   for index, day in week.days {
     expect day.weekday.short == day_name(truth.first_day + index)
@@ -507,9 +510,7 @@ test "what was typed on the 24-hour clock is never moved by twelve hours" (seed:
 }
 
 fn compare_with_timesheet(truth: TrueWeek) {
-  lines = truth.lines()
-  sheet = sheet_of(lines.map(line => line[..]), truth.total, Weekday.all[truth.first_day])
-  week = read_week(sheet, truth.rules)
+  week = truth.read()
   timesheet = write_timesheet(week)
   rows = rows_in(timesheet)
   expect rows.size == 8 and rows[7].label == "Week"
@@ -566,11 +567,7 @@ fn echo_of(line: Str) -> Text {
 test "each timesheet of a payroll shows the words that its own hours were read from" (seed: u32) {
   var rng = random.new(seed)
   payroll = List.filled_by(3, _ => random_week(edit rng))
-  weeks = payroll.map(truth => {
-    lines = truth.lines()
-    sheet = sheet_of(lines.map(line => line[..]), truth.total, Weekday.all[truth.first_day])
-    read_week(sheet, truth.rules)
-  })
+  weeks = payroll.map(truth => truth.read())
 
   for person, truth in payroll {
     rows = rows_in(write_timesheet(weeks[person]))
@@ -588,8 +585,7 @@ test "each timesheet of a payroll shows the words that its own hours were read f
 fn answer_until_settled(edit rng: random.Rng, truth: TrueWeek) {
   var lines = truth.lines(), answers = List<Reading>()
   for index in 0..=7 {
-    sheet = sheet_of(lines.map(line => line[..]), truth.total, Weekday.all[truth.first_day])
-    week = read_week(sheet, truth.rules)
+    week = truth.read_with(lines)
     if index == 7 {
       expect week.questions.is_empty()
       expect week.days.filter_map(day => day.chosen) == answers
@@ -622,7 +618,7 @@ test "answering for a day's own hours or leave leaves each question about repeat
   var rng = random.new(seed)
   for _ in 0..10 {
     truth = random_week(edit rng)
-    week = truth.read_with(truth.lines())
+    week = truth.read()
     for index, day in week.days {
       if truth.days[index].repeats is not none or day.candidates.is_empty() { continue }
       var lines = truth.lines()
@@ -686,7 +682,5 @@ test "no total changes a day's readings, or what's taken off them" (seed: u32) {
 }
 
 fn readings_in(truth: TrueWeek) -> List<List<Reading>> {
-  lines = truth.lines()
-  sheet = sheet_of(lines.map(line => line[..]), truth.total, Weekday.all[truth.first_day])
-  read_week(sheet, truth.rules).days.map(day => day.candidates.map(each => each.reading))
+  truth.read().days.map(day => day.candidates.map(each => each.reading))
 }
