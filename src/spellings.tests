@@ -6,6 +6,11 @@ const day_names: [Str; 7] = ["Mon", "Tue", "Wed", "Thu", "Fri", "Sat", "Sun"]
 // `day` counts from a Monday.
 pub fn day_name(day: Int) -> Text { day_names[day % 7] }
 
+// These spellings of `time`, each after the name of its day. `weekday` is its cell's.
+pub fn with_day_name(texts: [Text], time: Int, weekday: Int) -> List<Text> {
+  texts.map(text => "{day_name(weekday + time / 1440)} {text}")
+}
+
 // Ways to type a time that don't say which half of the day it's in.
 pub fn unmarked_spellings(time: Int) -> List<Text> {
   hour = (time / 60 + 11) % 12 + 1
