@@ -40,12 +40,16 @@ pub const anything = Limits {
   usual_lunch: no_usual_lunch,
 }
 
-// Each line is a cell, with its total after an = if it has one. The rest of the week is blank.
+// Each line is a cell, with its total after an = if it has one. It's for the day after the line
+// before, unless it has a label, as in "Fri: 9-5 = 8". The rest of the week is blank.
 pub fn sheet_of(lines: [Str], total: Str = "", first_day: Weekday = :monday) -> Sheet {
-  var entries = [Entry { cell: [] }; 7]
-  for day, line in lines {
-    (cell, day_total) = line.cut('=')
+  var entries = [Entry { cell: [] }; 7], day = 0
+  for line in lines {
+    label = Weekday.all.first_where(weekday => line.starts_with("{weekday.short}: "))
+    if label is some(weekday) { day = first_day.days_until(weekday) }
+    (cell, day_total) = (if label is none { line } else { line[5..] }).cut('=')
     entries[day] = Entry { cell: cell.bytes, total: (day_total else "").bytes }
+    day += 1
   }
 
   Sheet { first_day, entries, total: total.bytes }
