@@ -4,7 +4,7 @@ import ./choosing { Choice, Decision, Obstacle, has_readable_totals }
 import ./clock { DayIndex, Weekday }
 import ./lengths { length_text }
 import ./search { Tally }
-import ./sheets { Sheet, Stated, StatedWeek }
+import ./sheets { CellFault, Entry, Sheet, Stated, StatedWeek }
 import ./tokens { Unreadable }
 
 pub type Topic =
@@ -108,45 +108,49 @@ fn cell_question(
   week: StatedWeek,
   decision: Decision,
 ) -> (Topic, Text)? {
-  stated = week.days[day]
-  cell = quoted(sheet.entries[day].cell)
-  match stated.cell_fault {
-    some(:unreadable(fault)) => {
-      return (:unreadable_cell, "{cell} {unreadable_text(fault)}. What were the hours?")
-    }
-    some(:bad_reference) => {
-      return (
-        :bad_reference,
-        "{cell} doesn't point to an earlier day that's filled in. What were the hours?",
-      )
-    }
-    some(:no_leave_length) => {
-      return (
-        :no_leave_length,
-        "{cell} has leave that doesn't come to a whole number of minutes above 0. How long was the leave?",
-      )
-    }
-    some(:usual_day_differs) => {
-      return (
-        :usual_day_differs,
-        "{cell} repeats leave from a day whose usual length is different. How long was the leave?",
-      )
-    }
-    none => {}
-  }
+  entry = sheet.entries[day]
+  if week.days[day].cell_fault is some(fault) { return fault_question(entry, fault) }
 
   choice = decision.days[day]
-  left = choice.count_left()
-  if left == 1 { return none }
+  if choice.count_left() == 1 or waits_for_its_source(day, week, decision) { return none }
+  readings_question(entry, choice)
+}
 
-  within_limits = choice.candidates.filter(each => each.verdict == :day_total_differs)
-
-  // A repeat's hours are its source's to settle, so it's only asked about a total of its own.
-  if stated.same_as is some(source) {
-    has_own_problem = not within_limits.is_empty() and stated.total != week.days[source].total
-    if left > 1 or (decision.days[source].count_left() == 0 and not has_own_problem) { return none }
+fn fault_question(entry: Entry, fault: CellFault) -> (Topic, Text) {
+  cell = quoted(entry.cell)
+  match fault {
+    :unreadable(place) =>
+      (:unreadable_cell, "{cell} {unreadable_text(place)}. What were the hours?")
+    :bad_reference => (
+      :bad_reference,
+      "{cell} doesn't point to an earlier day that's filled in. What were the hours?",
+    )
+    :no_leave_length => (
+      :no_leave_length,
+      "{cell} has leave that doesn't come to a whole number of minutes above 0. How long was the leave?",
+    )
+    :usual_day_differs => (
+      :usual_day_differs,
+      "{cell} repeats leave from a day whose usual length is different. How long was the leave?",
+    )
   }
+}
 
+// A repeat's hours are its source's to settle, so it's only asked about a total of its own.
+fn waits_for_its_source(day: DayIndex, week: StatedWeek, decision: Decision) -> Bool {
+  source = week.days[day].same_as else return false
+  choice = decision.days[day]
+  if choice.count_left() > 1 { return true }
+
+  has_own_wrong_total = choice.candidates.any(each => each.verdict == :day_total_differs)
+    and week.days[day].total != week.days[source].total
+  decision.days[source].count_left() == 0 and not has_own_wrong_total
+}
+
+// Says why a cell that was understood has several readings left, or none.
+fn readings_question(entry: Entry, choice: Choice) -> (Topic, Text) {
+  cell = quoted(entry.cell)
+  left = choice.count_left()
   if left > 1 {
     return (:several_readings, "{cell} can be read in {left} ways. Which is right?")
   }
@@ -158,6 +162,7 @@ fn cell_question(
     )
   }
 
+  within_limits = choice.candidates.filter(each => each.verdict == :day_total_differs)
   if within_limits.is_empty() {
     return (:outside_limits, "{cell} has no reading within the shift limits. What were the hours?")
   }
@@ -167,7 +172,7 @@ fn cell_question(
     leave: each.reading.leave_minutes(),
   }))
 
-  total = quoted(sheet.entries[day].total)
+  total = quoted(entry.total)
   (:day_total_differs, "{cell} comes to {lengths}, but its total says {total}. Which is right?")
 }
 
