@@ -199,7 +199,7 @@ fn retrace(
 // Returns none if `choice` can't follow the days before it.
 fn step(puzzle: Puzzle, day: DayIndex, before: Progress, choice: Outline) -> Progress? {
   proved require is_within_a_week(before)
-  claim (result is not none) == is_allowed(puzzle, day, before, choice)
+  claim (result is not none) == can_come_next(puzzle, day, before, choice)
   claim if result is some(next) { next == stepped(puzzle, day, before, choice) }
 
   if puzzle.slots[day].same_as is some(source) and before.repeated[source] != choice { return none }

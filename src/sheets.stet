@@ -28,8 +28,9 @@ pub data Stated {
   readings: List<Reading> = [],
   starts: Bounds? = none,
   same_as: DayIndex? = none,
-  // If there's leave, the usual length of the day on which it was typed.
-  usual_day: Minutes? = none,
+  // If there's leave, the usual length of the day on which it was typed. For a repeat, that's an
+  // earlier day.
+  usual_day_where_typed: Minutes? = none,
   is_blank: Bool = false,
   cell_fault: CellFault? = none,
   total: Total = Total {},
@@ -76,9 +77,11 @@ pub spec fn is_cell_of(sheet: Sheet, limits: Limits, day: DayIndex, stated: Stat
     (stated.same_as == source)
       == (repeats(sheet, day, source) and not has_other_usual_day(sheet, limits, day))
   })
-    and stated.usual_day == usual_day_behind(sheet, limits, day)
+    and stated.usual_day_where_typed == usual_day_behind(sheet, limits, day)
     and (every reading in stated.readings {
-      if reading.leave is not none { stated.usual_day == usual_day_on(sheet, limits, day) }
+      if reading.leave is not none {
+        stated.usual_day_where_typed == usual_day_on(sheet, limits, day)
+      }
     })
     and stated.is_blank
       == (parse_cell(sheet.entries[day].cell, sheet.first_day.plus(day)) returns :blank)
@@ -182,28 +185,28 @@ fn add_leave(hours: Stated, leave: TypedLeave, usual_day: Minutes) -> Stated {
   Stated {
     readings,
     starts: hours.starts,
-    usual_day,
+    usual_day_where_typed: usual_day,
     cell_fault: if has_no_length { :no_leave_length } else { none },
   }
 }
 
 // Monday's "same as Fri" may mean last week's Friday, and a ditto under a blank cell may mean the
 // last day worked. So both are asked about.
-fn repeat_of(source: Int, earlier: [Stated], usual_day: Minutes) -> Stated {
+fn repeat_of(source: Int, earlier: [Stated], own_usual_day: Minutes) -> Stated {
   day = DayIndex.of(source) else return Stated { cell_fault: :bad_reference }
   if day >= earlier.size or earlier[day].is_blank { return Stated { cell_fault: :bad_reference } }
 
   // Under "sick", a ditto on a shorter day could mean the same minutes, or that day's own. So it
   // could under "sick 7h30m", which is how an explicit cell says "sick".
   repeated = earlier[day]
-  if repeated.usual_day is some(minutes) and minutes != usual_day {
-    return Stated { usual_day: minutes, cell_fault: :usual_day_differs }
+  if repeated.usual_day_where_typed is some(minutes) and minutes != own_usual_day {
+    return Stated { usual_day_where_typed: minutes, cell_fault: :usual_day_differs }
   }
 
   Stated {
     readings: repeated.readings,
     starts: repeated.starts,
     same_as: day,
-    usual_day: repeated.usual_day,
+    usual_day_where_typed: repeated.usual_day_where_typed,
   }
 }

@@ -43,6 +43,8 @@ pub spec fn time_in(text: [u8], today: Weekday) -> Int? {
 
 // Whether the text is this interval, as in "10:00pm to Tue 6:00am".
 pub spec fn says_interval(text: [u8], today: Weekday, interval: Interval) -> Bool {
+  // The first time ends at the first small m, since it ends in "am" or "pm" and no day's short name
+  // has one.
   at = text.find_or_end('m') + 1
   appears_at(text, " to ", at)
     and time_in(text[..at], today) == interval.start
@@ -64,6 +66,8 @@ pub spec fn says_intervals(text: [u8], today: Weekday, intervals: [Interval]) ->
 // the usual lunch would otherwise come off.
 pub spec fn says_hours(text: [u8], today: Weekday, reading: Reading) -> Bool {
   if text == "off" { return reading.intervals.is_empty() }
+
+  // No interval's words have an l, so the first one can only begin "less".
   at = text.find('l')
     else return reading.deducted == 0
       and not reading.skips_lunch

@@ -2,7 +2,8 @@
 
 part of search
 
-spec fn is_allowed(puzzle: Puzzle, day: DayIndex, before: Progress, choice: Outline) -> Bool {
+// Whether `choice` can follow the days that led to `before`.
+spec fn can_come_next(puzzle: Puzzle, day: DayIndex, before: Progress, choice: Outline) -> Bool {
   (if puzzle.slots[day].same_as is some(source) { before.repeated[source] == choice })
     and (choice.worked == 0 or before.free_from <= day * 1440 + choice.start)
 }
@@ -59,8 +60,8 @@ spec fn free_after(puzzle: Puzzle, week: [Outline], day: Int) -> Int {
 proof fn one_more_day(puzzle: Puzzle, week: [Outline], before: Progress, choice: Outline) {
   require week.size < 7, fits(puzzle, week), describes(puzzle, before, week)
   require puzzle.slots[week.size].choices.has(choice)
-  claim fits(puzzle, week + [choice]) == is_allowed(puzzle, week.size, before, choice)
-  claim if is_allowed(puzzle, week.size, before, choice) {
+  claim fits(puzzle, week + [choice]) == can_come_next(puzzle, week.size, before, choice)
+  claim if can_come_next(puzzle, week.size, before, choice) {
     describes(puzzle, stepped(puzzle, week.size, before, choice), week + [choice])
   }
 }
@@ -69,7 +70,7 @@ proof fn follows(puzzle: Puzzle, week: [Outline], days: Int) {
   require fits(puzzle, week), 0 <= days <= week.size
   claim describes(puzzle, progress_of(puzzle, week, days), week[..days])
   claim if days < week.size {
-    is_allowed(puzzle, days, progress_of(puzzle, week, days), week[days])
+    can_come_next(puzzle, days, progress_of(puzzle, week, days), week[days])
   }
 
   decreases days
@@ -85,7 +86,7 @@ spec fn is_advance(
 ) -> Bool {
   (every progress in before {
     every choice in puzzle.slots[day].choices {
-      if is_allowed(puzzle, day, progress, choice) {
+      if can_come_next(puzzle, day, progress, choice) {
         after.has(stepped(puzzle, day, progress, choice))
       }
     }
@@ -93,7 +94,7 @@ spec fn is_advance(
     and every next in after {
       any progress in before {
         any choice in puzzle.slots[day].choices {
-          is_allowed(puzzle, day, progress, choice)
+          can_come_next(puzzle, day, progress, choice)
             and next == stepped(puzzle, day, progress, choice)
         }
       }
@@ -110,7 +111,7 @@ spec fn is_retrace(
 ) -> Bool {
   every progress in before {
     every choice in puzzle.slots[day].choices {
-      if is_allowed(puzzle, day, progress, choice)
+      if can_come_next(puzzle, day, progress, choice)
           and live.has(stepped(puzzle, day, progress, choice)) {
         leading.has(progress) and used.has(choice)
       }
@@ -143,7 +144,7 @@ proof fn witness(puzzle: Puzzle, week: List<Outline>, progress: Progress) {
 
 proof fn reaches(puzzle: Puzzle, day: DayIndex, before: Progress, choice: Outline) {
   require is_reachable(puzzle, day, before), puzzle.slots[day].choices.has(choice)
-  require is_allowed(puzzle, day, before, choice)
+  require can_come_next(puzzle, day, before, choice)
   claim is_reachable(puzzle, day + 1, stepped(puzzle, day, before, choice))
 
   prove every week: List<Outline> {
@@ -167,7 +168,7 @@ proof fn advances(puzzle: Puzzle, day: DayIndex, before: Set<Progress>, after: S
 
   prove every progress in before {
     every choice in puzzle.slots[day].choices {
-      if is_allowed(puzzle, day, progress, choice) {
+      if can_come_next(puzzle, day, progress, choice) {
         is_reachable(puzzle, day + 1, stepped(puzzle, day, progress, choice))
       }
     }
@@ -218,7 +219,7 @@ spec fn leads_into(
   live: Set<Progress>,
 ) -> Bool {
   puzzle.slots[day].choices.has(choice)
-    and is_allowed(puzzle, day, progress, choice)
+    and can_come_next(puzzle, day, progress, choice)
     and live.has(stepped(puzzle, day, progress, choice))
 }
 
