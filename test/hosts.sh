@@ -10,12 +10,29 @@ build() {
 }
 
 # Runs the caller on standard input, and fails unless it exits with the given status. Any further
-# arguments are the caller's.
+# arguments are the caller's. Only a refusal may write to standard error.
 run_payroll() {
   expected=$1 status=0
   shift
-  dist/payroll "$@" > dist/printed.txt 2>&1 || status=$?
+  dist/payroll "$@" > dist/printed.txt 2> dist/message.txt || status=$?
   [ "$status" = "$expected" ] || { echo "payroll exited with $status, not $expected"; exit 1; }
+  [ "$status" = 2 ] || diff /dev/null dist/message.txt
+}
+
+# Fails unless the caller refuses its input, with a message and no timesheet.
+expect_refusal() {
+  run_payroll 2 "$@"
+  [ ! -s dist/printed.txt ] || { echo "payroll printed a timesheet"; exit 1; }
+  grep -q '^payroll: ' dist/message.txt
+}
+
+minutes_to_pay() { sed '1,/^Minutes to pay$/d' dist/printed.txt; }
+
+# Fails unless a week of this one line is paid on just these days.
+expect_paid_on() {
+  printf '%s\n' "$1" | run_payroll 0
+  days=$(minutes_to_pay | sed 's/ [0-9].*//' | paste -s -d , -)
+  [ "$days" = "$2" ] || { echo "\"$1\" is paid on $days, not $2"; exit 1; }
 }
 
 build api_test
@@ -29,21 +46,24 @@ diff hosts/c/settled.expected dist/printed.txt
 run_payroll 1 < hosts/c/unsettled.txt
 diff hosts/c/unsettled.expected dist/printed.txt
 
-printf 'Mon: 9-5\nMon: 9-6\n' | run_payroll 2
-grep -q 'line 2 needs its own label' dist/printed.txt
+printf 'Mon: 9-5\nMon: 9-6\n' | expect_refusal
+grep -q 'line 2 needs its own label' dist/message.txt
 
-# Fails unless the caller refuses its input, with a message and no timesheet.
-expect_refusal() {
-  status=0
-  dist/payroll "$@" > dist/printed.txt 2> dist/message.txt || status=$?
-  [ "$status" = 2 ] || { echo "payroll exited with $status, not 2"; exit 1; }
-  [ ! -s dist/printed.txt ] || { echo "payroll printed a timesheet"; exit 1; }
-  grep -q '^payroll: ' dist/message.txt
-}
+# Empty input is no week, wherever it comes from. Nor is input that's blank or can't be read.
+: > dist/empty.txt
+for option in '' --lunch; do
+  expect_refusal $option < dist/empty.txt
+  expect_refusal $option < /dev/null
+  : | expect_refusal $option
+done
 
-# However an export fails, there's no week until one whole label has come through, and any is enough.
+for blank in '\n' ' ' '\r\n' '\0' '\357\273\277'; do printf "$blank" | expect_refusal; done
+expect_refusal <&-
+expect_refusal < hosts
+
+# If an export is cut short, there's no week until a whole label has come through. Any is enough.
 for label in Mon Tue Wed Thu Fri Sat Sun Week; do
-  for size in $(seq 0 ${#label}); do
+  for size in $(seq 1 ${#label}); do
     printf '%s:' "$label" | head -c "$size" > dist/cut_short.txt
     expect_refusal < dist/cut_short.txt
     cat dist/cut_short.txt | expect_refusal --lunch
@@ -51,20 +71,11 @@ for label in Mon Tue Wed Thu Fri Sat Sun Week; do
   printf '%s:' "$label" | run_payroll 0
 done
 
-for nothing in '\n' ' ' '\r\n' '\0' '\357\273\277'; do printf "$nothing" | expect_refusal; done
-expect_refusal <&-
-expect_refusal < hosts
-
-expect_refusal < /dev/null
-expect_refusal --lunch < /dev/null
-
 for line in 'Mon:' 'Week: 0'; do
   printf '%s\n' "$line" | run_payroll 0
   grep -q '^READY FOR APPROVAL$' dist/printed.txt
   grep -q '^Week  *0m' dist/printed.txt
 done
-
-minutes_to_pay() { sed '1,/^Minutes to pay$/d' dist/printed.txt; }
 
 printf 'Mon: midnight-8\nSun: 10-6 nights\n' | run_payroll 0
 minutes_to_pay | diff hosts/c/next_week.expected -
@@ -95,18 +106,12 @@ minutes_to_pay | diff dist/no_lunch.expected -
 printf 'Mon: 9-3 = 6\nTue: 9-301 = 5:31\nWed: 9-5 no lunch = 8\n' | run_payroll 0 --lunch
 
 for argument in --lunch=30 --help lunch ''; do
-  run_payroll 2 "$argument" < hosts/c/settled.txt
-  grep -q 'unknown argument' dist/printed.txt
-  run_payroll 2 --lunch "$argument" < hosts/c/settled.txt
+  expect_refusal "$argument" < hosts/c/settled.txt
+  grep -q 'unknown argument' dist/message.txt
+  expect_refusal --lunch "$argument" < hosts/c/settled.txt
 done
 
 # A shift can reach two days past its cell's. Each day that it's paid on has a name of its own.
-expect_paid_on() {
-  printf '%s\n' "$1" | run_payroll 0
-  days=$(minutes_to_pay | sed 's/ [0-9].*//' | paste -s -d , -)
-  [ "$days" = "$2" ] || { echo "\"$1\" is paid on $days, not $2"; exit 1; }
-}
-
 set -- Mon Tue Wed Thu Fri Sat Sun 'next Mon' 'next Tue'
 while [ $# -ge 3 ]; do
   expect_paid_on "$1: 4pm-midnight" "$1"

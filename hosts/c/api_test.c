@@ -25,6 +25,20 @@ static const timecells_Limits anything = {
   .shortest_rest = 0,
 };
 
+// These read a cell that has no marks as a shift by day.
+static timecells_Limits by_day(void) {
+  timecells_Limits limits = anything;
+  limits.unmarked_start = (timecells_Bounds){6 * HOUR, 18 * HOUR - 1};
+  limits.longest_span = 14 * HOUR;
+  return limits;
+}
+
+// Adds a usual lunch for shifts over 6 hours.
+static timecells_Limits with_lunch(timecells_Limits limits, int minutes) {
+  limits.usual_lunch = (timecells_UsualLunch){.minutes = minutes, .for_shifts_over = 6 * HOUR};
+  return limits;
+}
+
 static timecells_Bytes bytes(const char *text) {
   return (timecells_Bytes){(const uint8_t *)text, strlen(text)};
 }
@@ -75,9 +89,8 @@ static void test_leave_comes_back_apart_from_time_worked(void) {
   timecells_drop_Week(&week);
 }
 
-static void test_an_explicit_cell_keeps_the_usual_lunch_off_or_on(const char *cell, int deducted) {
-  timecells_Limits limits = anything;
-  limits.usual_lunch = (timecells_UsualLunch){.minutes = 30, .for_shifts_over = 6 * HOUR};
+static void expect_the_same_lunch_when_typed_back(const char *cell, int deducted) {
+  timecells_Limits limits = with_lunch(anything, 30);
   timecells_Sheet sheet = sheet_with(cell);
   timecells_Week week = timecells_read_week(&sheet, &limits);
   const timecells_Reading *reading = &week.days.data[0].chosen.value;
@@ -93,6 +106,11 @@ static void test_an_explicit_cell_keeps_the_usual_lunch_off_or_on(const char *ce
   timecells_drop_Week(&week);
 }
 
+static void test_an_explicit_cell_keeps_the_usual_lunch_off_or_on(void) {
+  expect_the_same_lunch_when_typed_back("9am-5pm", 30);
+  expect_the_same_lunch_when_typed_back("9am-5pm no lunch", 0);
+}
+
 static void expect_one_question(const char *cell, timecells_Topic topic) {
   timecells_Sheet sheet = sheet_with(cell);
   timecells_Week week = timecells_read_week(&sheet, &anything);
@@ -100,6 +118,10 @@ static void expect_one_question(const char *cell, timecells_Topic topic) {
   timecells_Text timesheet = timecells_write_timesheet(&week);
   timecells_drop_Text(&timesheet);
   timecells_drop_Week(&week);
+}
+
+static void test_a_cell_in_another_encoding_gets_a_question(void) {
+  expect_one_question("9\x96" "5", timecells_Topic_unreadable_cell);  // A dash in Windows-1252.
 }
 
 static bool has_text(timecells_Text text, const char *part) {
@@ -111,17 +133,14 @@ static bool has_text(timecells_Text text, const char *part) {
 }
 
 static void test_a_buffer_is_reused_for_the_next_sheet(void) {
-  timecells_Limits by_day = anything;
-  by_day.unmarked_start = (timecells_Bounds){6 * HOUR, 18 * HOUR - 1};
-  by_day.longest_span = 14 * HOUR;
-
+  timecells_Limits limits = by_day();
   char *buffer = strdup("9-5");
   EXPECT(buffer);
   timecells_Sheet sheet = {.first_day = timecells_Weekday_monday};
   sheet.entries.data[0].cell = bytes(buffer);
-  timecells_Week first = timecells_read_week(&sheet, &by_day);
+  timecells_Week first = timecells_read_week(&sheet, &limits);
   strcpy(buffer, "9-1");
-  timecells_Week second = timecells_read_week(&sheet, &by_day);
+  timecells_Week second = timecells_read_week(&sheet, &limits);
   free(buffer);
 
   timecells_Text timesheet = timecells_write_timesheet(&first);
@@ -149,11 +168,8 @@ enum { REFUSED = -1, UNSETTLED = -2 };
 
 // The minutes worked in a week of one cell, with a usual lunch for shifts over 6 hours.
 static int worked_with_lunch(const char *cell, int lunch, int shortest_break, int longest_break) {
-  timecells_Limits limits = anything;
-  limits.unmarked_start = (timecells_Bounds){6 * HOUR, 18 * HOUR - 1};
-  limits.longest_span = 14 * HOUR;
+  timecells_Limits limits = with_lunch(by_day(), lunch);
   limits.deducted = (timecells_Bounds){shortest_break, longest_break};
-  limits.usual_lunch = (timecells_UsualLunch){.minutes = lunch, .for_shifts_over = 6 * HOUR};
 
   timecells_Sheet sheet = sheet_with(cell);
   timecells_Heap heap = {0};
@@ -253,8 +269,7 @@ static void test_the_most_readings(void) {
 
   // The usual lunch adds none. It comes off the 3 starts' readings that have no jump, or whose jump
   // is inside one of the 720 intervals and so leaves no gap.
-  timecells_Limits limits = anything;
-  limits.usual_lunch = (timecells_UsualLunch){.minutes = 30, .for_shifts_over = 6 * HOUR};
+  timecells_Limits limits = with_lunch(anything, 30);
   sheet = sheet_with(longest_cell("nights"));
   week = timecells_read_week(&sheet, &limits);
   size_t count = week.days.data[0].candidates.size, with_lunch = 0;
@@ -267,7 +282,7 @@ static void test_the_most_readings(void) {
 
 // Each day has 18 outlines or more, which is over 600 million combinations. Leave with two
 // meanings doubles each day's.
-static void test_the_widest_search(bool has_leave) {
+static void search_the_widest_weeks(bool has_leave) {
   const char *shifts[7] = {
     "1-2 3-4 nights less 101",  "1-2 3-5 nights less 102", "1-2 3-6 nights less 1.30",
     "1-2 3-7 nights less 2",    "1-2 3-8 nights less 3",   "1-2 3-9 nights less 4",
@@ -292,12 +307,16 @@ static void test_the_widest_search(bool has_leave) {
   }
 }
 
+static void test_the_widest_search(void) {
+  search_the_widest_weeks(false);
+  search_the_widest_weeks(true);
+}
+
 int main(void) {
   test_a_question_is_answered_with_an_explicit_cell();
   test_leave_comes_back_apart_from_time_worked();
-  test_an_explicit_cell_keeps_the_usual_lunch_off_or_on("9am-5pm", 30);
-  test_an_explicit_cell_keeps_the_usual_lunch_off_or_on("9am-5pm no lunch", 0);
-  expect_one_question("9\x96" "5", timecells_Topic_unreadable_cell);  // A dash in Windows-1252.
+  test_an_explicit_cell_keeps_the_usual_lunch_off_or_on();
+  test_a_cell_in_another_encoding_gets_a_question();
   test_a_buffer_is_reused_for_the_next_sheet();
   test_bad_limits_stop_the_call();
   test_the_usual_lunch_is_held_to_the_limits_of_a_typed_break();
@@ -305,6 +324,5 @@ int main(void) {
   test_a_reading_that_does_not_add_up_stops_the_call();
   test_a_megabyte_cell();
   test_the_most_readings();
-  test_the_widest_search(false);
-  test_the_widest_search(true);
+  test_the_widest_search();
 }
