@@ -35,6 +35,11 @@ expect_paid_on() {
   [ "$days" = "$2" ] || { echo "\"$1\" is paid on $days, not $2"; exit 1; }
 }
 
+# Prints the README's nth block of code in a language.
+readme_block() {
+  awk -v fence='```'"$1" -v nth="$2" '/^```/ { inside = $0 == fence && ++seen == nth; next } inside' README.md
+}
+
 build api_test
 dist/api_test
 
@@ -118,4 +123,14 @@ while [ $# -ge 3 ]; do
   expect_paid_on "$1: 10pm-6am" "$1,$2"
   expect_paid_on "$1: ${2#next } 11:30am-12:30am" "$2,$3"
   shift
+done
+
+# The README's examples run as shown. Its first commands build the caller, and each later block of
+# them is followed by what it prints.
+readme_block c 1 > dist/example.c
+readme_block sh 1 | sh -e
+for example in 1 2 3; do
+  readme_block sh $((example + 1)) | sh > dist/printed.txt || [ $? = 1 ]  # A question exits with 1.
+  [ -s dist/printed.txt ]
+  readme_block text $example | diff - dist/printed.txt
 done
