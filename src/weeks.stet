@@ -152,7 +152,7 @@ export fn read_week(sheet: Sheet, limits: Limits) -> Week {
     }
   }
 
-  // It's asked about if it points to no day,
+  // A repeat is asked about if it points to no day.
   claim every index, day in result.days {
     if cell_on(sheet, index) is some(:same_as(_) | :ditto)
         and (every source in 0..index { not repeats(sheet, index, source) }) {
@@ -160,7 +160,7 @@ export fn read_week(sheet: Sheet, limits: Limits) -> Week {
     }
   }
 
-  // or if its leave was typed on a different usual day.
+  // So it is if its leave was typed on a different usual day.
   claim every index, day in result.days {
     if has_other_usual_day(sheet, limits, index) {
       day.chosen is none and asks(result.questions, day.weekday, :usual_day_differs)
