@@ -77,6 +77,7 @@ These are the ones that neither SPEC.md nor README.md gives.
   in `less. 30` or `less .5`.
 
 ### Questions and the timesheet
+- One day can be chosen while another still has several readings. The week's `worked` waits for all.
 - While no reading of the whole week fits, each day's readings are narrowed only by its own limits
   and total, and a clash between days may wait until the other questions are answered.
 - Every length in the timesheet's column, or in brackets after a reading, is time worked. A reading's
